@@ -1,0 +1,26 @@
+// The shape of a plate, and the names of its wells.
+
+// A well's position in reading order: A1 is 0, A2 is 1, and so on.
+pub type Well = Size
+
+pub data Shape { rows: Size, columns: Size } where rows >= 1 and columns >= 1
+
+pub fn Shape.well_count(self) -> Size { @rows * @columns }
+
+pub fn Shape.well_name(self, well: Well) -> Text {
+  "{row_name(well / @columns)}{well % @columns + 1}"
+}
+
+pub fn Shape.describe(self) -> Text {
+  "{@rows.with_noun("row", "rows")} by {@columns.with_noun("column", "columns")}"
+}
+
+// Rows count from 0. After Z come AA, AB and so on, as on a 1536-well plate.
+pub fn row_name(row: Size) -> Text {
+  letter = Char(u8(row % 26) + 'A')
+  if row < 26 { "{letter}" } else { "{row_name(row / 26 - 1)}{letter}" }
+}
+
+expect Shape { rows: 8, columns: 12 }.well_name(0) == "A1"
+expect Shape { rows: 8, columns: 12 }.well_name(95) == "H12"
+expect Shape { rows: 32, columns: 48 }.well_name(1535) == "AF48"
