@@ -1,0 +1,21 @@
+expect parse_label(each("", "-", "Empty")) == :empty
+expect parse_label("BLANK") == :blank
+expect parse_label("Low  control") == :low_control
+expect parse_label("high control") == :high_control
+expect parse_label("BSA std  1:2.5") == :dilution("BSA std", 2.5)
+expect parse_label(each("1:2", "std 1:", "std 1:x", "std 1:0", "std 1:-2")) is none
+
+test "a name that hints at a result is an ordinary sample" {
+  name = each("high", "low", "positive", "control", "treated")
+  expect parse_label(name) == :sample(name)
+}
+
+test "a mistyped dilution is refused by its well" {
+  expect from_grid(grid.from_csv("blank,std 1:1O")) fails BadInput {
+    message: `A2 has "std 1:1O", but a dilution is a name and a ratio, as in "std 1:8"`,
+  }
+}
+
+test "a label's text reads back as that label" (cell: Text) {
+  if parse_label(cell) is some(label) { expect parse_label(label.text()) == label }
+}
