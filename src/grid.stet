@@ -58,5 +58,19 @@ fn counts_from_one(cells: [Text]) -> Bool {
   every index in 0..cells.size { cells[index].to_int() == index + 1 }
 }
 
-// Whether row A looks like column numbers.
-pub fn Grid.starts_with_numbering(self) -> Bool { counts_from_one(@cells[..@shape.columns]) }
+// Fails unless each cell of one grid is the same well as that cell of the other.
+pub fn require_aligned(plan: Grid, readings: Grid) {
+  if plan.shape != readings.shape {
+    planned = plan.shape.describe()
+    fail BadInput {
+      message: "the plan has {planned}, but the readings have {readings.shape.describe()}",
+    }
+  }
+
+  // Read as wells, these would put every other row one letter too low.
+  if plan.starts_with_numbering() and readings.starts_with_numbering() {
+    fail BadInput { message: "both files have column numbers, so they need row letters too" }
+  }
+}
+
+fn Grid.starts_with_numbering(self) -> Bool { counts_from_one(@cells[..@shape.columns]) }

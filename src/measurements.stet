@@ -1,0 +1,45 @@
+// The labeled table, which has one row for each well.
+import csv
+import ./plan { Label, Plan }
+import ./plate { Shape, Well }
+import ./readings { Reading }
+
+pub data Measurement { well: Well, reading: Text, label: Label }
+
+pub fn pair(planned: Plan, measured: [Reading]) -> List<Measurement> {
+  require measured.size == planned.labels.size
+
+  // Every well appears once, with its own reading.
+  claim result.size == measured.size
+  claim every well in 0..measured.size {
+    result[well].well == well and result[well].reading == measured[well].text
+  }
+
+  List.filled_by(measured.size, well => {
+    Measurement { well, reading: measured[well].text, label: planned.labels[well] }
+  })
+}
+
+pub fn to_csv(shape: Shape, rows: [Measurement]) -> Text {
+  // A writer for people would put a ' before some readings, and so change them.
+  var out = csv.Writer.for_programs(',', line_ending: :lf)
+  out.write_row(["well", "reading", "kind", "sample", "dilution"])
+  for row in rows {
+    out.write_cell(shape.well_name(row.well))
+    out.write_cell(row.reading)
+    for cell in label_cells(row.label) { out.write_cell(cell) }
+    out.end_row()
+  }
+
+  out.take_text()
+}
+
+// The kind, sample and dilution columns.
+fn label_cells(label: Label) -> List<Text> {
+  match label {
+    :empty | :blank => [label.text(), "", ""]
+    :low_control | :high_control => ["control", label.text(), ""]
+    :sample(name) => ["sample", name, ""]
+    :dilution(series, factor) => ["series", series, "{factor}"]
+  }
+}
