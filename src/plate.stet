@@ -7,6 +7,18 @@ pub data Shape { rows: Size, columns: Size } where rows >= 1 and columns >= 1
 
 pub fn Shape.well_count(self) -> Size { @rows * @columns }
 
+pub fn Shape.well(self, row: Size, column: Size) -> Well { row * @columns + column }
+
+// The wells of each row, from left to right.
+pub fn Shape.all_rows(self) -> List<List<Well>> {
+  List.filled_by(@rows, row => List.filled_by(@columns, column => @well(row, column)))
+}
+
+// The wells of each column, from top to bottom.
+pub fn Shape.all_columns(self) -> List<List<Well>> {
+  List.filled_by(@columns, column => List.filled_by(@rows, row => @well(row, column)))
+}
+
 pub fn Shape.well_name(self, well: Well) -> Text {
   "{row_name(well / @columns)}{well % @columns + 1}"
 }

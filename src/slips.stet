@@ -1,0 +1,130 @@
+// The slips that are tested. Each has a name, by which the student accepts it as a correction.
+import ./plan { Plan }
+import ./plate { Shape, Well, row_name }
+
+pub type Swap = (Well, Well)
+
+// A slip is a sequence of swaps, so that none can copy or lose a planned well.
+pub data Slip {
+  name: Text,
+  story: Text,  // What happened at the bench.
+  swaps: List<Swap>,
+  left_empty: List<Well> = [],  // What the swaps bring to these wells was never loaded.
+}
+
+// Every slip that this plan allows, in the order that they'd happen: the plate is loaded before
+// it's turned. So the rows and columns in a name are the ones that are printed on the plate.
+pub fn catalog(planned: Plan) -> List<Slip> {
+  shape = planned.shape
+  rows = Lines {
+    noun: "row",
+    names: List.filled_by(shape.rows, row => row_name(row)),
+    wells: shape.all_rows(),
+  }
+
+  columns = Lines {
+    noun: "column",
+    names: List.filled_by(shape.columns, column => "{column + 1}"),
+    wells: shape.all_columns(),
+  }
+
+  rows.reversals()
+    + columns.reversals()
+    + rows.exchanges()
+    + columns.exchanges()
+    + rows.skips()
+    + columns.skips()
+    + whole_plate(shape)
+}
+
+// All of a plate's rows, or all of its columns.
+type Lines { noun: Text, names: List<Text>, wells: List<List<Well>> }
+
+fn Lines.reversals(self) -> List<Slip> {
+  List.filled_by(@names.size, line => Slip {
+    name: "reversed-{@noun}:{@names[line]}",
+    story: "{@noun} {@names[line]} was loaded from the wrong end",
+    swaps: reversal(@wells[line]),
+  })
+}
+
+fn Lines.exchanges(self) -> List<Slip> {
+  List.filled_by(@names.size - 1, line => Slip {
+    name: "swapped-{@noun}s:{@names[line]}-{@names[line + 1]}",
+    story: "{@noun}s {@names[line]} and {@names[line + 1]} were loaded in each other's places",
+    swaps: @exchange_with_next(line),
+  })
+}
+
+fn Lines.skips(self) -> List<Slip> {
+  List.filled_by(@names.size, skipped => {
+    // This carries the last line, which has run off the plate, back to the skipped one.
+    var swaps = List<Swap>()
+    for line in reverse skipped..@names.size - 1 { swaps += @exchange_with_next(line) }
+    Slip {
+      name: "skipped-{@noun}:{@names[skipped]}",
+      story: "{@noun} {@names[skipped]} was left empty, and the rest were loaded one {@noun} late",
+      swaps,
+      left_empty: @wells[skipped],
+    }
+  })
+}
+
+fn Lines.exchange_with_next(self, line: Int) -> List<Swap> {
+  List.filled_by(@wells[line].size, at => (@wells[line][at], @wells[line + 1][at]))
+}
+
+fn reversal(wells: [Well]) -> List<Swap> {
+  List.filled_by(wells.size / 2, at => (wells[at], wells[wells.size - 1 - at]))
+}
+
+fn whole_plate(shape: Shape) -> List<Slip> {
+  left_right = shape.all_rows().flat_map(row => reversal(row))
+  top_bottom = shape.all_columns().flat_map(column => reversal(column))
+  var slips: List<Slip> = [
+    Slip {
+      name: "mirrored-top-bottom",
+      story: "every column was loaded from the wrong end",
+      swaps: top_bottom,
+    },
+    Slip {
+      name: "mirrored-left-right",
+      story: "every row was loaded from the wrong end",
+      swaps: left_right,
+    },
+  ]
+
+  // Only a square plate fits the reader after a quarter turn.
+  if shape.rows == shape.columns {
+    slips.push(Slip {
+      name: "rotated-left",
+      story: "the plate was turned a quarter turn counterclockwise",
+      swaps: transposition(shape) + top_bottom,
+    })
+
+    slips.push(Slip {
+      name: "rotated-right",
+      story: "the plate was turned a quarter turn clockwise",
+      swaps: transposition(shape) + left_right,
+    })
+  }
+
+  slips.push(Slip {
+    name: "rotated",
+    story: "the plate was turned by 180 degrees",
+    swaps: left_right + top_bottom,
+  })
+
+  slips
+}
+
+fn transposition(square: Shape) -> List<Swap> {
+  var swaps = List<Swap>()
+  for row in 0..square.rows {
+    for column in 0..row {
+      swaps.push((square.well(row, column), square.well(column, row)))
+    }
+  }
+
+  swaps
+}
