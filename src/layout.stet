@@ -12,8 +12,10 @@ pub type Layout {
 
 pub fn Layout.after(well_count: Size, slips: [Slip]) -> Layout {
   claim result.origins.size == well_count
-  claim if slips.is_empty() {
-    result.origins == range_list(0, well_count) and result.unloaded.is_empty()
+  claim every well in 0..well_count {
+    if every slip in slips { slip.leaves_alone(well) } {
+      result.origins[well] == well and not result.unloaded.has(well)
+    }
   }
 
   var origins: List<Well> = List.filled_by(well_count, well => well)

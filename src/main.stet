@@ -1,21 +1,28 @@
-// platemap PLAN READINGS
+// platemap PLAN READINGS [--accept NAME]...
 //
 // Only this module reads files or prints.
 import cli
 import io
 import system
+import ./corrections
 import ./grid { BadInput }
+import ./layout { Layout }
 import ./measurements
 import ./plan { Plan }
 import ./readings { Reading }
+import ./report { Report }
+import ./slips
 
 // Labels a plate reader's results from your plan, and prints them as CSV.
 data Options {
   plan: cli.File,      // a CSV grid of what you meant to put in each well
   readings: cli.File,  // the reader's grid of numbers
+  accept: List<Text>,  // relabel by this correction, such as rotated or reversed-row:C
 }
 
-Options is cli.Cli { plan as "PLAN", readings as "READINGS" }
+Options is cli.Cli {
+  plan as "PLAN", readings as "READINGS", accept as "--accept NAME"
+}
 
 type Failure = refused(Text) | output_lost(Text)
 
@@ -40,12 +47,24 @@ fn read_inputs(options: Options) -> (Plan, List<Reading>) {
 }
 
 fn run(options: Options) -> u8 {
+  // The table is only ever made with corrections that the command line names.
+  claim before measurements.pair(_, _, applied) {
+    every slip in applied { options.accept.has(slip.name) }
+  }
+
   (planned, measured) = read_inputs(options)
-  rows = measurements.pair(planned, measured)
+  catalog = slips.catalog(planned)
+  accepted = corrections.accepted(catalog, options.accept) catch e {
+    fail Failure.refused("this plan has no correction called \"{e.name}\"")
+  }
+
+  rows = measurements.pair(planned, measured, accepted)
   io.with_stdout(add => add(measurements.to_csv(planned.shape, rows))) catch e {
     fail Failure.output_lost("the table is incomplete: {e.text()}")
   }
 
+  layout = Layout.after(measured.size, accepted)
+  io.print_error(Report { planned, accepted, layout }.text().trim_end())
   0
 }
 

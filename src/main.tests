@@ -13,6 +13,12 @@ const as_planned = """
   2.000 0.60 0.62 1.10 0.33 0.037
   """
 
+const rotated = """
+  0.037 0.33 1.10 0.62 0.60 2.000
+  0.039 0.23 0.44 0.85 1.64 0.042
+  0.038 0.24 0.43 0.82 1.60 0.040
+  """
+
 fn with_plate(measured: Str, scene: fn()) {
   scenarios.run(
     main,
@@ -31,27 +37,62 @@ test "each reading gets its planned label" with scenarios {
     outcome = run_command("plan readings")
     expect outcome.exit_code == 0
     expect outcome.stdout == """
-      well,reading,kind,sample,dilution
-      A1,0.040,blank,,
-      A2,1.60,series,std,1
-      A3,0.82,series,std,2
-      A4,0.43,series,std,4
-      A5,0.24,series,std,8
-      A6,0.038,empty,,
-      B1,0.042,blank,,
-      B2,1.64,series,std,1
-      B3,0.85,series,std,2
-      B4,0.44,series,std,4
-      B5,0.23,series,std,8
-      B6,0.039,empty,,
-      C1,2.000,control,high control,
-      C2,0.60,sample,leaf,
-      C3,0.62,sample,leaf,
-      C4,1.10,sample,root,
-      C5,0.33,sample,stem,
-      C6,0.037,empty,,
+      well,reading,kind,sample,dilution,planned
+      A1,0.040,blank,,,blank
+      A2,1.60,series,std,1,std 1:1
+      A3,0.82,series,std,2,std 1:2
+      A4,0.43,series,std,4,std 1:4
+      A5,0.24,series,std,8,std 1:8
+      A6,0.038,empty,,,empty
+      B1,0.042,blank,,,blank
+      B2,1.64,series,std,1,std 1:1
+      B3,0.85,series,std,2,std 1:2
+      B4,0.44,series,std,4,std 1:4
+      B5,0.23,series,std,8,std 1:8
+      B6,0.039,empty,,,empty
+      C1,2.000,control,high control,,high control
+      C2,0.60,sample,leaf,,leaf
+      C3,0.62,sample,leaf,,leaf
+      C4,1.10,sample,root,,root
+      C5,0.33,sample,stem,,stem
+      C6,0.037,empty,,,empty
 
       """
+  })
+}
+
+test "labels change only when the correction is accepted" with scenarios {
+  with_plate(rotated, () => {
+    expect run_command("plan readings").stdout.ends_with("C6,0.040,empty,,,empty\n")
+    outcome = run_command("plan readings --accept rotated")
+    expect outcome.stdout.contains("A6,2.000,control,high control,,empty\n")
+    expect outcome.stdout.ends_with("C6,0.040,blank,,,empty\n")
+    expect outcome.stderr.contains("Accepted rotated: the plate was turned by 180 degrees.")
+  })
+}
+
+test "the order of the corrections doesn't matter, and nor does naming one twice" with scenarios {
+  with_plate(rotated, () => {
+    expect run_command("plan readings --accept rotated --accept reversed-row:A --accept rotated")
+      == run_command("plan readings --accept reversed-row:A --accept rotated")
+  })
+}
+
+test "samples that a correction pushes off the plate are named" with scenarios {
+  with_plate(as_planned, () => {
+    outcome = run_command("plan readings --accept skipped-row:B")
+    expect not outcome.stdout.contains("sample,root")
+    expect outcome.stderr.contains(
+      "have no reading: C1 (high control), C2 (leaf), C3 (leaf), C4 (root),"
+    )
+  })
+}
+
+test "a correction that this plate can't have is refused" with scenarios {
+  name = each("rotate", "rotated-left", "reversed-row:D", "skipped-column:0")
+  with_plate(as_planned, () => {
+    expect run_command("plan readings --accept {name}")
+      == refusal("this plan has no correction called \"{name}\"")
   })
 }
 

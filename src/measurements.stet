@@ -1,12 +1,15 @@
 // The labeled table, which has one row for each well.
 import csv
+import ./layout { Layout }
 import ./plan { Label, Plan }
 import ./plate { Shape, Well }
 import ./readings { Reading }
+import ./slips { Slip }
 
-pub data Measurement { well: Well, reading: Text, label: Label }
+pub data Measurement { well: Well, reading: Text, label: Label, planned: Label }
 
-pub fn pair(planned: Plan, measured: [Reading]) -> List<Measurement> {
+// This isn't given the suspected slips, so no amount of evidence can relabel a well.
+pub fn pair(planned: Plan, measured: [Reading], accepted: [Slip]) -> List<Measurement> {
   require measured.size == planned.labels.size
 
   // Every well appears once, with its own reading.
@@ -15,19 +18,31 @@ pub fn pair(planned: Plan, measured: [Reading]) -> List<Measurement> {
     result[well].well == well and result[well].reading == measured[well].text
   }
 
-  List.filled_by(measured.size, well => {
-    Measurement { well, reading: measured[well].text, label: planned.labels[well] }
+  // A well keeps its planned label unless an accepted correction reaches it.
+  claim every well in 0..measured.size {
+    if every slip in accepted { slip.leaves_alone(well) } {
+      identical(result[well].label, planned.labels[well])
+    }
+  }
+
+  layout = Layout.after(measured.size, accepted)
+  List.filled_by(measured.size, well => Measurement {
+    well,
+    reading: measured[well].text,
+    label: layout.label(planned, well),
+    planned: planned.labels[well],
   })
 }
 
 pub fn to_csv(shape: Shape, rows: [Measurement]) -> Text {
   // A writer for people would put a ' before some readings, and so change them.
   var out = csv.Writer.for_programs(',', line_ending: :lf)
-  out.write_row(["well", "reading", "kind", "sample", "dilution"])
+  out.write_row(["well", "reading", "kind", "sample", "dilution", "planned"])
   for row in rows {
     out.write_cell(shape.well_name(row.well))
     out.write_cell(row.reading)
     for cell in label_cells(row.label) { out.write_cell(cell) }
+    out.write_cell(row.planned.text())
     out.end_row()
   }
 

@@ -12,6 +12,11 @@ pub data Slip {
   left_empty: List<Well> = [],  // What the swaps bring to these wells was never loaded.
 }
 
+pub spec fn Slip.leaves_alone(self, well: Int) -> Bool {
+  (every pair in @swaps { pair.0 != well and pair.1 != well })
+    and (every emptied in @left_empty { emptied != well })
+}
+
 // Every slip that this plan allows, in the order that they'd happen: the plate is loaded before
 // it's turned. So the rows and columns in a name are the ones that are printed on the plate.
 pub fn catalog(planned: Plan) -> List<Slip> {
