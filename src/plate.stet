@@ -19,6 +19,13 @@ pub fn Shape.all_columns(self) -> List<List<Well>> {
   List.filled_by(@columns, column => List.filled_by(@rows, row => @well(row, column)))
 }
 
+// The well that's as far past `to` as `to` is past `from`, if it's on the plate.
+pub fn Shape.next_in_line(self, from: Well, to: Well) -> Well? {
+  row = 2 * (to / @columns) - from / @columns
+  column = 2 * (to % @columns) - from % @columns
+  if 0 <= row < @rows and 0 <= column < @columns { @well(row, column) } else { none }
+}
+
 pub fn Shape.well_name(self, well: Well) -> Text {
   "{row_name(well / @columns)}{well % @columns + 1}"
 }

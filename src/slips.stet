@@ -1,6 +1,7 @@
 // The slips that are tested. Each has a name, by which the student accepts it as a correction.
 import ./plan { Plan }
 import ./plate { Shape, Well, row_name }
+import ./series { Series }
 
 pub type Swap = (Well, Well)
 
@@ -33,13 +34,46 @@ pub fn catalog(planned: Plan) -> List<Slip> {
     wells: shape.all_columns(),
   }
 
-  rows.reversals()
+  series.all(planned).flat_map(found => backward(planned, found))
+    + rows.reversals()
     + columns.reversals()
     + rows.exchanges()
     + columns.exchanges()
     + rows.skips()
     + columns.skips()
     + whole_plate(shape)
+}
+
+fn backward(planned: Plan, found: Series) -> List<Slip> {
+  var slips = List<Slip>()
+  if found.runs.size > 1 {
+    for run in found.runs {
+      start = planned.shape.well_name(run[0])
+      slips.push(Slip {
+        name: "backward-run:{start}",
+        story: "the copy of {found.name} that should start at {start} was loaded backward",
+        swaps: reversal(run),
+      })
+    }
+  }
+
+  // A standard curve often ends in its blank, which is then loaded as part of it.
+  extended = found.runs.filter_map(run => series.with_blank(planned, run))
+  if extended.size == found.runs.size {
+    slips.push(Slip {
+      name: "backward-with-blank:{found.name}",
+      story: "the series {found.name} was loaded backward, starting with its blank",
+      swaps: extended.flat_map(run => reversal(run)),
+    })
+  }
+
+  slips.push(Slip {
+    name: "backward-series:{found.name}",
+    story: "the series {found.name} was loaded backward",
+    swaps: found.runs.flat_map(run => reversal(run)),
+  })
+
+  slips
 }
 
 // All of a plate's rows, or all of its columns.

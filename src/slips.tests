@@ -24,6 +24,13 @@ expect after("skipped-column:2", "a,b,c,-/d,e,f,-") == "a,empty,b,c/d,empty,e,f"
 expect after("skipped-row:A", "a,b/c,d/e,f") == "empty,empty/a,b/c,d"
 expect after("rotated", "a") == "a"
 
+test "a series can be backward as a whole, in one copy, or with its blank" {
+  written = "s 1:1,s 1:2,blank/s 1:1,s 1:2,blank"
+  expect after("backward-series:s", written) == "s 1:2,s 1:1,blank/s 1:2,s 1:1,blank"
+  expect after("backward-run:B1", written) == "s 1:1,s 1:2,blank/s 1:2,s 1:1,blank"
+  expect after("backward-with-blank:s", written) == "blank,s 1:2,s 1:1/blank,s 1:2,s 1:1"
+}
+
 test "what a skip pushes off the plate is lost, unless it was empty" {
   planned = plan.from_grid(grid.from_csv("a,b,c\nd,e,-"))
   skip = catalog(planned).filter(slip => slip.name == "skipped-column:1")
