@@ -1,0 +1,98 @@
+// Cuts a plate down to what may decide between layouts: controls, repeats and dilution order.
+// The checks see nothing else, so they can't favor a result that the student hopes for.
+import ./layout { Layout }
+import ./plan { Plan }
+import ./plate { Well }
+import ./readings { Reading }
+import ./series
+
+pub type Role =
+  | empty
+  | blank
+  | low_control
+  | high_control
+  | grouped(first: Well)  // A repeat or a dilution, known only by the first well with its label.
+  | lone                  // Any other sample. Nothing is known about what it should read.
+
+// A plan without its names. Both fields are in terms of planned wells.
+pub data Design { roles: List<Role>, runs: List<List<Well>> }
+
+pub fn Design.of(planned: Plan) -> Design {
+  runs = series.all(planned).flat_map(found => found.runs)
+  in_a_run = Set.of(runs.flat_map(run => run))
+  wells: List<Well> = List.filled_by(planned.labels.size, well => well)
+  var roles = List.filled(wells.size, Role.lone)
+  for _, alike in wells.group_by(well => planned.labels[well].text()) {
+    first = alike[0]
+    role: Role = match planned.labels[first] {
+      :empty => :empty
+      :blank => :blank
+      :low_control => :low_control
+      :high_control => :high_control
+      :sample(_) | :dilution(_, _) if alike.size > 1 or in_a_run.has(first) => :grouped(first)
+      :sample(_) | :dilution(_, _) => :lone
+    }
+
+    for well in alike { roles[well] = role }
+  }
+
+  Design { roles, runs }
+}
+
+pub fn Design.role(self, layout: Layout, well: Well) -> Role {
+  if layout.source(well) is some(source) { @roles[source] } else { :empty }
+}
+
+// A reading that counts as evidence. It was read in `well`, whose contents were planned for
+// `origin`.
+pub data Witness { well: Well, origin: Well, role: Role, value: F64 }
+
+pub type Evidence { pub readonly witnesses: List<Witness>, pub readonly runs: List<List<Witness>> }
+
+// The evidence as it would be if the plate had this layout.
+pub fn gather(design: Design, layout: Layout, measured: [Reading]) -> Evidence {
+  arrange(design, witnesses(design, layout, measured))
+}
+
+fn witnesses(design: Design, layout: Layout, measured: [Reading]) -> List<Witness?> {
+  List.filled_by(measured.size, well => witness(design, layout, well, measured[well]))
+}
+
+fn witness(design: Design, layout: Layout, well: Well, reading: Reading) -> Witness? {
+  role = design.role(layout, well)
+  if role is :lone { return none }
+  Witness { well, origin: layout.origins[well], role, value: try reading.value }
+}
+
+fn arrange(design: Design, by_well: [Witness?]) -> Evidence {
+  present = by_well.filter_map(found => found)
+  by_origin = Map.of(present, found => (found.origin, found))
+  runs = design.runs.map(run => run.filter_map(origin => copy by_origin.get(origin)))
+  Evidence { witnesses: present, runs }
+}
+
+pub spec fn differ_only_in_lone_samples(
+  design: Design,
+  layout: Layout,
+  one: [Reading],
+  other: [Reading],
+) -> Bool {
+  one.size == other.size and every well in 0..one.size {
+    design.role(layout, well) is :lone or identical(one[well], other[well])
+  }
+}
+
+// However the lone samples turn out, a layout's evidence is the same.
+pub proof fn lone_samples_are_not_evidence(
+  design: Design,
+  layout: Layout,
+  hoped: [Reading],
+  feared: [Reading],
+) {
+  require differ_only_in_lone_samples(design, layout, hoped, feared)
+
+  claim if gather(design, layout, hoped) returns one
+      and gather(design, layout, feared) returns other {
+    identical(one, other)
+  }
+}

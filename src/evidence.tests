@@ -1,0 +1,20 @@
+import ./grid
+
+fn design(written: Str) -> Design { Design.of(plan.from_grid(grid.from_csv(written))) }
+
+test "a sample is evidence only if it's repeated or in a series" {
+  expect design("a,b,a,s 1:1,s 1:2,t 1:5,blank,-").roles
+    == [:grouped(0), :lone, :grouped(0), :grouped(3), :grouped(4), :lone, :blank, :empty]
+}
+
+test "a design keeps nothing of the samples' names" {
+  expect design("treated,treated,control,control,high,drug 1:1,drug 1:2")
+    == design("z,z,y,y,x,w 1:1,w 1:2")
+}
+
+test "lone samples and wells without a number are left out" {
+  measured = readings.from_grid(readings.split("OVER 2 1 7"))
+  found = gather(design("s 1:1,s 1:2,s 1:4,a"), Layout.after(4, []), measured)
+  expect found.witnesses.map(seen => seen.well) == [1, 2]
+  expect found.runs == [found.witnesses]
+}
