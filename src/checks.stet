@@ -1,0 +1,181 @@
+// Tests one layout's evidence. No check expects one sample to read higher than another.
+import ./evidence { Evidence, Role, Witness }
+import ./plate { Well }
+
+pub table Rule | title: Str {
+  agrees       | "Repeats agree"
+  blank_is_low | "Blanks read lowest"
+  empty_is_low | "Empty wells show nothing"
+  high_is_high | "High controls read high"
+  step_falls   | "Each dilution step falls"
+  run_falls    | "Each series falls overall"
+}
+
+// One comparison of `subject` with `reference`.
+pub data Check { rule: Rule, subject: Witness, reference: Witness, outcome: Outcome }
+
+// A fault in any one of the culprits, such as a bubble, could cause the failure by itself.
+pub type Outcome = passed | failed(culprits: List<Well>)
+
+pub fn Check.has_failed(self) -> Bool { @outcome is :failed(_) }
+
+// Two readings differ clearly if they're apart by more than `fraction` of the larger, plus `noise`.
+pub data Margin { fraction: F64, noise: F64 }
+
+fn Margin.is_above(self, high: Witness, low: Witness) -> Bool {
+  high.value - low.value > @fraction * max(high.value.abs(), low.value.abs()) + @noise
+}
+
+fn Margin.differ(self, one: Witness, other: Witness) -> Bool {
+  @is_above(one, other) or @is_above(other, one)
+}
+
+// The wells that share a label, from the lowest reading to the highest.
+type Group { role: Role, members: List<Witness> } where members.size >= 1
+
+fn Group.low_median(self) -> Witness { @members[(@members.size - 1) / 2] }
+fn Group.high_median(self) -> Witness { @members[@members.size / 2] }
+
+fn groups(found: Evidence) -> List<Group> {
+  found.witnesses.group_by(seen => seen.role).map((role, members) => {
+    Group { role, members: members.sorted_by(seen => seen.value) }
+  })
+}
+
+// How far apart the lowest and highest groups read.
+pub fn signal_range(found: Evidence) -> F64 {
+  levels = groups(found).map(group => group.low_median().value).sorted_by(level => level)
+  if levels.is_empty() { 0.0 } else { levels[levels.size - 1] - levels[0] }
+}
+
+pub fn run_all(found: Evidence, margin: Margin) -> List<Check> {
+  grouped = groups(found)
+  grouped.flat_map(group => agreement(group, margin))
+    + grouped.flat_map(group => control_level(group, grouped, margin))
+    + found.runs.flat_map(run => dilution_order(run, margin))
+}
+
+fn outcome(has_failed: Bool, culprits: [Witness]) -> Outcome {
+  if has_failed { :failed(culprits.map(seen => seen.well)) } else { :passed }
+}
+
+fn agreement(group: Group, margin: Margin) -> List<Check> {
+  if group.role is :empty or group.members.size == 1 { return [] }
+
+  // A pair is one comparison. Its subject is the same planned well in every layout.
+  if group.members.size == 2 {
+    pair = group.members.sorted_by(seen => seen.origin)
+    differs = margin.differ(pair[0], pair[1])
+    return [
+      Check {
+        rule: :agrees,
+        subject: pair[0],
+        reference: pair[1],
+        outcome: outcome(differs, pair),
+      },
+    ]
+  }
+
+  reference = group.low_median()
+  group.members.map(subject => {
+    differs = margin.differ(subject, reference)
+    Check { rule: :agrees, subject, reference, outcome: outcome(differs, [subject]) }
+  })
+}
+
+// Compares each well of a control with the plate's background.
+fn control_level(group: Group, grouped: [Group], margin: Margin) -> List<Check> {
+  (rule, found) = match group.role {
+    :blank => (Rule.blank_is_low, lowest(grouped, role => role is not :blank | :empty))
+    :empty =>
+      (Rule.empty_is_low, lowest(grouped, role => role is :blank) else lowest(grouped, _ => true))
+    :high_control => (
+      Rule.high_is_high,
+      lowest(grouped, role => role is :low_control)
+        else lowest(grouped, role => role is :blank)
+        else lowest(grouped, role => role is :empty),
+    )
+    :low_control | :grouped(_) | :lone => return []
+  }
+
+  background = found else return []
+
+  // Of an even group's two middle wells, take the one that favors the control.
+  reference = if rule is :high_is_high { background.low_median() } else { background.high_median() }
+  group.members.map(subject => {
+    is_wrong = margin.is_above(subject, reference) != (rule is :high_is_high)
+    culprits: List<Witness> = if background.members.size == 1 {
+      [subject, reference]
+    } else {
+      [subject]
+    }
+
+    Check { rule, subject, reference, outcome: outcome(is_wrong, culprits) }
+  })
+}
+
+fn lowest(grouped: [Group], is_wanted: fn(Role) -> Bool) -> Group? {
+  grouped.filter(group => is_wanted(group.role)).min_by(group => group.high_median().value)
+}
+
+fn dilution_order(run: [Witness], margin: Margin) -> List<Check> {
+  if run.size < 2 { return [] }
+  var made = List<Check>()
+  var two_lowest: List<Witness> = [run[0]]
+  for at in 1..run.size {
+    // Looking back past the previous step catches a rise that's gentle. The lowest step so far
+    // isn't used, or one well that was missed would fail all that follow it.
+    (subject, previous) = (run[at], run[at - 1])
+    second_lowest = two_lowest[two_lowest.size - 1]
+    reference = if second_lowest.value < previous.value and not margin.is_above(subject, previous) {
+      second_lowest
+    } else {
+      previous
+    }
+
+    made.push(
+      if 2 <= at < run.size - 1 and stalls(run[at - 2..at + 2], margin) {
+        Check {
+          rule: :step_falls,
+          subject,
+          reference: previous,
+          outcome: outcome(true, run[at - 2..at + 2]),
+        }
+      } else {
+        rises = margin.is_above(subject, reference)
+        Check {
+          rule: :step_falls,
+          subject,
+          reference,
+          outcome: outcome(rises, [subject, reference]),
+        }
+      }
+    )
+
+    two_lowest.push(subject)
+    two_lowest.sort_by(seen => seen.value)
+    two_lowest.truncate(2)
+  }
+
+  (first, last) = (run[0], run[run.size - 1])
+  is_flat = not margin.is_above(first, last)
+  made + [
+    Check {
+      rule: :run_falls,
+      subject: last,
+      reference: first,
+      outcome: outcome(is_flat, [first, last]),
+    },
+  ]
+}
+
+// Whether the middle step of three hardly falls, though the other two clearly do. A series may
+// level off at either end, where the reader saturates or the signal runs out, but not between.
+fn stalls(steps: [Witness], margin: Margin) -> Bool {
+  require steps.size == 4
+
+  smaller_fall = min(steps[0].value - steps[1].value, steps[2].value - steps[3].value)
+  margin.is_above(steps[0], steps[1])
+    and margin.is_above(steps[2], steps[3])
+    and steps[1].value - steps[2].value < smaller_fall / 10.0
+}
