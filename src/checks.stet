@@ -42,10 +42,17 @@ fn groups(found: Evidence) -> List<Group> {
   })
 }
 
-// How far apart the lowest and highest groups read.
-pub fn signal_range(found: Evidence) -> F64 {
+// How much scatter the student allows.
+pub data Tolerance { fraction: F64, noise: F64? = none }
+
+// Readings near zero can differ by a large fraction and still be alike. So unless the noise is
+// given, it's this share of the distance between the lowest and the highest group.
+const noise_share = 0.02
+
+pub fn Tolerance.margin(self, found: Evidence) -> Margin {
   levels = groups(found).map(group => group.low_median().value).sorted_by(level => level)
-  if levels.is_empty() { 0.0 } else { levels[levels.size - 1] - levels[0] }
+  range = if levels.is_empty() { 0.0 } else { levels[levels.size - 1] - levels[0] }
+  Margin { fraction: @fraction, noise: @noise else (noise_share * range) }
 }
 
 pub fn run_all(found: Evidence, margin: Margin) -> List<Check> {
@@ -76,8 +83,13 @@ fn agreement(group: Group, margin: Margin) -> List<Check> {
     ]
   }
 
-  reference = group.low_median()
+  // Each well is compared with the median, and the median with the well that's closest to it.
+  median = group.low_median()
+  others = group.members.filter(seen => seen.well != median.well)
+  closest =
+    others.min_by(seen => (seen.value - median.value).abs()) else panic("there are two others")
   group.members.map(subject => {
+    reference = if subject.well == median.well { closest } else { median }
     differs = margin.differ(subject, reference)
     Check { rule: :agrees, subject, reference, outcome: outcome(differs, [subject]) }
   })
@@ -102,7 +114,7 @@ fn control_level(group: Group, grouped: [Group], margin: Margin) -> List<Check> 
 
   // Of an even group's two middle wells, take the one that favors the control.
   reference = if rule is :high_is_high { background.low_median() } else { background.high_median() }
-  group.members.map(subject => {
+  group.members.filter(seen => seen.well != reference.well).map(subject => {
     is_wrong = margin.is_above(subject, reference) != (rule is :high_is_high)
     culprits: List<Witness> = if background.members.size == 1 {
       [subject, reference]

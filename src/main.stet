@@ -4,7 +4,9 @@
 import cli
 import io
 import system
+import ./checks { Tolerance }
 import ./corrections
+import ./evidence { Design }
 import ./grid { BadInput }
 import ./layout { Layout }
 import ./measurements
@@ -15,14 +17,24 @@ import ./slips
 
 // Labels a plate reader's results from your plan, and prints them as CSV.
 data Options {
-  plan: cli.File,      // a CSV grid of what you meant to put in each well
+  plan: cli.File,  // a CSV grid of what you meant to put in each well
   readings: cli.File,  // the reader's grid of numbers
   accept: List<Text>,  // relabel by this correction, such as rotated or reversed-row:C
+  tolerance: Percent = 20.0,  // how far apart two readings may be and still count as alike
+  noise: Amount?,  // a further allowance, in the reader's units (default: 2% of the signal's range)
+  all: Bool,  // list all the evidence, and not just a few examples
 }
 
 Options is cli.Cli {
-  plan as "PLAN", readings as "READINGS", accept as "--accept NAME"
+  plan as "PLAN",
+  readings as "READINGS",
+  accept as "--accept NAME",
+  tolerance as "--tolerance PERCENT",
+  noise as "--noise AMOUNT"
 }
+
+type Percent = F64 where 0.0 <= it < 100.0, "must be at least 0 and under 100"
+type Amount = F64 where it >= 0.0, "can't be negative"
 
 type Failure = refused(Text) | output_lost(Text)
 
@@ -64,8 +76,13 @@ fn run(options: Options) -> u8 {
   }
 
   layout = Layout.after(measured.size, accepted)
-  io.print_error(Report { planned, accepted, layout }.text().trim_end())
-  0
+  tolerance = Tolerance { fraction: options.tolerance / 100.0, noise: options.noise }
+  design = Design.of(planned)
+  found = evidence.gather(design, layout, measured)
+  made = checks.run_all(found, tolerance.margin(found))
+  writer = Report { planned, measured, shows_all: options.all }
+  io.print_error(writer.text(design, accepted, layout, made).trim_end())
+  if made.is_empty() or made.any(each => each.has_failed()) { 1 } else { 0 }
 }
 
 fn report_error(exit_code: u8, message: Str) -> u8 {

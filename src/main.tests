@@ -61,6 +61,20 @@ test "each reading gets its planned label" with scenarios {
   })
 }
 
+test "a failed check is reported with its readings, and exits with 1" with scenarios {
+  with_plate(as_planned.replace("0.62", "0.90"), () => {
+    outcome = run_command("plan readings")
+    expect outcome.exit_code == 1
+    expect outcome.stderr.contains(
+      "Repeats agree: 5 of 6\n  C2 (leaf) reads 0.60, far from C3 (leaf) at 0.90\n"
+    )
+    expect run_command("plan readings --tolerance 35").exit_code == 0
+    expect run_command("plan readings --noise 0.15").exit_code == 0
+    expect run_command("plan readings --tolerance 100").exit_code == 2
+    expect run_command("plan readings --noise -1").exit_code == 2
+  })
+}
+
 test "labels change only when the correction is accepted" with scenarios {
   with_plate(rotated, () => {
     expect run_command("plan readings").stdout.ends_with("C6,0.040,empty,,,empty\n")
@@ -83,7 +97,7 @@ test "samples that a correction pushes off the plate are named" with scenarios {
     outcome = run_command("plan readings --accept skipped-row:B")
     expect not outcome.stdout.contains("sample,root")
     expect outcome.stderr.contains(
-      "have no reading: C1 (high control), C2 (leaf), C3 (leaf), C4 (root),"
+      "have no reading: C1 (high control), C2 (leaf), C3 (leaf), C4\n    (root), C5 (stem)."
     )
   })
 }
