@@ -19,6 +19,10 @@ pub type Outcome = passed | failed(culprits: List<Well>)
 
 pub fn Check.has_failed(self) -> Bool { @outcome is :failed(_) }
 
+pub fn Check.could_be_caused_by(self, well: Well) -> Bool {
+  @outcome is :failed(culprits) and culprits.has(well)
+}
+
 // Two readings differ clearly if they're apart by more than `fraction` of the larger, plus `noise`.
 pub data Margin { fraction: F64, noise: F64 }
 
@@ -46,13 +50,13 @@ fn groups(found: Evidence) -> List<Group> {
 pub data Tolerance { fraction: F64, noise: F64? = none }
 
 // Readings near zero can differ by a large fraction and still be alike. So unless the noise is
-// given, it's this share of the distance between the lowest and the highest group.
+// given, it's this share of the strongest group's median.
 const noise_share = 0.02
 
 pub fn Tolerance.margin(self, found: Evidence) -> Margin {
-  levels = groups(found).map(group => group.low_median().value).sorted_by(level => level)
-  range = if levels.is_empty() { 0.0 } else { levels[levels.size - 1] - levels[0] }
-  Margin { fraction: @fraction, noise: @noise else (noise_share * range) }
+  var strongest = 0.0
+  for group in groups(found) { strongest = max(strongest, group.low_median().value.abs()) }
+  Margin { fraction: @fraction, noise: @noise else (noise_share * strongest) }
 }
 
 pub fn run_all(found: Evidence, margin: Margin) -> List<Check> {

@@ -17,11 +17,12 @@ import ./slips
 
 // Labels a plate reader's results from your plan, and prints them as CSV.
 data Options {
-  plan: cli.File,  // a CSV grid of what you meant to put in each well
-  readings: cli.File,  // the reader's grid of numbers
-  accept: List<Text>,  // relabel by this correction, such as rotated or reversed-row:C
+  plan: cli.File,             // a CSV grid of what you meant to put in each well
+  readings: cli.File,         // the reader's grid of numbers
+  accept: List<Text>,         // relabel by this correction, such as rotated or reversed-row:C
   tolerance: Percent = 20.0,  // how far apart two readings may be and still count as alike
-  noise: Amount?,  // a further allowance, in the reader's units (default: 2% of the signal's range)
+  // a further allowance, in the reader's units (default: 2% of the strongest signal)
+  noise: Amount?,
   all: Bool,  // list all the evidence, and not just a few examples
 }
 

@@ -1,0 +1,84 @@
+// Compares two layouts, by their evidence alone.
+import ./checks { Check, Margin, Rule, Tolerance }
+import ./evidence { Evidence, Role }
+import ./plate { Well }
+
+// A check that fails in the present layout and passes in the other.
+pub data Mend { before: Check, after: Check }
+
+pub data Comparison {
+  mended: List<Mend>,
+  broken: List<Check>,  // These fail only in the other layout.
+  unmended: Size,       // How many checks get new readings, and fail with those too.
+  failing: Size,        // How many fail in the other layout, in all.
+}
+
+pub fn compare(present: Evidence, other: Evidence, tolerance: Tolerance) -> Comparison {
+  (present_margin, other_margin) = (tolerance.margin(present), tolerance.margin(other))
+  before = failures(present, present_margin)
+  after = checks.run_all(other, other_margin)
+  failing = after.filter(made => made.has_failed())
+
+  // A layout gets no credit for a check that its own margin would have passed anyway, or for
+  // handing the same bad reading to another well with the same label.
+  still_wrong = Set.of(failures(present, other_margin).map(made => identity(made)))
+  symptoms_after = Set.of(failing.map(made => symptom(made)))
+  passing = Map.of(after.filter(made => not made.has_failed()), made => (identity(made), made))
+  mended = before
+    .filter(made => still_wrong.has(identity(made)) and not symptoms_after.has(symptom(made)))
+    .filter_map(made => Mend { before: made, after: try passing.get(identity(made)) })
+
+  symptoms_before = Set.of(before.map(made => symptom(made)))
+  failed_before = Set.of(before.map(made => identity(made)))
+  fresh = failing.filter(made => not symptoms_before.has(symptom(made)))
+  broken = fresh.filter(made => not failed_before.has(identity(made)))
+  Comparison { mended, broken, unmended: fresh.size - broken.size, failing: failing.size }
+}
+
+fn failures(found: Evidence, margin: Margin) -> List<Check> {
+  checks.run_all(found, margin).filter(made => made.has_failed())
+}
+
+// The same in every layout: which rule is asked of which planned well.
+fn identity(made: Check) -> (Rule, Well) { (made.rule, made.subject.origin) }
+
+// What the student sees: which rule is asked of which reading, under which label.
+fn symptom(made: Check) -> (Rule, Well, Role) { (made.rule, made.subject.well, made.subject.role) }
+
+pub fn Comparison.gain(self) -> Int { @mended.size - @broken.size }
+
+pub fn Comparison.shares_a_mend(self, other: Comparison) -> Bool {
+  own = Set.of(@mended.map(mend => identity(mend.before)))
+  other.mended.any(mend => own.has(identity(mend.before)))
+}
+
+// A well that could have caused every mended failure by itself, if there is one.
+pub fn Comparison.sole_culprit(self) -> Well? {
+  first = try @mended.first()
+  :failed(culprits) = first.before.outcome else return none
+  copy culprits.first_where(well => @mended.all(mend => mend.before.could_be_caused_by(well)))
+}
+
+pub type Support = unsupported | weak | strong
+
+// On a plate that's simply a mess, some slip will mend a few checks by luck. A real slip leaves
+// little wrong in the wells that it moves.
+const mends_per_objection = 3
+
+pub fn Comparison.support(self) -> Support {
+  // One bad well never makes a strong case.
+  claim every well: Well {
+    if every mend in @mended { mend.before.could_be_caused_by(well) } { result is not :strong }
+  }
+
+  // Nothing speaks for a layout that breaks as much as it mends.
+  claim if @broken.size >= @mended.size { result is :unsupported }
+
+  objections = @broken.size + @unmended
+  if @mended.size <= objections { return :unsupported }
+  if @mended.size < mends_per_objection * objections or @sole_culprit() is not none {
+    :weak
+  } else {
+    :strong
+  }
+}

@@ -1,0 +1,41 @@
+import ./corrections
+import ./grid
+import ./layout { Layout }
+import ./plan
+import ./readings
+import ./slips
+
+// Weighs a plate of one row against its rotation.
+fn rotation(labels: Str, values: Str) -> Comparison {
+  planned = plan.from_grid(grid.from_csv(labels))
+  measured = readings.from_grid(readings.split(values))
+  design = evidence.Design.of(planned)
+  turned = Layout.after(measured.size, corrections.named(slips.catalog(planned), ["rotated"]))
+  compare(
+    evidence.gather(design, Layout.after(measured.size, []), measured),
+    evidence.gather(design, turned, measured),
+    Tolerance { fraction: 0.2 },
+  )
+}
+
+const curve = "s 1:1,s 1:2,s 1:4,s 1:8,blank"
+
+test "several mended checks make a strong case" {
+  weighed = rotation(curve, "1 10 20 40 80")
+  expect (weighed.mended.size, weighed.broken.size, weighed.support()) == (5, 0, :strong)
+}
+
+test "a slip that didn't happen breaks checks" {
+  weighed = rotation(curve, "80 40 20 10 1")
+  expect (weighed.mended.size, weighed.broken.size, weighed.support()) == (0, 5, :unsupported)
+}
+
+test "a contaminated blank makes only a weak case" {
+  weighed = rotation("blank,a,blank,blank,a,b", "90 50 1 1 50 1")
+  expect (weighed.mended.size, weighed.support()) == (2, :weak)
+  expect weighed.sole_culprit() == 0
+}
+
+test "blanks that scatter around zero aren't mended by moving them onto samples" {
+  expect rotation("blank,blank,blank,a,b,c", "0.001 -0.002 0.003 1.0 1.1 1.05").mended.is_empty()
+}
