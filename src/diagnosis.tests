@@ -1,0 +1,107 @@
+// These tests load a simulated plate by hand, with none of the catalog's swaps, and read it.
+import random
+import ./grid
+
+const assay = """
+  std 1:1,std 1:1,a,a,a,b,b,b,u1,u2,high control,-
+  std 1:2,std 1:2,c,c,c,d,d,d,u3,u4,high control,-
+  std 1:4,std 1:4,e,e,e,f,f,f,u5,u6,low control,-
+  std 1:8,std 1:8,g,g,g,h,h,h,u7,u8,low control,-
+  std 1:16,std 1:16,i,i,i,j,j,j,u9,u10,blank,-
+  std 1:32,std 1:32,k,k,k,l,l,l,u11,u12,blank,-
+  std 1:64,std 1:64,m,m,m,n,n,n,u13,u14,-,-
+  blank,blank,o,o,o,p,p,p,u15,u16,-,-
+  """
+
+fn assay_plan() -> Plan { plan.from_grid(grid.from_csv(assay)) }
+
+// What each well would read if nothing slipped, with up to 5% of scatter.
+fn signals(seed: u64) -> List<List<F64>> {
+  var rng = random.new(seed), levels = Map<Text, F64>(), values = List<F64>()
+  for label in assay_plan().labels {
+    level = match label {
+      :empty | :blank => 0.0
+      :low_control => 0.1
+      :high_control => 1.8
+      :dilution(_, factor) => 2.0 / factor
+      :sample(name) => levels.get_or_insert(name, 0.2 + 1.5 * rng.float())
+    }
+
+    values.push((0.04 + level) * (0.95 + 0.1 * rng.float()))
+  }
+
+  values.chunks(12).map(row => copy row)
+}
+
+fn examine(rows: [List<F64>], names: [Text] = []) -> Diagnosis {
+  planned = assay_plan()
+  measured = rows.flat_map(row => row.map(value => Reading { text: "{value}", value }))
+  applied = corrections.accepted(slips.catalog(planned), names)
+  diagnose(planned, measured, applied, Tolerance { fraction: 0.2 })
+}
+
+fn Diagnosis.suspects(self) -> List<Text> {
+  @suspicions.filter(each => each.is_strong()).map(each => each.best.slip.name)
+}
+
+table Mishap      | correction: Str {
+  turned          | "rotated"
+  row_reversed    | "reversed-row:B"
+  column_skipped  | "skipped-column:5"
+  series_backward | "backward-series:std"
+}
+
+fn Mishap.happen(self, edit rows: List<List<F64>>) {
+  match self {
+    :turned => rows = rows.reversed().map(row => row.reversed())
+    :row_reversed => rows[1].reverse()
+    :column_skipped => for edit row in rows {
+      row.insert(4, 0.04)
+      row.truncate(12)
+    }
+    :series_backward => {
+      loaded = copy rows
+      for row in 0..7 {
+        for column in 0..2 { rows[row][column] = loaded[6 - row][column] }
+      }
+    }
+  }
+}
+
+test "a plate that was loaded as planned fits, whatever the samples read" (seed: u64) {
+  found = examine(signals(seed))
+  expect found.verdict() == :fits and found.suspicions.is_empty()
+}
+
+test "each slip is named, and accepting it mends every check" (seed: u64, mishap: Mishap) {
+  var rows = signals(seed)
+  mishap.happen(edit rows)
+  expect examine(rows).suspects() == [mishap.correction]
+  expect examine(rows, [mishap.correction]).verdict() == :fits
+}
+
+test "after a turn is accepted, a slip in loading is named as the plate is printed" (seed: u64) {
+  var rows = signals(seed)
+  mishap = each(Mishap.row_reversed, :column_skipped, :series_backward)
+  mishap.happen(edit rows)
+  Mishap.turned.happen(edit rows)
+  expect examine(rows, ["rotated"]).suspects() == [mishap.correction]
+}
+
+test "two reversed rows are two suspicions" {
+  var rows = signals(1)
+  rows[0].reverse()
+  rows[2].reverse()
+  expect examine(rows).suspects().sorted() == ["reversed-row:A", "reversed-row:C"]
+}
+
+test "one bad well is never a suspected slip" (seed: u64, well: u8, hundredths: i16) {
+  var rows = signals(seed)
+  rows[well / 12 % 8][well % 12] = F64(hundredths) / 100.0
+  expect examine(rows).suspects() == []
+}
+
+test "a slip among lone samples can't be ruled out" {
+  expect examine(signals(1)).not_ruled_out.has("swapped-columns:9-10")
+  expect not examine(signals(1)).not_ruled_out.has("rotated")
+}
