@@ -51,7 +51,7 @@ pub fn diagnose(
   names = applied.map(slip => slip.name)
   var candidates = Map<List<(Well, Text)>, Candidate>()
   for slip in reverse catalog {
-    other = Layout.after(measured.size, corrections.named(catalog, names + [slip.name]))
+    other = Layout.after(measured.size, corrections.named(catalog, [slip.name] + names[..]))
     changes = relabeled(planned, layout, other)
     if changes.is_empty() { continue }
     if edit candidates.get(changes) is some(same) {
@@ -84,6 +84,10 @@ fn relabeled(planned: Plan, present: Layout, other: Layout) -> List<(Well, Text)
 // One bad well can fail two checks, so a lead that small doesn't settle which slip it was.
 const indecisive_lead = 2
 
+fn is_rival(follower: Comparison, leader: Comparison) -> Bool {
+  leader.gain() - follower.gain() <= indecisive_lead or follower.failing <= leader.failing
+}
+
 // Slips that mend different checks are separate suspicions, since both may have happened.
 fn rank(fitting: [Candidate]) -> (List<Suspicion>, List<Text>) {
   var suspicions = List<Suspicion>(), others = List<Text>()
@@ -91,9 +95,7 @@ fn rank(fitting: [Candidate]) -> (List<Suspicion>, List<Text>) {
     weighed = candidate.comparison
     if edit suspicions.first_where(earlier => earlier.best.comparison.covers(weighed))
         is some(leader) {
-      if leader.best.comparison.gain() - weighed.gain() <= indecisive_lead {
-        leader.rivals.push(candidate)
-      }
+      if is_rival(weighed, leader.best.comparison) { leader.rivals.push(candidate) }
     } else if weighed.support() is :unsupported {
       others.push(candidate.slip.name)
     } else {

@@ -6,24 +6,26 @@ import io
 import system
 import ./checks { Tolerance }
 import ./corrections
-import ./evidence { Design }
+import ./diagnosis
 import ./grid { BadInput }
-import ./layout { Layout }
 import ./measurements
 import ./plan { Plan }
 import ./readings { Reading }
 import ./report { Report }
 import ./slips
 
-// Labels a plate reader's results from your plan, and prints them as CSV.
+// Labels a plate reader's results from your plan, and prints them as CSV. On standard error, it
+// reports whether your controls suggest a slip, such as a rotated plate.
+//
+// A cell of PLAN is blank, low control, high control, a sample's name, a dilution such as
+// "std 1:8", or - for an empty well. Wells with the same label are repeats.
 data Options {
   plan: cli.File,             // a CSV grid of what you meant to put in each well
   readings: cli.File,         // the reader's grid of numbers
   accept: List<Text>,         // relabel by this correction, such as rotated or reversed-row:C
   tolerance: Percent = 20.0,  // how far apart two readings may be and still count as alike
-  // a further allowance, in the reader's units (default: 2% of the strongest signal)
-  noise: Amount?,
-  all: Bool,  // list all the evidence, and not just a few examples
+  noise: Amount?,             // more to allow, in the reader's units (default: 2% of the signal)
+  all: Bool,                  // list all the evidence, and not just a few examples
 }
 
 Options is cli.Cli {
@@ -76,14 +78,10 @@ fn run(options: Options) -> u8 {
     fail Failure.output_lost("the table is incomplete: {e.text()}")
   }
 
-  layout = Layout.after(measured.size, accepted)
   tolerance = Tolerance { fraction: options.tolerance / 100.0, noise: options.noise }
-  design = Design.of(planned)
-  found = evidence.gather(design, layout, measured)
-  made = checks.run_all(found, tolerance.margin(found))
-  writer = Report { planned, measured, shows_all: options.all }
-  io.print_error(writer.text(design, accepted, layout, made).trim_end())
-  if made.is_empty() or made.any(each => each.has_failed()) { 1 } else { 0 }
+  found = diagnosis.diagnose(planned, measured, accepted, tolerance)
+  io.print_error(Report { planned, measured, found, shows_all: options.all }.text().trim_end())
+  if found.verdict() is :fits { 0 } else { 1 }
 }
 
 fn report_error(exit_code: u8, message: Str) -> u8 {

@@ -66,12 +66,61 @@ test "a failed check is reported with its readings, and exits with 1" with scena
     outcome = run_command("plan readings")
     expect outcome.exit_code == 1
     expect outcome.stderr.contains(
-      "Repeats agree: 5 of 6\n  C2 (leaf) reads 0.60, far from C3 (leaf) at 0.90\n"
+      "Repeats agree: 5 of 6\n    C2 (leaf) reads 0.60, far from C3 (leaf) at 0.90\n"
     )
     expect run_command("plan readings --tolerance 35").exit_code == 0
     expect run_command("plan readings --noise 0.15").exit_code == 0
     expect run_command("plan readings --tolerance 100").exit_code == 2
     expect run_command("plan readings --noise -1").exit_code == 2
+  })
+}
+
+test "a suspected slip comes with its evidence, and the way to accept it" with scenarios {
+  with_plate(rotated, () => {
+    outcome = run_command("plan readings")
+    expect outcome.exit_code == 1
+    expect outcome.stderr.contains("Suspected slip rotated: the plate was turned by 180 degrees.")
+    expect outcome.stderr.contains("now: C1 (high control) reads 0.038, not clearly above A1")
+    expect outcome.stderr.contains("corrected: A6 (high control) reads 2.000, well above C6")
+    expect outcome.stderr.ends_with(
+      "add --accept rotated\n\nSuspected: rotated. The table's labels are as planned.\n"
+    )
+    expect run_command("plan readings --accept rotated").exit_code == 0
+    expect outcome.stderr.contains("more (--all")
+    expect not run_command("plan readings --all").stderr.contains("more (--all")
+  })
+}
+
+test "a correction is applied even against the evidence, with a warning" with scenarios {
+  with_plate(as_planned, () => {
+    outcome = run_command("plan readings --accept rotated")
+    expect outcome.exit_code == 1 and outcome.stdout.contains("A1,0.040,empty,,,blank\n")
+    expect outcome.stderr.contains("The evidence is against it.")
+  })
+}
+
+test "slips that the controls can't tell apart are all named" with scenarios {
+  with_plate("5 1 2 4 8\n6 1 2 4 8", () => {
+    write_file("plan", "s 1:1,s 1:2,s 1:4,s 1:8,a\ns 1:1,s 1:2,s 1:4,s 1:8,b")
+    expect run_command("plan readings").stderr.contains("Suspected: rotated or mirrored-left-right")
+  })
+}
+
+test "a result that looks backward is no evidence of a slip" with scenarios {
+  with_plate("0.04 0.3 0.3 1.5 1.5 0.04", () => {
+    write_file("plan", "blank,control,control,treated,treated,blank")
+    hoped = run_command("plan readings")
+    write_file("readings", "0.04 1.5 1.5 0.3 0.3 0.04")
+    expect run_command("plan readings").stderr == hoped.stderr
+    expect hoped.exit_code == 0 and hoped.stderr.contains("can't rule out: rotated")
+  })
+}
+
+test "a plan with nothing to check isn't said to fit" with scenarios {
+  with_plate("1 5 3", () => {
+    write_file("plan", "a,b,c")
+    outcome = run_command("plan readings")
+    expect outcome.exit_code == 1 and outcome.stderr.contains("Nothing could be checked")
   })
 }
 

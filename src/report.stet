@@ -1,26 +1,32 @@
 // Puts what was found into words.
 import printf
+import shlex
 import unicode/wrapping
 import ./checks { Check, Rule }
-import ./evidence { Design, Witness }
+import ./diagnosis { Candidate, Diagnosis, Suspicion }
+import ./evidence { Witness }
 import ./layout { Layout }
 import ./plan { Plan }
 import ./readings { Reading }
-import ./slips { Slip }
+import ./weighing { Comparison }
 
 const line_width = 100.0
 const examples_per_rule = 2
+const blind_spots_shown = 12
 
-pub data Report { planned: read Plan, measured: [Reading], shows_all: Bool }
+pub data Report { planned: read Plan, measured: [Reading], found: read Diagnosis, shows_all: Bool }
 
-pub fn Report.text(self, design: Design, accepted: [Slip], layout: Layout, made: [Check]) -> Text {
-  sections = [@overview(design), @corrections(accepted, layout), @checks(layout, made)]
+// The verdict comes last, where it stays on the screen.
+pub fn Report.text(self) -> Text {
+  var sections: List<Text> = [@overview(), @corrections(), @checks()]
+  sections += @found.suspicions.map(suspicion => @suspicion(suspicion))
+  sections += [@blind_spots(), paragraph(@verdict())]
   sections.filter(section => not section.is_empty()).join("\n")
 }
 
 // Shows how the plan was understood, so that a misspelled blank or repeat gets noticed.
-fn Report.overview(self, design: Design) -> Text {
-  roles = design.roles
+fn Report.overview(self) -> Text {
+  roles = @found.design.roles
   counts: List<(Int, Text)> = [
     (roles.count(role => role is :blank), "blank"),
     (roles.count(role => role is :low_control | :high_control), "control"),
@@ -38,10 +44,16 @@ fn Report.overview(self, design: Design) -> Text {
   text
 }
 
-fn Report.corrections(self, accepted: [Slip], layout: Layout) -> Text {
+fn Report.corrections(self) -> Text {
   var text = ""
-  for slip in accepted { text += paragraph("Accepted {slip.name}: {slip.story}.") }
-  text + @losses(layout)
+  for accepted in @found.accepted {
+    weighed = accepted.comparison
+    text += paragraph("Accepted {accepted.slip.name}: {accepted.slip.story}.")
+    warning = if weighed.gain() < 0 { " The evidence is against it." } else { "" }
+    text += paragraph("It {tally(weighed)}.{warning}", 2)
+  }
+
+  text + @losses(@found.layout)
 }
 
 fn Report.losses(self, layout: Layout) -> Text {
@@ -53,25 +65,104 @@ fn Report.losses(self, layout: Layout) -> Text {
   paragraph("These run off the plate, and have no reading: {lost.join(", ")}.", 2)
 }
 
-fn Report.checks(self, layout: Layout, made: [Check]) -> Text {
-  var text = ""
+fn Report.checks(self) -> Text {
+  if @found.checks.is_empty() { return "" }
+  basis = if @found.accepted.is_empty() { "planned" } else { "corrected" }
+  var text = paragraph("Checks that pass, as {basis}:")
   for rule in Rule.all {
-    total = made.count(each => each.rule == rule)
-    if total == 0 { continue }
-    failed = made.filter(each => each.rule == rule and each.has_failed())
-    text += paragraph("{rule.title}: {total - failed.size} of {total}")
-    text += @examples(failed, 2, each => paragraph(@describe(layout, each), 2))
+    made = @found.checks.filter(each => each.rule == rule)
+    if made.is_empty() { continue }
+    failed = made.filter(each => each.has_failed())
+    text += paragraph("{rule.title}: {made.size - failed.size} of {made.size}", 2)
+    text += @examples(failed, each => paragraph(@describe(@found.layout, each), 4))
   }
 
   text
 }
 
-fn Report.examples<T>(self, items: [T], indent: Size, lines: fn(T) -> Text) -> Text {
+fn Report.suspicion(self, suspicion: Suspicion) -> Text {
+  best = suspicion.best
+  heading = if suspicion.is_strong() { "Suspected slip" } else { "Weak evidence for" }
+  var text = paragraph("{heading} {best.slip.name}: {best.slip.story}.")
+  text += paragraph("It {tally(best.comparison)}.", 2) + @evidence(best) + @losses(best.layout)
+  if best.comparison.sole_culprit() is some(well) {
+    text += paragraph("One bad well, {@planned.shape.well_name(well)}, would explain as much.", 2)
+  }
+
+  if not best.aliases.is_empty() {
+    text += paragraph("It gives the same labels as {best.aliases.join(", ")}.", 2)
+  }
+
+  if not suspicion.rivals.is_empty() {
+    text += paragraph("These give other labels and fit about as well, so check your notes:", 2)
+  }
+
+  for rival in suspicion.rivals {
+    text += paragraph("{rival.slip.name} {tally(rival.comparison)}", 4)
+  }
+
+  text + paragraph("If that's what happened, add --accept {shlex.quote(best.slip.name)}", 2)
+}
+
+fn Report.evidence(self, candidate: Candidate) -> Text {
+  var text = ""
+  for rule in Rule.all {
+    mended = candidate.comparison.mended.filter(mend => mend.before.rule == rule)
+    broken = candidate.comparison.broken.filter(made => made.rule == rule)
+    if mended.is_empty() and broken.is_empty() { continue }
+    text += paragraph("{rule.title}:", 2)
+    text += @examples(mended, mend => {
+      paragraph("now: {@describe(@found.layout, mend.before)}", 4)
+        + paragraph("corrected: {@describe(candidate.layout, mend.after)}", 6)
+    })
+
+    text += @examples(broken, made => paragraph("breaks: {@describe(candidate.layout, made)}", 4))
+  }
+
+  text
+}
+
+fn tally(weighed: Comparison) -> Text {
+  mended = weighed.mended.size.with_noun("check", "checks")
+  "mends {mended}, breaks {weighed.broken.size} and leaves {weighed.failing} failing"
+}
+
+// Once a slip is suspected, it's no news that others fit as badly as the plan does.
+fn Report.blind_spots(self) -> Text {
+  names = @found.not_ruled_out
+  if names.is_empty() or @found.verdict() is :slip_suspected | :unchecked { return "" }
+  shown = if @shows_all { names[..] } else { names.first_items(blind_spots_shown) }
+  rest = if shown.size < names.size { " {and_more(names.size - shown.size)}" } else { "" }
+  paragraph("Your controls can't rule out: {shown.join(", ")}{rest}.")
+}
+
+fn Report.verdict(self) -> Text {
+  finding: Text = match @found.verdict() {
+    :fits => "Every check passes."
+    :unchecked => "Nothing could be checked, for lack of controls, repeats or series with readings."
+    :unexplained => "Some checks fail, and no slip that was tested clearly explains them."
+    :slip_suspected => "Suspected: {@suspects().join("; ")}."
+  }
+
+  names = @found.accepted.map(accepted => accepted.slip.name)
+  labels: Text = if names.is_empty() { "as planned" } else { "corrected for {names.join(", ")}" }
+  "{finding} The table's labels are {labels}."
+}
+
+fn Report.suspects(self) -> List<Text> {
+  @found.suspicions.filter(suspicion => suspicion.is_strong()).map(suspicion => {
+    ([suspicion.best.slip.name] + suspicion.rivals.map(rival => rival.slip.name)).join(" or ")
+  })
+}
+
+fn Report.examples<T>(self, items: [T], lines: fn(T) -> Text) -> Text {
   shown = if @shows_all { items } else { items.first_items(examples_per_rule) }
   text = shown.map(item => lines(item)).join("")
   if shown.size == items.size { return text }
-  text + paragraph("and {items.size - shown.size} more (--all lists them)", indent)
+  text + paragraph(and_more(items.size - shown.size), 4)
 }
+
+fn and_more(count: Int) -> Text { "and {count} more (--all lists them)" }
 
 table relation(rule: Rule, has_failed: Bool) -> Str {
   :agrees                                       | true  => "far from"
