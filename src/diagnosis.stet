@@ -16,11 +16,11 @@ pub data Candidate {
   aliases: List<Text> = [],  // Other slips that would give every well the same label.
 }
 
-// `rivals` mend much the same checks as `best`, and do about as well.
-pub data Suspicion { best: Candidate, rivals: List<Candidate> }
+// `rivals` do about as well as `best`, and add little to it.
+pub data Suspicion { best: Candidate, is_strong: Bool, rivals: List<Candidate> = [] }
 
-// An accepted correction, weighed against the layout `without` it.
-pub data Accepted { slip: Slip, without: Layout, comparison: Comparison }
+// An accepted correction, weighed against the layout without it.
+pub data Accepted { slip: Slip, comparison: Comparison }
 
 pub data Diagnosis {
   design: Design,
@@ -31,6 +31,29 @@ pub data Diagnosis {
   not_ruled_out: List<Text>,  // The other slips that fit as well as `layout` does.
 }
 
+// What every layout is weighed with.
+type Bench {
+  planned: read Plan,
+  measured: [Reading],
+  design: Design,
+  catalog: List<Slip>,
+  tolerance: Tolerance,
+}
+
+fn Bench.layout(self, names: [Text]) -> Layout {
+  Layout.after(@measured.size, corrections.named(@catalog, names))
+}
+
+fn Bench.layout_with(self, names: [Text], slip: Slip) -> Layout { @layout(names + [slip.name]) }
+
+fn Bench.compare(self, present: Layout, other: Layout) -> Comparison {
+  weighing.compare(
+    evidence.gather(@design, present, @measured),
+    evidence.gather(@design, other, @measured),
+    @tolerance,
+  )
+}
+
 pub fn diagnose(
   planned: Plan,
   measured: [Reading],
@@ -38,35 +61,40 @@ pub fn diagnose(
   tolerance: Tolerance,
 ) -> Diagnosis {
   design = Design.of(planned)
-  layout = Layout.after(measured.size, applied)
-  present = evidence.gather(design, layout, measured)
+  bench = Bench { planned, measured, design, catalog: slips.catalog(planned), tolerance }
+  names = applied.map(slip => slip.name)
+  layout = bench.layout(names)
   accepted = applied.map(slip => {
-    without = Layout.after(measured.size, applied.filter(other => other.name != slip.name))
-    comparison = weighing.compare(evidence.gather(design, without, measured), present, tolerance)
-    Accepted { slip, without, comparison }
+    without = bench.layout(names.filter(name => name != slip.name))
+    Accepted { slip, comparison: bench.compare(without, layout) }
   })
 
-  // The catalog ends with the broadest slips, which are the likeliest, so they go first here.
-  catalog = slips.catalog(planned)
-  names = applied.map(slip => slip.name)
+  present = evidence.gather(design, layout, measured)
+  made = checks.run_all(present, tolerance.margin(present))
+  (suspicions, not_ruled_out) = bench.rank(names, bench.fitting_candidates(names))
+  Diagnosis { design, accepted, layout, checks: made, suspicions, not_ruled_out }
+}
+
+// The slips that would change a label and do no worse than the accepted ones alone, best first.
+fn Bench.fitting_candidates(self, accepted: [Text]) -> List<Candidate> {
+  present = @layout(accepted)
   var candidates = Map<List<(Well, Text)>, Candidate>()
-  for slip in reverse catalog {
-    other = Layout.after(measured.size, corrections.named(catalog, [slip.name] + names[..]))
-    changes = relabeled(planned, layout, other)
+
+  // The catalog ends with the broadest slips, which are the likeliest, so they go first here.
+  for slip in reverse @catalog {
+    layout = @layout_with(accepted, slip)
+    changes = relabeled(@planned, present, layout)
     if changes.is_empty() { continue }
     if edit candidates.get(changes) is some(same) {
       same.aliases.push(slip.name)
       continue
     }
 
-    comparison = weighing.compare(present, evidence.gather(design, other, measured), tolerance)
-    candidates[changes] = Candidate { slip, layout: other, comparison }
+    comparison = @compare(present, layout)
+    if comparison.gain() >= 0 { candidates[changes] = Candidate { slip, layout, comparison } }
   }
 
-  fitting = candidates.values().filter(candidate => candidate.comparison.gain() >= 0)
-  (suspicions, not_ruled_out) = rank(fitting)
-  made = checks.run_all(present, tolerance.margin(present))
-  Diagnosis { design, accepted, layout, checks: made, suspicions, not_ruled_out }
+  candidates.values().sorted_by(each => (-each.comparison.gain(), each.comparison.failing))
 }
 
 // The wells whose labels differ in `other`, with their new labels.
@@ -85,22 +113,38 @@ fn relabeled(planned: Plan, present: Layout, other: Layout) -> List<(Well, Text)
 const indecisive_lead = 2
 
 fn is_rival(follower: Comparison, leader: Comparison) -> Bool {
-  leader.gain() - follower.gain() <= indecisive_lead or follower.failing <= leader.failing
+  lead = leader.gain() - follower.gain()
+  follower.failing <= leader.failing or (lead <= indecisive_lead and lead < follower.gain())
 }
 
-// Slips that mend different checks are separate suspicions, since both may have happened.
-fn rank(fitting: [Candidate]) -> (List<Suspicion>, List<Text>) {
+fn Bench.rank(self, accepted: [Text], candidates: [Candidate]) -> (List<Suspicion>, List<Text>) {
   var suspicions = List<Suspicion>(), others = List<Text>()
-  for candidate in fitting.sorted_by(each => (-each.comparison.gain(), each.comparison.failing)) {
-    weighed = candidate.comparison
-    if edit suspicions.first_where(earlier => earlier.best.comparison.covers(weighed))
-        is some(leader) {
-      if is_rival(weighed, leader.best.comparison) { leader.rivals.push(candidate) }
-    } else if weighed.support() is :unsupported {
-      others.push(candidate.slip.name)
+  var assumed = copy accepted  // With the strong suspicions so far.
+  for candidate in candidates {
+    // A further slip has to mend something that the better ones leave wrong.
+    further = @compare(@layout(assumed), @layout_with(assumed, candidate.slip)).support()
+    alone = candidate.comparison.support()
+    if further is :strong and alone is :strong {
+      suspicions.push(Suspicion { best: candidate, is_strong: true })
+      assumed.push(candidate.slip.name)
+    } else if edit suspicions.first_where(
+      earlier => is_rival(candidate.comparison, earlier.best.comparison)
+    ) is some(leader) {
+      leader.rivals.push(candidate)
+    } else if further is not :unsupported
+        and alone is not :unsupported
+        and suspicions.all(earlier => earlier.is_strong) {
+      suspicions.push(Suspicion { best: candidate, is_strong: false })
     } else {
-      suspicions.push(Suspicion { best: candidate, rivals: [] })
+      others.push(candidate.slip.name)
     }
+  }
+
+  // With the wrong plan for a plate, a few slips will look good by luck, and leave most of it
+  // wrong.
+  together = @compare(@layout(accepted), @layout(assumed))
+  if together.failing > together.mended.size {
+    for edit suspicion in suspicions { suspicion.is_strong = false }
   }
 
   (suspicions, others)
@@ -113,7 +157,5 @@ pub fn Diagnosis.verdict(self) -> Verdict {
 
   if @checks.is_empty() { return :unchecked }
   if not @checks.any(made => made.has_failed()) { return :fits }
-  if @suspicions.any(each => each.is_strong()) { :slip_suspected } else { :unexplained }
+  if @suspicions.any(each => each.is_strong) { :slip_suspected } else { :unexplained }
 }
-
-pub fn Suspicion.is_strong(self) -> Bool { @best.comparison.support() is :strong }

@@ -41,7 +41,7 @@ fn examine(rows: [List<F64>], names: [Text] = []) -> Diagnosis {
 }
 
 fn Diagnosis.suspects(self) -> List<Text> {
-  @suspicions.filter(each => each.is_strong()).map(each => each.best.slip.name)
+  @suspicions.filter(each => each.is_strong).map(each => each.best.slip.name)
 }
 
 table Mishap      | correction: Str {
@@ -99,6 +99,12 @@ test "one bad well is never a suspected slip" (seed: u64, well: u8, hundredths: 
   var rows = signals(seed)
   rows[well / 12 % 8][well % 12] = F64(hundredths) / 100.0
   expect examine(rows).suspects() == []
+}
+
+test "a shuffled plate isn't blamed on a slip" (seed: u64) {
+  var values = signals(seed).flat_map(row => row), rng = random.new(seed)
+  rng.shuffle(edit values)
+  expect examine(values.chunks(12).map(row => copy row)).verdict() == :unexplained
 }
 
 test "a slip among lone samples can't be ruled out" {

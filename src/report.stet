@@ -82,7 +82,7 @@ fn Report.checks(self) -> Text {
 
 fn Report.suspicion(self, suspicion: Suspicion) -> Text {
   best = suspicion.best
-  heading = if suspicion.is_strong() { "Suspected slip" } else { "Weak evidence for" }
+  heading = if suspicion.is_strong { "Suspected slip" } else { "Weak evidence for" }
   var text = paragraph("{heading} {best.slip.name}: {best.slip.story}.")
   text += paragraph("It {tally(best.comparison)}.", 2) + @evidence(best) + @losses(best.layout)
   if best.comparison.sole_culprit() is some(well) {
@@ -150,7 +150,7 @@ fn Report.verdict(self) -> Text {
 }
 
 fn Report.suspects(self) -> List<Text> {
-  @found.suspicions.filter(suspicion => suspicion.is_strong()).map(suspicion => {
+  @found.suspicions.filter(suspicion => suspicion.is_strong).map(suspicion => {
     ([suspicion.best.slip.name] + suspicion.rivals.map(rival => rival.slip.name)).join(" or ")
   })
 }

@@ -47,12 +47,6 @@ fn symptom(made: Check) -> (Rule, Well, Role) { (made.rule, made.subject.well, m
 
 pub fn Comparison.gain(self) -> Int { @mended.size - @broken.size }
 
-// Whether this mends at least half of what `other` does. Two real slips may share a few checks.
-pub fn Comparison.covers(self, other: Comparison) -> Bool {
-  own = Set.of(@mended.map(mend => identity(mend.before)))
-  2 * other.mended.count(mend => own.has(identity(mend.before))) >= other.mended.size
-}
-
 // A well that could have caused every mended failure by itself, if there is one.
 pub fn Comparison.sole_culprit(self) -> Well? {
   first = try @mended.first()
