@@ -106,6 +106,15 @@ test "slips that the controls can't tell apart are all named" with scenarios {
   })
 }
 
+test "a skipped column is found even though it pushed the blanks off the plate" with scenarios {
+  with_plate("8 0.1 4 2 9\n8 0.1 4 2 9\n8 0.1 4 2 9", () => {
+    write_file("plan", "s 1:1,s 1:2,s 1:4,high control,blank\n".repeat(3))
+    told = run_command("plan readings").stderr
+    expect told.contains("Suspected: skipped-column:2. ")
+    expect told.contains("no reading: A5 (blank), B5 (blank), C5 (blank).")
+  })
+}
+
 test "a result that looks backward is no evidence of a slip" with scenarios {
   with_plate("0.04 0.3 0.3 1.5 1.5 0.04", () => {
     write_file("plan", "blank,control,control,treated,treated,blank")

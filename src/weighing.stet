@@ -23,16 +23,32 @@ pub fn compare(present: Evidence, other: Evidence, tolerance: Tolerance) -> Comp
   // handing the same bad reading to another well with the same label.
   still_wrong = Set.of(failures(present, other_margin).map(made => identity(made)))
   symptoms_after = Set.of(failing.map(made => symptom(made)))
-  passing = Map.of(after.filter(made => not made.has_failed()), made => (identity(made), made))
-  mended = before
-    .filter(made => still_wrong.has(identity(made)) and not symptoms_after.has(symptom(made)))
-    .filter_map(made => Mend { before: made, after: try passing.get(identity(made)) })
+  suspect =
+    before.filter(made => still_wrong.has(identity(made)) and not symptoms_after.has(symptom(made)))
+  mended = mends(suspect, after)
 
   symptoms_before = Set.of(before.map(made => symptom(made)))
   failed_before = Set.of(before.map(made => identity(made)))
   fresh = failing.filter(made => not symptoms_before.has(symptom(made)))
   broken = fresh.filter(made => not failed_before.has(identity(made)))
   Comparison { mended, broken, unmended: fresh.size - broken.size, failing: failing.size }
+}
+
+// Pairs each failure with its check in the other layout, if that passes. A control that a skip
+// pushes off the plate has no check there, so its reading has to pass under its new label.
+fn mends(failed: [Check], after: [Check]) -> List<Mend> {
+  by_identity = Map.of(after, made => (identity(made), made))
+  by_well = after.group_by(made => made.subject.well)
+  failed.filter_map(before => {
+    counterparts: List<Check> = if by_identity.get(identity(before)) is some(same) {
+      [same]
+    } else {
+      try by_well.get(before.subject.well)
+    }
+
+    if counterparts.any(made => made.has_failed()) { return none }
+    Mend { before, after: counterparts[0] }
+  })
 }
 
 fn failures(found: Evidence, margin: Margin) -> List<Check> {
