@@ -1,0 +1,29 @@
+#!/bin/sh
+# Runs the largest standard plate, of 1,536 wells, through the built program, $PROGRAM.
+set -eu
+
+# Each row has six short series in pairs of rows, a blank and five lone samples.
+awk 'BEGIN {
+  for (row = 0; row < 32; row++) for (column = 0; column < 48; column++) {
+    factor = 2 ^ (column % 7)
+    if (column < 42) { label = "s" int(row / 2) "_" int(column / 7) " 1:" factor; value = 2 / factor }
+    else if (column == 42) { label = "blank"; value = 0 }
+    else { label = "u" row "_" column; value = 1 }
+    printf "%s%s", label, (column == 47 ? "\n" : ",") > "plan"
+    values[row * 48 + column] = value + 0.04
+  }
+  for (well = 1535; well >= 0; well--) printf "%.4f%s", values[well], (well % 48 ? " " : "\n") > "readings"
+}'
+
+code=0
+"$PROGRAM" plan readings > table 2> report || code=$?
+test "$code" = 1
+grep -q '^Suspected: rotated or mirrored-left-right\.' report
+
+"$PROGRAM" plan readings --accept rotated > table 2> report
+grep -qx 'AF48,2.0400,series,s0_0,1,u31_47' table
+
+# Every well is there once, with its own reading.
+test "$(tail -n +2 table | cut -d, -f1 | sort -u | wc -l)" -eq 1536
+tr ' ' '\n' < readings > expected
+tail -n +2 table | cut -d, -f2 | diff expected -
