@@ -50,13 +50,14 @@ fn groups(found: Evidence) -> List<Group> {
 pub data Tolerance { fraction: F64, noise: F64? = none }
 
 // Readings near zero can differ by a large fraction and still be alike. So unless the noise is
-// given, it's this share of the strongest group's median.
+// given, it's this share of the second largest reading. The largest may be one wild well, which
+// would then make every other well look alike.
 const noise_share = 0.02
 
 pub fn Tolerance.margin(self, found: Evidence) -> Margin {
-  var strongest = 0.0
-  for group in groups(found) { strongest = max(strongest, group.low_median().value.abs()) }
-  Margin { fraction: @fraction, noise: @noise else (noise_share * strongest) }
+  sizes = found.witnesses.map(seen => seen.value.abs()).sorted_by(size => -size)
+  signal = if sizes.size >= 2 { sizes[1] } else { 0.0 }  // With fewer, nothing is compared.
+  Margin { fraction: @fraction, noise: @noise else (noise_share * signal) }
 }
 
 pub fn run_all(found: Evidence, margin: Margin) -> List<Check> {

@@ -101,6 +101,14 @@ test "one bad well is never a suspected slip" (seed: u64, well: u8, hundredths: 
   expect examine(rows).suspects() == []
 }
 
+test "one wild well doesn't make the other controls fail" {
+  var rows = signals(0)
+  rows[1][10] = -67.07
+  found = examine(rows)
+  expect found.suspects() == []
+  expect found.checks.all(made => not made.has_failed() or made.could_be_caused_by(22))
+}
+
 test "a shuffled plate isn't blamed on a slip" (seed: u64) {
   var values = signals(seed).flat_map(row => row), rng = random.new(seed)
   rng.shuffle(edit values)

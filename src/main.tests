@@ -1,5 +1,6 @@
 // These tests run the real main on a simulated machine.
-import server/scenarios { CommandResult, run_command, start_command, write_file }
+import csv
+import server/scenarios { CommandResult, read_file, run_command, start_command, write_file }
 
 const small_plan = """
   blank,std 1:1,std 1:2,std 1:4,std 1:8,-
@@ -165,6 +166,87 @@ test "a correction that this plate can't have is refused" with scenarios {
   with_plate(as_planned, () => {
     expect run_command("plan readings --accept {name}")
       == refusal("this plan has no correction called \"{name}\"")
+  })
+}
+
+// What a well of a generated plate holds, and what it reads if nothing goes wrong.
+table Content | label: Str     | alias: Str     | reading: Str {
+  nothing     | "empty"        | "empty"        | "0.040"
+  blank       | "blank"        | "blank"        | "0.05"
+  low         | "low control"  | "low control"  | "0.10"
+  high        | "high control" | "high control" | "+2.0"
+  treated     | "treated"      | "control"      | "1.2"
+  control     | "control"      | "treated"      | "7e-1"
+  neat        | "s 1:1"        | "s 1:1"        | "1.6"
+  half        | "s 1:2"        | "s 1:2"        | "0.8"
+  quarter     | "s 1:4"        | "s 1:4"        | "0.4"
+  eighth      | "s 1:8"        | "s 1:8"        | "0.2"
+  bright      | "bright"       | "dim"          | "OVRFLW"
+}
+
+type Width = Int where 2 <= it <= 4
+
+fn write_grid(name: Str, cells: [Str], width: Width) {
+  write_file(name, cells.chunks(width).map(row => row.join(",")).join("\n"))
+}
+
+test "any corrections keep every well and its value, and copy no label" (
+  contents: [Content; 12],
+  width: Width,
+  picks: List<u8>,
+) with scenarios {
+  with_plate("", () => {
+    labels = contents.map(content => content.label)
+    write_grid("plan", labels, width)
+    write_grid("readings", contents.reversed().map(content => content.reading), width)
+    catalog =
+      slips.catalog(plan.from_grid(grid.from_csv(read_file("plan") else panic("just written"))))
+    accepts = picks.first_items(3).map(pick => " --accept {catalog[Int(pick) % catalog.size].name}")
+    outcome = run_command("plan readings{accepts.join("")}")
+    rows = csv.rows(outcome.stdout, ',')
+    expect rows.size == 13
+    var given = List<Text>()
+    for at, row in rows[1..] {
+      expect row[0] == "{Char("ABCDEF"[at / width])}{at % width + 1}"
+      expect row[1] == contents[11 - at].reading and row[5] == labels[at]
+      given.push(if row[3] == "" { row[2] } else if row[4] == "" { row[3] } else { "s 1:{row[4]}" })
+      if accepts.is_empty() { expect given[at] == labels[at] }
+    }
+
+    for label in labels.filter(each => each != "empty") {
+      missing = labels.count(each => each == label) - given.count(each => each == label)
+      expect missing == 0 or (missing > 0 and outcome.stderr.contains("run off the plate"))
+    }
+  })
+}
+
+test "exchanging the samples' names doesn't change the verdict" (
+  contents: [Content; 12],
+  loaded: [Content; 12],
+  width: Width,
+) with scenarios {
+  with_plate("", () => {
+    write_grid("readings", loaded.map(content => content.reading), width)
+    write_grid("plan", contents.map(content => content.label), width)
+    write_grid("renamed", contents.map(content => content.alias), width)
+    (one, other) = (run_command("plan readings"), run_command("renamed readings"))
+    expect one.stderr.split_text("\n\n").last() == other.stderr.split_text("\n\n").last()
+  })
+}
+
+test "on any plan, one bad well isn't a suspected slip" (
+  contents: [Content; 12],
+  width: Width,
+  well: u8,
+  hundredths: i16,
+) with scenarios {
+  with_plate("", () => {
+    bad = "{F64(hundredths) / 100.0}"
+    var values = contents.map(content => content.reading)
+    values[well % 12] = bad
+    write_grid("plan", contents.map(content => content.label), width)
+    write_grid("readings", values, width)
+    expect not run_command("plan readings").stderr.contains("Suspected")
   })
 }
 

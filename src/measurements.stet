@@ -25,6 +25,13 @@ pub fn pair(planned: Plan, measured: [Reading], accepted: [Slip]) -> List<Measur
     }
   }
 
+  // The labels all come from one layout, so none is handed out twice.
+  claim if Layout.after(measured.size, accepted) returns corrected {
+    every well in 0..measured.size {
+      identical(result[well].label, corrected.label(planned, well))
+    }
+  }
+
   layout = Layout.after(measured.size, accepted)
   List.filled_by(measured.size, well => Measurement {
     well,
