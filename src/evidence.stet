@@ -51,6 +51,8 @@ pub type Evidence { pub readonly witnesses: List<Witness>, pub readonly runs: Li
 
 // The evidence as it would be if the plate had this layout.
 pub fn gather(design: Design, layout: Layout, measured: [Reading]) -> Evidence {
+  require measured.size == design.roles.size == layout.origins.size
+
   arrange(design, witnesses(design, layout, measured))
 }
 
@@ -89,6 +91,7 @@ pub proof fn lone_samples_are_not_evidence(
   hoped: [Reading],
   feared: [Reading],
 ) {
+  require hoped.size == design.roles.size == layout.origins.size
   require differ_only_in_lone_samples(design, layout, hoped, feared)
 
   claim if gather(design, layout, hoped) returns one
