@@ -18,8 +18,8 @@ expect_text() {
   grep -qF -- "$2" "$1" || { echo "expected '$2' in $1, but got: $(cat "$1")"; exit 1; }
 }
 
-printf 'blank,leaf\n' > plan
-printf '0.040 0.90\n' > readings
+printf 'blank,leaf,leaf\n' > plan
+printf '0.040 0.90 0.92\n' > readings
 expect_exit 0 "$PROGRAM" plan readings
 expect_text out 'A2,0.90,sample,leaf'
 
