@@ -126,6 +126,14 @@ test "a result that looks backward is no evidence of a slip" with scenarios {
   })
 }
 
+test "a well with no number stays in the table, and is named in the report" with scenarios {
+  with_plate(as_planned.replace("0.040", "OVRFLW"), () => {
+    outcome = run_command("plan readings")
+    expect outcome.stdout.contains("A1,OVRFLW,blank,")
+    expect outcome.stderr.contains("so the checks leave them out: A1 (blank).")
+  })
+}
+
 test "a plan with nothing to check isn't said to fit" with scenarios {
   with_plate("1 5 3", () => {
     write_file("plan", "a,b,c")

@@ -4,15 +4,15 @@ import shlex
 import unicode/wrapping
 import ./checks { Check, Rule }
 import ./diagnosis { Candidate, Diagnosis, Suspicion }
-import ./evidence { Witness }
 import ./layout { Layout }
 import ./plan { Plan }
+import ./plate { Well }
 import ./readings { Reading }
 import ./weighing { Comparison }
 
 const line_width = 100.0
 const examples_per_rule = 2
-const blind_spots_shown = 12
+const items_per_list = 12
 
 pub data Report { planned: read Plan, measured: [Reading], found: read Diagnosis, shows_all: Bool }
 
@@ -36,9 +36,10 @@ fn Report.overview(self) -> Text {
   ]
   kinds = counts.map(((count, kind)) => "{count} {kind}").join(", ")
   var text = paragraph("The plan has {roles.size.with_noun("well", "wells")}: {kinds}.")
-  unread = @measured.count(reading => reading.value is none)
-  if unread > 0 {
-    text += paragraph("The checks leave out {unread.with_noun("well", "wells")} with no number.")
+  unread = List.filled_by(roles.size, well => well).filter(well => @measured[well].value is none)
+  if not unread.is_empty() {
+    wells = unread.map(well => @well(@found.layout, well))
+    text += paragraph("These have no number, so the checks leave them out: {@list(wells)}.")
   }
 
   text
@@ -131,9 +132,12 @@ fn tally(weighed: Comparison) -> Text {
 fn Report.blind_spots(self) -> Text {
   names = @found.not_ruled_out
   if names.is_empty() or @found.verdict() is :slip_suspected | :unchecked { return "" }
-  shown = if @shows_all { names[..] } else { names.first_items(blind_spots_shown) }
-  rest = if shown.size < names.size { " {and_more(names.size - shown.size)}" } else { "" }
-  paragraph("Your controls can't rule out: {shown.join(", ")}{rest}.")
+  paragraph("Your controls can't rule out: {@list(names)}.")
+}
+
+fn Report.list(self, items: [Text]) -> Text {
+  if @shows_all or items.size <= items_per_list { return items.join(", ") }
+  "{items[..items_per_list].join(", ")} {and_more(items.size - items_per_list)}"
 }
 
 fn Report.verdict(self) -> Text {
@@ -176,13 +180,13 @@ table relation(rule: Rule, has_failed: Bool) -> Str {
 }
 
 fn Report.describe(self, layout: Layout, made: Check) -> Text {
-  subject = "{@well(layout, made.subject)} reads {@measured[made.subject.well].text}"
-  reference = "{@well(layout, made.reference)} at {@measured[made.reference.well].text}"
+  subject = "{@well(layout, made.subject.well)} reads {@measured[made.subject.well].text}"
+  reference = "{@well(layout, made.reference.well)} at {@measured[made.reference.well].text}"
   "{subject}, {relation(made.rule, made.has_failed())} {reference}"
 }
 
-fn Report.well(self, layout: Layout, seen: Witness) -> Text {
-  "{@planned.shape.well_name(seen.well)} ({layout.label(@planned, seen.well).text()})"
+fn Report.well(self, layout: Layout, well: Well) -> Text {
+  "{@planned.shape.well_name(well)} ({layout.label(@planned, well).text()})"
 }
 
 // Wraps the text, and makes any labels in it safe for a terminal.
