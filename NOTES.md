@@ -15,3 +15,23 @@
    which sample I'd like to read higher, never do.
 5. One bad well is never reported as a suspected slip.
 6. When my controls can't tell two layouts apart, I'm told so.
+
+## Other rules
+- Keywords in a plan ignore case. Sample names don't, and runs of spaces count as one.
+- A label whose last word starts with `1:` has to be a dilution of 1:1 or weaker, or it's refused.
+- A file's commas inside numbers mark thousands if all of them could, and decimals otherwise.
+- A reading may be empty, `-`, NA, N/A, NaN, OVER, OVERFLOW, OVRFLW, #SAT or asterisks, or start
+  with `<` or `>`. Any other text that isn't a number is refused.
+- If both files have column numbers and no row letters, they're refused.
+- A pair of repeats is one check. Each well of a larger group is compared with the group's median.
+- Without blanks, empty wells are compared with the lowest group. High controls are compared with
+  the low controls, or else the blanks, or else the empty wells.
+- The default noise is 2% of the second largest reading that the checks use. If blanks that scatter
+  around zero are a plan's only controls, they fail unless `--noise` is given.
+- A slip is suspected if it mends at least three checks for each that it breaks, or gives new
+  readings and still fails, and no one well could explain them all. The suspected slips together
+  also have to mend as many checks as they leave failing. Short of that, the evidence is weak.
+- Another slip is named beside it if that leaves no more checks failing, or if it gains over half as
+  much and trails by at most two checks.
+- Corrections apply in a fixed order: backward series, reversed lines, swapped lines, skipped lines,
+  mirrors, turns. An accepted one is applied even if the evidence is against it, with a warning.
