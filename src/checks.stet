@@ -14,8 +14,14 @@ pub table Rule | title: Str {
 // One comparison of `subject` with `reference`.
 pub data Check { rule: Rule, subject: Witness, reference: Witness, outcome: Outcome }
 
-// A fault in any one of the culprits, such as a bubble, could cause the failure by itself.
+// A fault in any one of the culprits, such as a bubble, could cause the failure by itself. These
+// are only the wells that are compared. The module bad_well finds those that act from further off.
 pub type Outcome = passed | failed(culprits: List<Well>)
+
+// The same in every layout: which rule is asked of which planned well.
+pub type CheckId = (Rule, Well)
+
+pub fn Check.id(self) -> CheckId { (@rule, @subject.origin) }
 
 pub fn Check.has_failed(self) -> Bool { @outcome is :failed(_) }
 
@@ -35,12 +41,17 @@ fn Margin.differ(self, one: Witness, other: Witness) -> Bool {
 }
 
 // The wells that share a label, from the lowest reading to the highest.
-type Group { role: Role, members: List<Witness> } where members.size >= 1
+pub data Group { role: Role, members: List<Witness> } where members.size >= 1
 
 fn Group.low_median(self) -> Witness { @members[(@members.size - 1) / 2] }
 fn Group.high_median(self) -> Witness { @members[@members.size / 2] }
 
-fn groups(found: Evidence) -> List<Group> {
+// The wells that could be a median if one reading changed.
+pub fn Group.middle(self) -> [Witness] {
+  @members[max((@members.size - 1) / 2 - 1, 0)..min(@members.size / 2 + 2, @members.size)]
+}
+
+pub fn groups(found: Evidence) -> List<Group> {
   found.witnesses.group_by(seen => seen.role).map((role, members) => {
     Group { role, members: members.sorted_by(seen => seen.value) }
   })
@@ -54,9 +65,17 @@ pub data Tolerance { fraction: F64, noise: F64? = none }
 // would then make every other well look alike.
 const noise_share = 0.02
 
-pub fn Tolerance.margin(self, found: Evidence) -> Margin {
+pub fn Tolerance.margin(self, found: Evidence) -> Margin { @margin_at(found, rank: 1) }
+
+// The narrowest and the widest that the margin could be, if one well had read something else.
+pub fn Tolerance.extreme_margins(self, found: Evidence) -> (Margin, Margin) {
+  (@margin_at(found, rank: 2), @margin_at(found, rank: 0))
+}
+
+// Takes the signal from the reading of this rank, where the largest is 0.
+fn Tolerance.margin_at(self, found: Evidence, rank: Size) -> Margin {
   sizes = found.witnesses.map(seen => seen.value.abs()).sorted_by(size => -size)
-  signal = if sizes.size >= 2 { sizes[1] } else { 0.0 }  // With fewer, nothing is compared.
+  signal = if rank < sizes.size { sizes[rank] } else { 0.0 }
   Margin { fraction: @fraction, noise: @noise else (noise_share * signal) }
 }
 
@@ -65,6 +84,10 @@ pub fn run_all(found: Evidence, margin: Margin) -> List<Check> {
   grouped.flat_map(group => agreement(group, margin))
     + grouped.flat_map(group => control_level(group, grouped, margin))
     + found.runs.flat_map(run => dilution_order(run, margin))
+}
+
+pub fn failing(found: Evidence, margin: Margin) -> List<Check> {
+  run_all(found, margin).filter(made => made.has_failed())
 }
 
 fn outcome(has_failed: Bool, culprits: [Witness]) -> Outcome {

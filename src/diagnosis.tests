@@ -1,6 +1,7 @@
 // These tests load a simulated plate by hand, with none of the catalog's swaps, and read it.
 import random
 import ./grid
+import ./sample_plates { SamplePlate }
 
 const assay = """
   std 1:1,std 1:1,a,a,a,b,b,b,u1,u2,high control,-
@@ -99,6 +100,35 @@ test "one bad well is never a suspected slip" (seed: u64, well: u8, hundredths: 
   var rows = signals(seed)
   rows[well / 12 % 8][well % 12] = F64(hundredths) / 100.0
   expect examine(rows).suspects() == []
+}
+
+// Plates are written with a / between rows.
+fn examine_written(labels: Str, values: Str) -> Diagnosis {
+  planned = plan.from_grid(grid.from_csv(labels.replace("/", "\n")))
+  measured = readings.from_grid(readings.split(values.replace("/", "\n")))
+  diagnose(planned, measured, [], Tolerance { fraction: 0.2 })
+}
+
+test "a bad well that moves its group's median isn't a suspected slip" {
+  expect examine_written("a,a,a,b", "1.30,1.50,1.72,1.55").verdict() == :fits
+  found = examine_written("a,a,a,b", "1.30,0.04,1.72,1.55")
+  expect found.verdict() == :unexplained
+  expect found.suspicions.map(each => each.best.comparison.sole_culprit()) == [1]
+}
+
+test "nor is it when another check fails for a reason of its own" {
+  expect examine_written("c,c,a,a,a,b", "0.5,0.9,1.30,0.04,1.72,1.55").suspects() == []
+}
+
+test "spoiling one well of a plate that barely passes never makes a suspected slip" (seed: u64) {
+  tolerance = Tolerance { fraction: 0.2 }
+  var rng = random.new(seed), sound = SamplePlate.draw(edit rng)
+  sound.scatter(tolerance, edit rng)
+  if not sound.passes(tolerance) { return }
+  for _ in 0..30 {
+    found = diagnose(sound.plan(), sound.spoiled(edit rng).readings(), [], tolerance)
+    expect found.suspects() == []
+  }
 }
 
 test "one wild well doesn't make the other controls fail" {

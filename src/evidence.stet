@@ -47,30 +47,63 @@ pub fn Design.role(self, layout: Layout, well: Well) -> Role {
 // `origin`.
 pub data Witness { well: Well, origin: Well, role: Role, value: F64 }
 
-pub type Evidence { pub readonly witnesses: List<Witness>, pub readonly runs: List<List<Witness>> }
+// A well whose reading would count as evidence.
+pub data Place { well: Well, origin: Well, role: Role }
+
+pub fn Witness.place(self) -> Place { Place { well: @well, origin: @origin, role: @role } }
+
+fn Place.reading(self, value: F64) -> Witness {
+  Witness { well: @well, origin: @origin, role: @role, value }
+}
+
+pub type Evidence {
+  pub readonly witnesses: List<Witness>,
+  pub readonly runs: List<List<Witness>>,
+  pub readonly unread: List<Place>,  // These have no number.
+  pub readonly planned_runs: List<List<Well>>,
+}
 
 // The evidence as it would be if the plate had this layout.
 pub fn gather(design: Design, layout: Layout, measured: [Reading]) -> Evidence {
   require measured.size == design.roles.size == layout.origins.size
 
-  arrange(design, witnesses(design, layout, measured))
+  sort_out(design, sightings(design, layout, measured))
 }
 
-fn witnesses(design: Design, layout: Layout, measured: [Reading]) -> List<Witness?> {
-  List.filled_by(measured.size, well => witness(design, layout, well, measured[well]))
+type Sighting = measured(Witness) | unread(Place) | ignored
+
+fn sightings(design: Design, layout: Layout, measured: [Reading]) -> List<Sighting> {
+  List.filled_by(measured.size, well => sighting(design, layout, well, measured[well].value))
 }
 
-fn witness(design: Design, layout: Layout, well: Well, reading: Reading) -> Witness? {
+fn sighting(design: Design, layout: Layout, well: Well, value: F64?) -> Sighting {
   role = design.role(layout, well)
-  if role is :lone { return none }
-  Witness { well, origin: layout.origins[well], role, value: try reading.value }
+  if role is :lone { return :ignored }
+  place = Place { well, origin: layout.origins[well], role }
+  if value is some(number) { :measured(place.reading(number)) } else { :unread(place) }
 }
 
-fn arrange(design: Design, by_well: [Witness?]) -> Evidence {
-  present = by_well.filter_map(found => found)
-  by_origin = Map.of(present, found => (found.origin, found))
-  runs = design.runs.map(run => run.filter_map(origin => copy by_origin.get(origin)))
-  Evidence { witnesses: present, runs }
+fn sort_out(design: Design, by_well: [Sighting]) -> Evidence {
+  witnesses = by_well.filter_map(each => if each is :measured(seen) { seen } else { none })
+  unread = by_well.filter_map(each => if each is :unread(place) { place } else { none })
+  arrange(witnesses, unread, design.runs)
+}
+
+fn arrange(
+  take witnesses: List<Witness>,
+  take unread: List<Place>,
+  planned_runs: [List<Well>],
+) -> Evidence {
+  by_origin = Map.of(witnesses, seen => (seen.origin, seen))
+  runs = planned_runs.map(run => run.filter_map(origin => copy by_origin.get(origin)))
+  Evidence { witnesses, runs, unread, planned_runs }
+}
+
+// The evidence as it would be if one well had read `value`.
+pub fn Evidence.with_reading(self, place: Place, value: F64) -> Evidence {
+  var witnesses = @witnesses.filter(seen => seen.well != place.well)
+  witnesses.insert(witnesses.partition_point(seen => seen.well < place.well), place.reading(value))
+  arrange(witnesses, @unread.filter(other => other != place), @planned_runs)
 }
 
 pub spec fn differ_only_in_lone_samples(

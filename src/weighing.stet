@@ -1,5 +1,6 @@
 // Compares two layouts, by their evidence alone.
-import ./checks { Check, Margin, Rule, Tolerance }
+import ./bad_well { Excuse }
+import ./checks { Check, Rule, Tolerance }
 import ./evidence { Evidence, Role }
 import ./plate { Well }
 
@@ -8,39 +9,51 @@ pub data Mend { before: Check, after: Check }
 
 pub data Comparison {
   mended: List<Mend>,
-  broken: List<Check>,  // These fail only in the other layout.
-  unmended: Size,       // How many checks get new readings, and fail with those too.
-  failing: Size,        // How many fail in the other layout, in all.
+  broken: List<Check>,     // These fail only in the other layout.
+  unmended: Size,          // How many checks get new readings, and fail with those too.
+  failing: Size,           // How many fail in the other layout, in all.
+  excuse: Excuse? = none,  // How a well could cause the mended failures without being in them all.
 }
 
 pub fn compare(present: Evidence, other: Evidence, tolerance: Tolerance) -> Comparison {
   (present_margin, other_margin) = (tolerance.margin(present), tolerance.margin(other))
-  before = failures(present, present_margin)
+  before = checks.failing(present, present_margin)
   after = checks.run_all(other, other_margin)
   failing = after.filter(made => made.has_failed())
 
   // A layout gets no credit for a check that its own margin would have passed anyway, or for
   // handing the same bad reading to another well with the same label.
-  still_wrong = Set.of(failures(present, other_margin).map(made => identity(made)))
+  still_wrong = Set.of(checks.failing(present, other_margin).map(made => made.id()))
   symptoms_after = Set.of(failing.map(made => symptom(made)))
   suspect =
-    before.filter(made => still_wrong.has(identity(made)) and not symptoms_after.has(symptom(made)))
+    before.filter(made => still_wrong.has(made.id()) and not symptoms_after.has(symptom(made)))
   mended = mends(suspect, after)
 
   symptoms_before = Set.of(before.map(made => symptom(made)))
-  failed_before = Set.of(before.map(made => identity(made)))
+  failed_before = Set.of(before.map(made => made.id()))
   fresh = failing.filter(made => not symptoms_before.has(symptom(made)))
-  broken = fresh.filter(made => not failed_before.has(identity(made)))
-  Comparison { mended, broken, unmended: fresh.size - broken.size, failing: failing.size }
+  broken = fresh.filter(made => not failed_before.has(made.id()))
+  var weighed = Comparison {
+    mended,
+    broken,
+    unmended: fresh.size - broken.size,
+    failing: failing.size,
+  }
+
+  if weighed.support() is :strong {
+    weighed.excuse = bad_well.excuse(present, tolerance, weighed.mended.map(mend => mend.before))
+  }
+
+  weighed
 }
 
 // Pairs each failure with its check in the other layout, if that passes. A control that a skip
 // pushes off the plate has no check there, so its reading has to pass under its new label.
 fn mends(failed: [Check], after: [Check]) -> List<Mend> {
-  by_identity = Map.of(after, made => (identity(made), made))
+  by_id = Map.of(after, made => (made.id(), made))
   by_well = after.group_by(made => made.subject.well)
   failed.filter_map(before => {
-    counterparts: List<Check> = if by_identity.get(identity(before)) is some(same) {
+    counterparts: List<Check> = if by_id.get(before.id()) is some(same) {
       [same]
     } else {
       try by_well.get(before.subject.well)
@@ -51,13 +64,6 @@ fn mends(failed: [Check], after: [Check]) -> List<Mend> {
   })
 }
 
-fn failures(found: Evidence, margin: Margin) -> List<Check> {
-  checks.run_all(found, margin).filter(made => made.has_failed())
-}
-
-// The same in every layout: which rule is asked of which planned well.
-fn identity(made: Check) -> (Rule, Well) { (made.rule, made.subject.origin) }
-
 // What the student sees: which rule is asked of which reading, under which label.
 fn symptom(made: Check) -> (Rule, Well, Role) { (made.rule, made.subject.well, made.subject.role) }
 
@@ -65,6 +71,7 @@ pub fn Comparison.gain(self) -> Int { @mended.size - @broken.size }
 
 // A well that could have caused every mended failure by itself, if there is one.
 pub fn Comparison.sole_culprit(self) -> Well? {
+  if @excuse is some(:well(well)) { return well }
   first = try @mended.first()
   :failed(culprits) = first.before.outcome else return none
   copy culprits.first_where(well => @mended.all(mend => mend.before.could_be_caused_by(well)))
@@ -82,12 +89,16 @@ pub fn Comparison.support(self) -> Support {
     if every mend in @mended { mend.before.could_be_caused_by(well) } { result is not :strong }
   }
 
+  claim if @excuse is not none { result is not :strong }
+
   // Nothing speaks for a layout that breaks as much as it mends.
   claim if @broken.size >= @mended.size { result is :unsupported }
 
   objections = @broken.size + @unmended
   if @mended.size <= objections { return :unsupported }
-  if @mended.size < mends_per_objection * objections or @sole_culprit() is not none {
+  if @mended.size < mends_per_objection * objections
+      or @sole_culprit() is not none
+      or @excuse is not none {
     :weak
   } else {
     :strong

@@ -1,0 +1,125 @@
+// Looks for one bad well behind some failed checks. A well can fail checks that it takes no part
+// in, by moving its group's median or the default noise. So this gives a well other readings, and
+// runs the real checks again.
+import ./checks { Check, CheckId, Tolerance }
+import ./evidence { Evidence, Place }
+import ./plate { Well }
+
+pub type Excuse =
+  | well(Well)  // A fault in this well explains the failures.
+  | noise       // Every failure is within what one well can do to the default noise.
+
+// Finds a way that one well could have caused all of `blamed`, which are failures of `found`.
+pub fn excuse(found: Evidence, tolerance: Tolerance, blamed: [Check]) -> Excuse? {
+  failed = checks.failing(found, tolerance.margin(found))
+  (narrowest, widest) = tolerance.extreme_margins(found)
+  at_both = ids(checks.failing(found, narrowest)).intersection(ids(checks.failing(found, widest)))
+  firm = failed.filter(made => at_both.has(made.id()))
+
+  retrial = Retrial { found, tolerance, unrelated: ids(failed).difference(ids(blamed)) }
+  for place in worth_trying(found) {
+    is_in_reach = blamed.all(made => can_sway(found, place, made))
+      or (not firm.is_empty() and firm.all(made => can_sway(found, place, made)))
+    if is_in_reach and retrial.passing_value(place) is not none { return :well(place.well) }
+  }
+
+  if firm.is_empty() { :noise } else { none }
+}
+
+fn ids(made: [Check]) -> Set<CheckId> { Set.of(made.map(each => each.id())) }
+
+// Whether the check depends on this well, other than through the noise.
+fn can_sway(found: Evidence, place: Place, made: Check) -> Bool {
+  match made.rule {
+    :agrees => place.role == made.subject.role
+
+    // A blank or low control with no number would have been the background if it had one.
+    :blank_is_low | :empty_is_low | :high_is_high => place.well == made.subject.well
+      or place.role == made.reference.role
+      or place.role is :blank | :low_control
+    :step_falls | :run_falls =>
+      found.planned_runs.any(run => run.has(made.subject.origin) and run.has(place.origin))
+  }
+}
+
+// The two largest readings set the noise, so the third from an end is the first ordinary one.
+const wells_per_end = 3
+
+// Outside a series, repeats differ only in their readings. So if any well of a large group is to
+// blame, then so is one at its ends or its middle. Wells with no number are the likeliest, so go
+// first.
+fn worth_trying(found: Evidence) -> List<Place> {
+  in_a_run = Set.of(found.planned_runs.flat_map(run => run))
+  var places = List<Place>()
+  for _, unread in found.unread.group_by(place => place.role) {
+    places += unread.filter(place => in_a_run.has(place.origin))
+    places.extend(unread.filter(place => not in_a_run.has(place.origin)).first_items(1))
+  }
+
+  for group in checks.groups(found) {
+    is_dilution = group.members.any(seen => in_a_run.has(seen.origin))
+    for rank, seen in group.members {
+      is_inner = wells_per_end <= rank < group.members.size - wells_per_end
+      if is_dilution or not is_inner or group.middle().has(seen) { places.push(seen.place()) }
+    }
+  }
+
+  places
+}
+
+// The `unrelated` checks failed for some other reason, and may go on failing.
+type Retrial { found: read Evidence, tolerance: Tolerance, unrelated: Set<CheckId> }
+
+// What would be wrong if a well had read `value`.
+type Attempt { value: F64, failed: List<Check> }
+
+fn Retrial.attempt(self, place: Place, value: F64) -> Attempt {
+  changed = @found.with_reading(place, value)
+  failed = checks.failing(changed, @tolerance.margin(changed)).filter(made => {
+    made.could_be_caused_by(place.well) or not @unrelated.has(made.id())
+  })
+
+  Attempt { value, failed }
+}
+
+// Searches every number. The range is cut at zero, where the noise is least, and where the group's
+// median passes from one well to another. Between two cuts, a comparison changes only one way.
+fn Retrial.passing_value(self, place: Place) -> F64? {
+  var cuts: List<F64> = [-F64.max_value(), 0.0, F64.max_value()]
+  for group in checks.groups(@found) {
+    if group.role == place.role { cuts += group.middle().map(seen => seen.value) }
+  }
+
+  attempts = cuts.sorted_by(value => value).map(value => @attempt(place, value))
+  for at in 1..attempts.size {
+    if @search(place, attempts[at - 1], attempts[at]) is some(value) { return value }
+  }
+
+  none
+}
+
+fn Retrial.search(self, place: Place, low: Attempt, high: Attempt) -> F64? {
+  if low.failed.is_empty() { return low.value }
+  if high.failed.is_empty() { return high.value }
+
+  // What fails in the same way at both ends fails all the way between them.
+  if low.failed.any(one => high.failed.any(other => fail_alike(one, other))) { return none }
+  middle = @attempt(place, try halfway(low.value, high.value))
+  @search(place, low, middle) else @search(place, middle, high)
+}
+
+fn fail_alike(one: Check, other: Check) -> Bool {
+  one.id() == other.id()
+    and one.reference.well == other.reference.well
+    and one.outcome == other.outcome
+    and (one.subject.value > one.reference.value) == (other.subject.value > other.reference.value)
+}
+
+// Halves the count of floats between two that are on one side of zero, so a search is at most 63
+// levels deep. Returns none for neighbors.
+fn halfway(low: F64, high: F64) -> F64? {
+  (one, other) = (low.abs().bits(), high.abs().bits())
+  middle = (one + other) / 2
+  if middle == one or middle == other { return none }
+  if low < 0.0 { -F64.from_bits(middle) } else { F64.from_bits(middle) }
+}

@@ -1,0 +1,96 @@
+// Small generated plates, for the tests of the rules that have to hold on any plan.
+import random { Rng }
+import ./checks { Tolerance }
+import ./evidence { Design, Evidence }
+import ./grid
+import ./layout { Layout }
+import ./plan { Plan }
+import ./readings { Reading }
+
+pub data SamplePlate { columns: Size, labels: List<Text>, values: List<F64?> }
+
+// Each label with what it should read. Every well that draws `lone` gets a sample of its own.
+const contents: List<(Text, F64)> = [
+  ("empty", 0.02),
+  ("blank", 0.02),
+  ("low control", 0.1),
+  ("high control", 2.0),
+  ("leaf", 1.5),
+  ("root", 0.6),
+  ("lone", 1.0),
+]
+
+// Draws from only a few labels, so that some plates have large groups.
+pub fn SamplePlate.draw(edit rng: Rng) -> SamplePlate {
+  (rows, columns) = (1 + rng.below(4), 2 + rng.below(5))
+  palette = List.filled_by(2 + rng.below(5), _ => contents[rng.below(contents.size)])
+  var drawn = SamplePlate { columns, labels: [], values: [] }
+  for well in 0..rows * columns {
+    (label, level) = palette[rng.below(palette.size)]
+    drawn.labels.push(if label == "lone" { "lone{well}" } else { label })
+    drawn.values.push(if label == "lone" { 2.0 * rng.float() } else { level })
+  }
+
+  for name in ["std", "std", "dye"] {
+    if rng.below(3) == 0 { drawn.add_run(name, edit rng) }
+  }
+
+  drawn
+}
+
+fn SamplePlate.add_run(edit self, name: Str, edit rng: Rng) {
+  start = rng.below(@labels.size)
+  stride = if rng.below(2) == 0 { 1 } else { @columns }
+  for step in 0..2 + rng.below(5) {
+    well = start + step * stride
+    if well >= @labels.size { return }
+    @labels[well] = "{name} 1:{1 << step}"
+    @values[well] = 1.8 / F64(1 << step)
+  }
+}
+
+// Lets the readings wander as far as they can with every check still passing.
+pub fn SamplePlate.scatter(edit self, tolerance: Tolerance, edit rng: Rng) {
+  for _ in 0..8 * @values.size {
+    well = rng.below(@values.size)
+    before = @values[well] else continue
+    @values[well] = before * (0.7 + 0.6 * rng.float()) + 0.06 * (rng.float() - 0.5)
+    if not @passes(tolerance) { @values[well] = before }
+  }
+}
+
+// The plate with one well unread, missed, a little off, wild, or reading like another.
+pub fn SamplePlate.spoiled(self, edit rng: Rng) -> SamplePlate {
+  well = rng.below(@values.size)
+  var values = copy @values
+  values[well] = match rng.below(5) {
+    0 => none
+    1 => 0.02
+    2 => @values[well].map(value => value * (0.5 + rng.float()))
+    3 => 200.0 * (rng.float() - 0.5)
+    else => @values[rng.below(@values.size)]
+  }
+
+  SamplePlate { ..self, values }
+}
+
+pub fn SamplePlate.passes(self, tolerance: Tolerance) -> Bool {
+  found = @evidence()
+  checks.failing(found, tolerance.margin(found)).is_empty()
+}
+
+pub fn SamplePlate.evidence(self) -> Evidence {
+  evidence.gather(Design.of(@plan()), Layout.after(@values.size, []), @readings())
+}
+
+pub fn SamplePlate.plan(self) -> Plan { plan.from_grid(grid.from_csv(@plan_file())) }
+
+pub fn SamplePlate.readings(self) -> List<Reading> {
+  @values.map(value => Reading { text: value.map(number => "{number}") else "OVRFLW", value })
+}
+
+pub fn SamplePlate.plan_file(self) -> Text { @file(@labels) }
+
+fn SamplePlate.file(self, cells: [Text]) -> Text {
+  cells.chunks(@columns).map(row => row.join(",")).join("\n")
+}
