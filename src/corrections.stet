@@ -1,5 +1,5 @@
 // The corrections that the student has accepted.
-import ./slips { Slip }
+import ./slips { Slip, SlipId }
 
 pub data UnknownCorrection { name: Text }
 
@@ -25,4 +25,11 @@ pub fn named(catalog: [Slip], names: [Text]) -> List<Slip> {
   }
 
   catalog.filter(slip => names.has(slip.name))
+}
+
+pub fn ids(catalog: [Slip], names: [Text]) -> List<SlipId> {
+  claim every id in 0..catalog.size { result.has(id) == names.has(catalog[id].name) }
+
+  every_id: List<SlipId> = List.filled_by(catalog.size, id => id)
+  every_id.filter(id => names.has(catalog[id].name))
 }

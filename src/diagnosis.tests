@@ -1,6 +1,10 @@
 // These tests load a simulated plate by hand, with none of the catalog's swaps, and read it.
 import random
+import ./checks { Tolerance }
+import ./corrections
 import ./grid
+import ./plan { Plan }
+import ./readings { Reading }
 import ./sample_plates { SamplePlate }
 
 const assay = """
@@ -37,12 +41,17 @@ fn signals(seed: u64) -> List<List<F64>> {
 fn examine(rows: [List<F64>], names: [Text] = []) -> Diagnosis {
   planned = assay_plan()
   measured = rows.flat_map(row => row.map(value => Reading { text: "{value}", value }))
-  applied = corrections.accepted(slips.catalog(planned), names)
-  diagnose(planned, measured, applied, Tolerance { fraction: 0.2 })
+  applied = corrections.ids(slips.catalog(planned), names)
+  diagnose(Bench.of(planned, measured, Tolerance { fraction: 0.2 }), applied)
+}
+
+fn assay_names(ids: [SlipId]) -> List<Text> {
+  catalog = slips.catalog(assay_plan())
+  ids.map(id => catalog[id].name)
 }
 
 fn Diagnosis.suspects(self) -> List<Text> {
-  @suspicions.filter(each => each.is_strong).map(each => each.best.slip.name)
+  assay_names(@suspicions.filter(each => each.is_strong).map(each => each.best.slip))
 }
 
 table Mishap      | correction: Str {
@@ -106,7 +115,7 @@ test "one bad well is never a suspected slip" (seed: u64, well: u8, hundredths: 
 fn examine_written(labels: Str, values: Str) -> Diagnosis {
   planned = plan.from_grid(grid.from_csv(labels.replace("/", "\n")))
   measured = readings.from_grid(readings.split(values.replace("/", "\n")))
-  diagnose(planned, measured, [], Tolerance { fraction: 0.2 })
+  diagnose(Bench.of(planned, measured, Tolerance { fraction: 0.2 }), [])
 }
 
 test "a bad well that moves its group's median isn't a suspected slip" {
@@ -117,7 +126,7 @@ test "a bad well that moves its group's median isn't a suspected slip" {
 }
 
 test "nor is it when another check fails for a reason of its own" {
-  expect examine_written("c,c,a,a,a,b", "0.5,0.9,1.30,0.04,1.72,1.55").suspects() == []
+  expect examine_written("c,c,a,a,a,b", "0.5,0.9,1.30,0.04,1.72,1.55").verdict() == :unexplained
 }
 
 test "spoiling one well of a plate that barely passes never makes a suspected slip" (seed: u64) {
@@ -126,8 +135,8 @@ test "spoiling one well of a plate that barely passes never makes a suspected sl
   sound.scatter(tolerance, edit rng)
   if not sound.passes(tolerance) { return }
   for _ in 0..30 {
-    found = diagnose(sound.plan(), sound.spoiled(edit rng).readings(), [], tolerance)
-    expect found.suspects() == []
+    found = diagnose(Bench.of(sound.plan(), sound.spoiled(edit rng).readings(), tolerance), [])
+    expect found.suspicions.all(each => not each.is_strong)
   }
 }
 
@@ -146,6 +155,6 @@ test "a shuffled plate isn't blamed on a slip" (seed: u64) {
 }
 
 test "a slip among lone samples can't be ruled out" {
-  expect examine(signals(1)).not_ruled_out.has("swapped-columns:9-10")
-  expect not examine(signals(1)).not_ruled_out.has("rotated")
+  expect assay_names(examine(signals(1)).not_ruled_out).has("swapped-columns:9-10")
+  expect not assay_names(examine(signals(1)).not_ruled_out).has("rotated")
 }

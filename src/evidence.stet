@@ -43,6 +43,14 @@ pub fn Design.role(self, layout: Layout, well: Well) -> Role {
   if layout.source(well) is some(source) { @roles[source] } else { :empty }
 }
 
+// Whether two layouts give every well the same label.
+pub fn Design.labels_match(self, one: Layout, other: Layout) -> Bool {
+  every well in 0..@roles.size {
+    @role(one, well) == @role(other, well)
+      and (@role(one, well) is not :lone or one.origins[well] == other.origins[well])
+  }
+}
+
 // A reading that counts as evidence. It was read in `well`, whose contents were planned for
 // `origin`.
 pub data Witness { well: Well, origin: Well, role: Role, value: F64 }

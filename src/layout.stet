@@ -1,7 +1,7 @@
 // Where the planned wells ended up, after some slips.
 import ./plan { Label, Plan }
 import ./plate { Well }
-import ./slips { Slip }
+import ./slips { Moves }
 
 pub type Layout {
   pub readonly origins: List<Well>,  // For each well, where its contents were planned to go.
@@ -10,7 +10,7 @@ pub type Layout {
   // Every planned well is accounted for exactly once.
   claim is_permutation(@origins, range_list(0, @origins.size))
 
-pub fn Layout.after(well_count: Size, slips: [Slip]) -> Layout {
+pub fn Layout.after(well_count: Size, slips: [Moves]) -> Layout {
   claim result.origins.size == well_count
   claim every well in 0..well_count {
     if every slip in slips { slip.leaves_alone(well) } {

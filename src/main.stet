@@ -4,6 +4,7 @@
 import cli
 import io
 import system
+import ./bench { Bench }
 import ./checks { Tolerance }
 import ./corrections
 import ./diagnosis
@@ -79,8 +80,12 @@ fn run(options: Options) -> u8 {
   }
 
   tolerance = Tolerance { fraction: options.tolerance / 100.0, noise: options.noise }
-  found = diagnosis.diagnose(planned, measured, accepted, tolerance)
-  io.print_error(Report { planned, measured, found, shows_all: options.all }.text().trim_end())
+  found = diagnosis.diagnose(
+    Bench.of(planned, measured, tolerance),
+    corrections.ids(catalog, options.accept),
+  )
+  told = Report { planned, measured, catalog, found, shows_all: options.all }
+  io.print_error(told.text().trim_end())
   if found.verdict() is :fits { 0 } else { 1 }
 }
 

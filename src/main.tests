@@ -1,6 +1,8 @@
 // These tests run the real main on a simulated machine.
 import csv
+import random
 import server/scenarios { CommandResult, read_file, run_command, start_command, write_file }
+import ./sample_plates { SamplePlate }
 
 const small_plan = """
   blank,std 1:1,std 1:2,std 1:4,std 1:8,-
@@ -239,6 +241,36 @@ test "exchanging the samples' names doesn't change the verdict" (
     write_grid("renamed", contents.map(content => content.alias), width)
     (one, other) = (run_command("plan readings"), run_command("renamed readings"))
     expect one.stderr.split_text("\n\n").last() == other.stderr.split_text("\n\n").last()
+  })
+}
+
+// Gives each sample and series of a SamplePlate another name.
+fn renamed(text: Str, new_names: [Str]) -> Text {
+  var changed = "{text}"
+  for at, name in ["leaf", "root", "lone", "std", "dye"] {
+    changed = changed.replace(name, new_names[at])
+  }
+
+  changed
+}
+
+test "renaming the samples and series changes nothing that's printed but their names" (seed: u64)
+    with scenarios {
+  var rng = random.new(seed), sample = SamplePlate.draw(edit rng)
+  sample.suffer(sample.any_slip(edit rng))
+  var new_names: List<Str> = ["treated", "control", "positive", "high", "Zinc", "rotated"]
+  rng.shuffle(edit new_names)
+  accept = "--accept {sample.any_slip(edit rng).name}"
+  with_plate(sample.readings_file(), () => {
+    write_file("plan", sample.plan_file())
+    write_file("renamed", renamed(sample.plan_file(), new_names))
+    for options in ["--all", accept[..]] {
+      one = run_command("plan readings {options}")
+      other = run_command("renamed readings {renamed(options, new_names)}")
+      expect one.exit_code <= 1 and other.exit_code == one.exit_code
+      expect other.stdout == renamed(one.stdout, new_names)
+      expect other.stderr.words().list() == renamed(one.stderr, new_names).words().list()
+    }
   })
 }
 

@@ -20,19 +20,19 @@ pub fn pair(planned: Plan, measured: [Reading], accepted: [Slip]) -> List<Measur
 
   // A well keeps its planned label unless an accepted correction reaches it.
   claim every well in 0..measured.size {
-    if every slip in accepted { slip.leaves_alone(well) } {
+    if every slip in accepted { slip.moves.leaves_alone(well) } {
       identical(result[well].label, planned.labels[well])
     }
   }
 
   // The labels all come from one layout, so none is handed out twice.
-  claim if Layout.after(measured.size, accepted) returns corrected {
+  claim if Layout.after(measured.size, accepted.map(slip => slip.moves)) returns corrected {
     every well in 0..measured.size {
       identical(result[well].label, corrected.label(planned, well))
     }
   }
 
-  layout = Layout.after(measured.size, accepted)
+  layout = Layout.after(measured.size, accepted.map(slip => slip.moves))
   List.filled_by(measured.size, well => Measurement {
     well,
     reading: measured[well].text,

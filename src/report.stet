@@ -8,13 +8,20 @@ import ./layout { Layout }
 import ./plan { Plan }
 import ./plate { Well }
 import ./readings { Reading }
+import ./slips { Slip, SlipId }
 import ./weighing { Comparison }
 
 const line_width = 100.0
 const examples_per_rule = 2
 const items_per_list = 12
 
-pub data Report { planned: read Plan, measured: [Reading], found: read Diagnosis, shows_all: Bool }
+pub data Report {
+  planned: read Plan,
+  measured: [Reading],
+  catalog: [Slip],
+  found: read Diagnosis,
+  shows_all: Bool,
+}
 
 // The verdict comes last, where it stays on the screen.
 pub fn Report.text(self) -> Text {
@@ -49,7 +56,7 @@ fn Report.corrections(self) -> Text {
   var text = ""
   for accepted in @found.accepted {
     weighed = accepted.comparison
-    text += paragraph("Accepted {accepted.slip.name}: {accepted.slip.story}.")
+    text += paragraph("Accepted {@name_and_story(accepted.slip)}.")
     warning = if weighed.gain() < 0 { " The evidence is against it." } else { "" }
     text += paragraph("It {tally(weighed)}.{warning}", 2)
   }
@@ -84,14 +91,14 @@ fn Report.checks(self) -> Text {
 fn Report.suspicion(self, suspicion: Suspicion) -> Text {
   best = suspicion.best
   heading = if suspicion.is_strong { "Suspected slip" } else { "Weak evidence for" }
-  var text = paragraph("{heading} {best.slip.name}: {best.slip.story}.")
+  var text = paragraph("{heading} {@name_and_story(best.slip)}.")
   text += paragraph("It {tally(best.comparison)}.", 2) + @evidence(best) + @losses(best.layout)
   if best.comparison.sole_culprit() is some(well) {
     text += paragraph("One bad well, {@planned.shape.well_name(well)}, would explain as much.", 2)
   }
 
   if not best.aliases.is_empty() {
-    text += paragraph("It gives the same labels as {best.aliases.join(", ")}.", 2)
+    text += paragraph("It gives the same labels as {@names(best.aliases).join(", ")}.", 2)
   }
 
   if not suspicion.rivals.is_empty() {
@@ -99,10 +106,10 @@ fn Report.suspicion(self, suspicion: Suspicion) -> Text {
   }
 
   for rival in suspicion.rivals {
-    text += paragraph("{rival.slip.name} {tally(rival.comparison)}", 4)
+    text += paragraph("{@name(rival.slip)} {tally(rival.comparison)}", 4)
   }
 
-  text + paragraph("If that's what happened, add --accept {shlex.quote(best.slip.name)}", 2)
+  text + paragraph("If that's what happened, add --accept {shlex.quote(@name(best.slip))}", 2)
 }
 
 fn Report.evidence(self, candidate: Candidate) -> Text {
@@ -130,7 +137,7 @@ fn tally(weighed: Comparison) -> Text {
 
 // Once a slip is suspected, it's no news that others fit as badly as the plan does.
 fn Report.blind_spots(self) -> Text {
-  names = @found.not_ruled_out
+  names = @names(@found.not_ruled_out)
   if names.is_empty() or @found.verdict() is :slip_suspected | :unchecked { return "" }
   paragraph("Your controls can't rule out: {@list(names)}.")
 }
@@ -148,14 +155,14 @@ fn Report.verdict(self) -> Text {
     :slip_suspected => "Suspected: {@suspects().join("; ")}."
   }
 
-  names = @found.accepted.map(accepted => accepted.slip.name)
+  names = @found.accepted.map(accepted => @name(accepted.slip))
   labels: Text = if names.is_empty() { "as planned" } else { "corrected for {names.join(", ")}" }
   "{finding} The table's labels are {labels}."
 }
 
 fn Report.suspects(self) -> List<Text> {
   @found.suspicions.filter(suspicion => suspicion.is_strong).map(suspicion => {
-    ([suspicion.best.slip.name] + suspicion.rivals.map(rival => rival.slip.name)).join(" or ")
+    ([@name(suspicion.best.slip)] + suspicion.rivals.map(rival => @name(rival.slip))).join(" or ")
   })
 }
 
@@ -184,6 +191,12 @@ fn Report.describe(self, layout: Layout, made: Check) -> Text {
   reference = "{@well(layout, made.reference.well)} at {@measured[made.reference.well].text}"
   "{subject}, {relation(made.rule, made.has_failed())} {reference}"
 }
+
+fn Report.name(self, slip: SlipId) -> Text { @catalog[slip].name }
+
+fn Report.names(self, ids: [SlipId]) -> List<Text> { ids.map(slip => @name(slip)) }
+
+fn Report.name_and_story(self, slip: SlipId) -> Text { "{@name(slip)}: {@catalog[slip].story}" }
 
 fn Report.well(self, layout: Layout, well: Well) -> Text {
   "{@planned.shape.well_name(well)} ({layout.label(@planned, well).text()})"

@@ -6,6 +6,7 @@ import ./grid
 import ./layout { Layout }
 import ./plan { Plan }
 import ./readings { Reading }
+import ./slips { Slip }
 
 pub data SamplePlate { columns: Size, labels: List<Text>, values: List<F64?> }
 
@@ -74,6 +75,19 @@ pub fn SamplePlate.spoiled(self, edit rng: Rng) -> SamplePlate {
   SamplePlate { ..self, values }
 }
 
+pub fn SamplePlate.any_slip(self, edit rng: Rng) -> Slip {
+  catalog = slips.catalog(@plan())
+  catalog[rng.below(catalog.size)]
+}
+
+// Moves the readings as the slip would have.
+pub fn SamplePlate.suffer(edit self, slip: Slip) {
+  moved = Layout.after(@values.size, [slip.moves])
+  @values = List.filled_by(@values.size, well => {
+    if moved.source(well) is some(source) { @values[source] } else { 0.02 }
+  })
+}
+
 pub fn SamplePlate.passes(self, tolerance: Tolerance) -> Bool {
   found = @evidence()
   checks.failing(found, tolerance.margin(found)).is_empty()
@@ -90,6 +104,8 @@ pub fn SamplePlate.readings(self) -> List<Reading> {
 }
 
 pub fn SamplePlate.plan_file(self) -> Text { @file(@labels) }
+
+pub fn SamplePlate.readings_file(self) -> Text { @file(@readings().map(reading => reading.text)) }
 
 fn SamplePlate.file(self, cells: [Text]) -> Text {
   cells.chunks(@columns).map(row => row.join(",")).join("\n")

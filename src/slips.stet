@@ -5,15 +5,22 @@ import ./series { Series }
 
 pub type Swap = (Well, Well)
 
-// A slip is a sequence of swaps, so that none can copy or lose a planned well.
-pub data Slip {
-  name: Text,
-  story: Text,  // What happened at the bench.
+// A slip moves wells by a sequence of swaps, so that none can copy or lose a planned well.
+pub data Moves {
   swaps: List<Swap>,
   left_empty: List<Well> = [],  // What the swaps bring to these wells was never loaded.
 }
 
-pub spec fn Slip.leaves_alone(self, well: Int) -> Bool {
+pub data Slip {
+  name: Text,
+  story: Text,  // What happened at the bench.
+  moves: Moves,
+}
+
+// A slip's position in the catalog.
+pub type SlipId = Size
+
+pub spec fn Moves.leaves_alone(self, well: Int) -> Bool {
   (every pair in @swaps { pair.0 != well and pair.1 != well })
     and (every emptied in @left_empty { emptied != well })
 }
@@ -52,7 +59,7 @@ fn backward(planned: Plan, found: Series) -> List<Slip> {
       slips.push(Slip {
         name: "backward-run:{start}",
         story: "the copy of {found.name} that should start at {start} was loaded backward",
-        swaps: reversal(run),
+        moves: Moves { swaps: reversal(run) },
       })
     }
   }
@@ -63,14 +70,14 @@ fn backward(planned: Plan, found: Series) -> List<Slip> {
     slips.push(Slip {
       name: "backward-with-blank:{found.name}",
       story: "the series {found.name} was loaded backward, starting with its blank",
-      swaps: extended.flat_map(run => reversal(run)),
+      moves: Moves { swaps: extended.flat_map(run => reversal(run)) },
     })
   }
 
   slips.push(Slip {
     name: "backward-series:{found.name}",
     story: "the series {found.name} was loaded backward",
-    swaps: found.runs.flat_map(run => reversal(run)),
+    moves: Moves { swaps: found.runs.flat_map(run => reversal(run)) },
   })
 
   slips
@@ -83,7 +90,7 @@ fn Lines.reversals(self) -> List<Slip> {
   List.filled_by(@names.size, line => Slip {
     name: "reversed-{@noun}:{@names[line]}",
     story: "{@noun} {@names[line]} was loaded from the wrong end",
-    swaps: reversal(@wells[line]),
+    moves: Moves { swaps: reversal(@wells[line]) },
   })
 }
 
@@ -91,7 +98,7 @@ fn Lines.exchanges(self) -> List<Slip> {
   List.filled_by(@names.size - 1, line => Slip {
     name: "swapped-{@noun}s:{@names[line]}-{@names[line + 1]}",
     story: "{@noun}s {@names[line]} and {@names[line + 1]} were loaded in each other's places",
-    swaps: @exchange_with_next(line),
+    moves: Moves { swaps: @exchange_with_next(line) },
   })
 }
 
@@ -103,8 +110,7 @@ fn Lines.skips(self) -> List<Slip> {
     Slip {
       name: "skipped-{@noun}:{@names[skipped]}",
       story: "{@noun} {@names[skipped]} was left empty, and the rest were loaded one {@noun} late",
-      swaps,
-      left_empty: @wells[skipped],
+      moves: Moves { swaps, left_empty: @wells[skipped] },
     }
   })
 }
@@ -124,12 +130,12 @@ fn whole_plate(shape: Shape) -> List<Slip> {
     Slip {
       name: "mirrored-top-bottom",
       story: "every column was loaded from the wrong end",
-      swaps: top_bottom,
+      moves: Moves { swaps: top_bottom },
     },
     Slip {
       name: "mirrored-left-right",
       story: "every row was loaded from the wrong end",
-      swaps: left_right,
+      moves: Moves { swaps: left_right },
     },
   ]
 
@@ -138,20 +144,20 @@ fn whole_plate(shape: Shape) -> List<Slip> {
     slips.push(Slip {
       name: "rotated-left",
       story: "the plate was turned a quarter turn counterclockwise",
-      swaps: transposition(shape) + top_bottom,
+      moves: Moves { swaps: transposition(shape) + top_bottom },
     })
 
     slips.push(Slip {
       name: "rotated-right",
       story: "the plate was turned a quarter turn clockwise",
-      swaps: transposition(shape) + left_right,
+      moves: Moves { swaps: transposition(shape) + left_right },
     })
   }
 
   slips.push(Slip {
     name: "rotated",
     story: "the plate was turned by 180 degrees",
-    swaps: left_right + top_bottom,
+    moves: Moves { swaps: left_right + top_bottom },
   })
 
   slips

@@ -6,7 +6,7 @@ fn after(name: Str, written: Str) -> Text {
   planned = plan.from_grid(grid.from_csv(written.replace("/", "\n")))
   slip = catalog(planned).filter(candidate => candidate.name == name)
   expect slip.size == 1
-  moved = Layout.after(planned.labels.size, slip)
+  moved = Layout.after(planned.labels.size, [slip[0].moves])
   rows = planned.shape.all_rows()
   rows.map(row => row.map(well => moved.label(planned, well).text()).join(",")).join("/")
 }
@@ -34,5 +34,5 @@ test "a series can be backward as a whole, in one copy, or with its blank" {
 test "what a skip pushes off the plate is lost, unless it was empty" {
   planned = plan.from_grid(grid.from_csv("a,b,c\nd,e,-"))
   skip = catalog(planned).filter(slip => slip.name == "skipped-column:1")
-  expect Layout.after(6, skip).lost(planned) == [2]
+  expect Layout.after(6, [skip[0].moves]).lost(planned) == [2]
 }

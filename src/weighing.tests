@@ -10,7 +10,8 @@ fn rotation(labels: Str, values: Str) -> Comparison {
   planned = plan.from_grid(grid.from_csv(labels))
   measured = readings.from_grid(readings.split(values))
   design = evidence.Design.of(planned)
-  turned = Layout.after(measured.size, corrections.named(slips.catalog(planned), ["rotated"]))
+  turn = corrections.named(slips.catalog(planned), ["rotated"])
+  turned = Layout.after(measured.size, [turn[0].moves])
   compare(
     evidence.gather(design, Layout.after(measured.size, []), measured),
     evidence.gather(design, turned, measured),

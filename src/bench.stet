@@ -1,0 +1,36 @@
+// What layouts are weighed with. A Bench has no name of a sample, a series or a slip, so nothing
+// that's worked out from one can depend on what the student calls them.
+import ./checks { Tolerance }
+import ./evidence { Design, Evidence }
+import ./layout { Layout }
+import ./plan { Plan }
+import ./readings { Reading }
+import ./slips { Moves, SlipId }
+
+pub data Bench {
+  design: Design,
+  catalog: List<Moves>,
+  measured: List<Reading>,
+  tolerance: Tolerance,
+}
+
+pub fn Bench.of(planned: Plan, measured: [Reading], tolerance: Tolerance) -> Bench {
+  catalog = slips.catalog(planned).map(slip => slip.moves)
+  Bench { design: Design.of(planned), catalog, measured, tolerance }
+}
+
+// The layout after these slips, which happen in the catalog's order.
+pub fn Bench.layout(self, chosen: [SlipId]) -> Layout {
+  in_order = @slip_ids().filter(slip => chosen.has(slip))
+  Layout.after(@design.roles.size, in_order.map(slip => @catalog[slip]))
+}
+
+pub fn Bench.layout_with(self, chosen: [SlipId], slip: SlipId) -> Layout {
+  @layout(chosen + [slip])
+}
+
+pub fn Bench.slip_ids(self) -> List<SlipId> { List.filled_by(@catalog.size, slip => slip) }
+
+pub fn Bench.evidence(self, layout: Layout) -> Evidence {
+  evidence.gather(@design, layout, @measured)
+}
