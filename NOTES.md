@@ -35,6 +35,7 @@
   mend them and break nothing. That may be a well with no number. No slip is suspected if each
   failure would pass with the noise taken from the largest reading, or from the third largest.
 - Another slip is named beside it if that leaves no more checks failing, or if it gains over half as
-  much and trails by at most two checks.
+  much and trails by at most two checks. One that gains more than a second suspected slip, and
+  leaves no more failing, is listed as not ruled out.
 - Corrections apply in a fixed order: backward series, reversed lines, swapped lines, skipped lines,
   mirrors, turns. An accepted one is applied even if the evidence is against it, with a warning.

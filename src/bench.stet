@@ -34,3 +34,9 @@ pub fn Bench.slip_ids(self) -> List<SlipId> { List.filled_by(@catalog.size, slip
 pub fn Bench.evidence(self, layout: Layout) -> Evidence {
   evidence.gather(@design, layout, @measured)
 }
+
+// How many checks fail with this layout.
+pub fn Bench.failing(self, layout: Layout) -> Size {
+  found = @evidence(layout)
+  checks.failing(found, @tolerance.margin(found)).size
+}

@@ -6,15 +6,14 @@ import ./layout { Layout }
 import ./slips { SlipId }
 import ./weighing { Comparison }
 
-pub data Candidate {
-  slip: SlipId,
-  layout: Layout,
-  comparison: Comparison,
-  aliases: List<SlipId> = [],  // Other slips that would give every well the same label.
-}
+pub data Candidate { slip: SlipId, layout: Layout, comparison: Comparison }
 
-// `rivals` do about as well as `best`, and add little to it.
-pub data Suspicion { best: Candidate, is_strong: Bool, rivals: List<Candidate> = [] }
+pub data Suspicion {
+  best: Candidate,
+  is_strong: Bool,
+  aliases: List<SlipId>,    // Other slips that would give every well the same label.
+  rivals: List<Candidate>,  // These give other labels, do about as well, and add little to `best`.
+}
 
 // An accepted correction, weighed against the layout without it.
 pub data Accepted { slip: SlipId, comparison: Comparison }
@@ -25,7 +24,7 @@ pub data Diagnosis {
   layout: Layout,  // With the accepted corrections, and no others.
   checks: List<Check>,
   suspicions: List<Suspicion>,
-  not_ruled_out: List<SlipId>,  // The other slips that fit as well as `layout` does.
+  not_ruled_out: List<SlipId>,  // The other slips that fit as well as `layout` or a suspicion.
 }
 
 fn compare(bench: Bench, present: Layout, other: Layout) -> Comparison {
@@ -41,30 +40,27 @@ pub fn diagnose(bench: Bench, applied: [SlipId]) -> Diagnosis {
 
   present = bench.evidence(layout)
   made = checks.run_all(present, bench.tolerance.margin(present))
-  (suspicions, not_ruled_out) = rank(bench, applied, fitting_candidates(bench, applied))
+  candidates = fitting_candidates(bench, applied)
+  (suspicions, not_ruled_out) =
+    sort_out(bench.design, candidates, leaders(bench, applied, candidates))
   Diagnosis { design: bench.design, accepted, layout, checks: made, suspicions, not_ruled_out }
 }
 
 // The slips that would change a label and do no worse than the accepted ones alone, best first.
 fn fitting_candidates(bench: Bench, accepted: [SlipId]) -> List<Candidate> {
   present = bench.layout(accepted)
-  var candidates = List<Candidate>()
-
-  // The catalog ends with the broadest slips, which are the likeliest, so they go first here.
-  for slip in reverse bench.slip_ids() {
+  found = bench.evidence(present)
+  failing = bench.failing(present)
+  candidates = bench.slip_ids().filter_map(slip => {
     layout = bench.layout_with(accepted, slip)
-    if bench.design.labels_match(present, layout) { continue }
-    if edit candidates.first_where(each => bench.design.labels_match(each.layout, layout))
-        is some(same) {
-      same.aliases.push(slip)
-      continue
-    }
+    if bench.design.labels_match(present, layout) { return none }
+    comparison = weighing.compare(found, bench.evidence(layout), bench.tolerance)
+    if comparison.gain() < 0 and comparison.failing > failing { return none }
+    Candidate { slip, layout, comparison }
+  })
 
-    comparison = compare(bench, present, layout)
-    if comparison.gain() >= 0 { candidates.push(Candidate { slip, layout, comparison }) }
-  }
-
-  candidates.sorted_by(each => (-each.comparison.gain(), each.comparison.failing))
+  // The catalog ends with the broadest slips, which are the likeliest, so they win a tie.
+  candidates.sorted_by(each => (-each.comparison.gain(), each.comparison.failing, -each.slip))
 }
 
 // One bad well can fail two checks, so a lead that small doesn't settle which slip it was.
@@ -75,31 +71,26 @@ fn is_rival(follower: Comparison, leader: Comparison) -> Bool {
   follower.failing <= leader.failing or (lead <= indecisive_lead and lead < follower.gain())
 }
 
-fn rank(
-  bench: Bench,
-  accepted: [SlipId],
-  candidates: [Candidate],
-) -> (List<Suspicion>, List<SlipId>) {
-  var suspicions = List<Suspicion>(), others = List<SlipId>()
-  var assumed = copy accepted  // With the strong suspicions so far.
+// A slip that gets a section of the report.
+type Leader { best: Candidate, is_strong: Bool }
+
+fn leaders(bench: Bench, accepted: [SlipId], candidates: [Candidate]) -> List<Leader> {
+  var chosen = List<Leader>()
+  var assumed = copy accepted  // With the strong leaders so far.
   for candidate in candidates {
+    alone = candidate.comparison.support()
+    if alone is :unsupported or twin(bench.design, chosen, candidate) is not none { continue }
+
     // A further slip has to mend something that the better ones leave wrong.
     further =
       compare(bench, bench.layout(assumed), bench.layout_with(assumed, candidate.slip)).support()
-    alone = candidate.comparison.support()
     if further is :strong and alone is :strong {
-      suspicions.push(Suspicion { best: candidate, is_strong: true })
+      chosen.push(Leader { best: candidate, is_strong: true })
       assumed.push(candidate.slip)
-    } else if edit suspicions.first_where(
-      earlier => is_rival(candidate.comparison, earlier.best.comparison)
-    ) is some(leader) {
-      leader.rivals.push(candidate)
-    } else if further is not :unsupported
-        and alone is not :unsupported
-        and suspicions.all(earlier => earlier.is_strong) {
-      suspicions.push(Suspicion { best: candidate, is_strong: false })
-    } else {
-      others.push(candidate.slip)
+    } else if further is not :unsupported and chosen.all(earlier => {
+      earlier.is_strong and not is_rival(candidate.comparison, earlier.best.comparison)
+    }) {
+      chosen.push(Leader { best: candidate, is_strong: false })
     }
   }
 
@@ -107,10 +98,57 @@ fn rank(
   // wrong.
   together = compare(bench, bench.layout(accepted), bench.layout(assumed))
   if together.failing > together.mended.size {
-    for edit suspicion in suspicions { suspicion.is_strong = false }
+    for edit leader in chosen { leader.is_strong = false }
   }
 
-  (suspicions, others)
+  chosen
+}
+
+// The position of the leader that gives every well the same label as this candidate does.
+fn twin(design: Design, chosen: [Leader], candidate: Candidate) -> Size? {
+  chosen.find_where(leader => design.labels_match(leader.best.layout, candidate.layout))
+}
+
+// The position of the leader that this candidate is named beside. A later leader explains only a
+// part of the plate, so a slip that gains more than it does is about some other part.
+fn home(design: Design, chosen: [Leader], candidate: Candidate) -> Size? {
+  twin(design, chosen, candidate) else chosen.find_where(leader => {
+    is_rival(candidate.comparison, leader.best.comparison)
+      and (leader.best.slip == chosen[0].best.slip
+        or candidate.comparison.gain() <= leader.best.comparison.gain())
+  })
+}
+
+// Puts each candidate beside a leader, or else among those that aren't ruled out.
+fn sort_out(
+  design: Design,
+  candidates: [Candidate],
+  chosen: [Leader],
+) -> (List<Suspicion>, List<SlipId>) {
+  suspicions = List.filled_by(chosen.size, at => {
+    suspicion(design, chosen[at], candidates.filter(each => home(design, chosen, each) == at))
+  })
+
+  // Once a slip is suspected, it's no news that others fit as badly as the plan does.
+  others = candidates.filter(each => {
+    home(design, chosen, each) is none
+      and (chosen.all(leader => not leader.is_strong)
+        or chosen.any(leader => each.comparison.failing <= leader.best.comparison.failing))
+  })
+
+  (suspicions, others.map(each => each.slip))
+}
+
+fn suspicion(design: Design, leader: Leader, beside: [Candidate]) -> Suspicion {
+  best = leader.best
+  aliases =
+    beside.filter(each => each.slip != best.slip and design.labels_match(best.layout, each.layout))
+  Suspicion {
+    best,
+    is_strong: leader.is_strong,
+    aliases: aliases.map(each => each.slip),
+    rivals: beside.filter(each => not design.labels_match(best.layout, each.layout)),
+  }
 }
 
 pub type Verdict = fits | unchecked | slip_suspected | unexplained

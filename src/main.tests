@@ -109,6 +109,14 @@ test "slips that the controls can't tell apart are all named" with scenarios {
   })
 }
 
+test "a slip that gives the same labels as a rival is named too" with scenarios {
+  with_plate("0.2,0.4,0.8,1.6\n0.5,0.5,0.5,0.5", () => {
+    write_file("plan", "s 1:1,s 1:2,s 1:4,s 1:8\nu,v,w,x")
+    expect run_command("plan readings").stderr
+      .contains("Suspected: mirrored-left-right or reversed-row:A or backward-series:s or")
+  })
+}
+
 test "a skipped column is found even though it pushed the blanks off the plate" with scenarios {
   with_plate("8 0.1 4 2 9\n8 0.1 4 2 9\n8 0.1 4 2 9", () => {
     write_file("plan", "s 1:1,s 1:2,s 1:4,high control,blank\n".repeat(3))

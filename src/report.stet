@@ -97,8 +97,8 @@ fn Report.suspicion(self, suspicion: Suspicion) -> Text {
     text += paragraph("One bad well, {@planned.shape.well_name(well)}, would explain as much.", 2)
   }
 
-  if not best.aliases.is_empty() {
-    text += paragraph("It gives the same labels as {@names(best.aliases).join(", ")}.", 2)
+  if not suspicion.aliases.is_empty() {
+    text += paragraph("It gives the same labels as {@names(suspicion.aliases).join(", ")}.", 2)
   }
 
   if not suspicion.rivals.is_empty() {
@@ -135,10 +135,9 @@ fn tally(weighed: Comparison) -> Text {
   "mends {mended}, breaks {weighed.broken.size} and leaves {weighed.failing} failing"
 }
 
-// Once a slip is suspected, it's no news that others fit as badly as the plan does.
 fn Report.blind_spots(self) -> Text {
   names = @names(@found.not_ruled_out)
-  if names.is_empty() or @found.verdict() is :slip_suspected | :unchecked { return "" }
+  if names.is_empty() or @found.verdict() is :unchecked { return "" }
   paragraph("Your controls can't rule out: {@list(names)}.")
 }
 
