@@ -16,7 +16,12 @@ pub data Suspicion {
 }
 
 // An accepted correction, weighed against the layout without it.
-pub data Accepted { slip: SlipId, comparison: Comparison }
+pub data Accepted {
+  slip: SlipId,
+  comparison: Comparison,
+  fits_without: Bool,         // Leaving it out gives other labels that fit as well.
+  substitutes: List<SlipId>,  // So does each of these, in its place.
+}
 
 pub data Diagnosis {
   design: Design,
@@ -33,17 +38,32 @@ fn compare(bench: Bench, present: Layout, other: Layout) -> Comparison {
 
 pub fn diagnose(bench: Bench, applied: [SlipId]) -> Diagnosis {
   layout = bench.layout(applied)
-  accepted = applied.map(slip => {
-    without = bench.layout(applied.filter(other => other != slip))
-    Accepted { slip, comparison: compare(bench, without, layout) }
-  })
-
+  accepted = applied.map(slip => review(bench, applied, slip))
   present = bench.evidence(layout)
   made = checks.run_all(present, bench.tolerance.margin(present))
   candidates = fitting_candidates(bench, applied)
   (suspicions, not_ruled_out) =
     sort_out(bench.design, candidates, leaders(bench, applied, candidates))
   Diagnosis { design: bench.design, accepted, layout, checks: made, suspicions, not_ruled_out }
+}
+
+fn review(bench: Bench, applied: [SlipId], slip: SlipId) -> Accepted {
+  present = bench.layout(applied)
+  failing = bench.failing(present)
+  rest = applied.filter(other => other != slip)
+  Accepted {
+    slip,
+    comparison: compare(bench, bench.layout(rest), present),
+    fits_without: is_alternative(bench, bench.layout(rest), present, failing),
+    substitutes: bench.slip_ids().filter(other => {
+      is_alternative(bench, bench.layout_with(rest, other), present, failing)
+    }),
+  }
+}
+
+// Whether `other` labels some well differently, and leaves at most `most_failing` checks failing.
+fn is_alternative(bench: Bench, other: Layout, present: Layout, most_failing: Size) -> Bool {
+  not bench.design.labels_match(present, other) and bench.failing(other) <= most_failing
 }
 
 // The slips that would change a label and do no worse than the accepted ones alone, best first.

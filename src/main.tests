@@ -117,6 +117,17 @@ test "a slip that gives the same labels as a rival is named too" with scenarios 
   })
 }
 
+test "accepting one of two layouts that fit alike doesn't hide the other" with scenarios {
+  with_plate("0.04 0.04 0.04 0.9 2.0 2.0", () => {
+    write_file("plan", "blank,u,v,high control,high control,-")
+    outcome = run_command("plan readings --accept skipped-column:2")
+    expect outcome.exit_code == 0
+    expect outcome.stderr.contains("other labels and fit at least as well: skipped-column:3,")
+    told = run_command("plan readings --accept swapped-columns:2-3").stderr
+    expect told.contains("Your controls fit at least as well without it.")
+  })
+}
+
 test "a skipped column is found even though it pushed the blanks off the plate" with scenarios {
   with_plate("8 0.1 4 2 9\n8 0.1 4 2 9\n8 0.1 4 2 9", () => {
     write_file("plan", "s 1:1,s 1:2,s 1:4,high control,blank\n".repeat(3))

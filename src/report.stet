@@ -59,6 +59,17 @@ fn Report.corrections(self) -> Text {
     text += paragraph("Accepted {@name_and_story(accepted.slip)}.")
     warning = if weighed.gain() < 0 { " The evidence is against it." } else { "" }
     text += paragraph("It {tally(weighed)}.{warning}", 2)
+    if accepted.fits_without {
+      text += paragraph("Your controls fit at least as well without it.", 2)
+    }
+
+    if not accepted.substitutes.is_empty() {
+      names = @list(@names(accepted.substitutes.reversed()))
+      text += paragraph(
+        "In its place, these give other labels and fit at least as well: {names}.",
+        2,
+      )
+    }
   }
 
   text + @losses(@found.layout)

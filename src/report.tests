@@ -20,6 +20,8 @@ fn fit(sample: SamplePlate, applied: [Slip]) -> Fit {
   }
 }
 
+fn Fit.rivals(self, other: Fit) -> Bool { @labels != other.labels and @failing <= other.failing }
+
 fn full_report(sample: SamplePlate, accepted: [Text]) -> Text {
   (planned, measured) = (sample.plan(), sample.readings())
   catalog = slips.catalog(planned)
@@ -70,6 +72,24 @@ test "every slip that fits as well as the table's layout, or a suspected one, is
   for name, each in fits {
     if each.labels != present.labels and each.failing <= most_failing {
       expect mentions(told, name)
+    }
+  }
+}
+
+test "so is every layout that fits as well without an accepted correction" (seed: u64) {
+  (sample, accepted) = troubled_plate(seed)
+  told = full_report(sample, accepted)
+  catalog = slips.catalog(sample.plan())
+  present = fit(sample, corrections.named(catalog, accepted))
+  for name in accepted {
+    (_, some(from_heading)) = told.cut_text("Accepted {name}: ") else panic("{name} has no heading")
+    section = from_heading.cut_text("\n\n").0.cut_text("\nAccepted ").0
+    rest = accepted.filter(other => other != name)
+    without = fit(sample, corrections.named(catalog, rest))
+    expect section.contains("as well without it") == without.rivals(present)
+    for slip in catalog {
+      instead = fit(sample, corrections.named(catalog, [slip.name] + rest))
+      expect mentions(section, slip.name) == instead.rivals(present)
     }
   }
 }
