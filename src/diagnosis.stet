@@ -1,7 +1,7 @@
 // Tries every slip on top of the accepted corrections, and ranks those that the evidence favors.
 import ./bench { Bench }
 import ./checks { Check }
-import ./evidence { Design }
+import ./evidence { Design, Evidence }
 import ./layout { Layout }
 import ./slips { SlipId }
 import ./weighing { Comparison }
@@ -36,7 +36,45 @@ fn compare(bench: Bench, present: Layout, other: Layout) -> Comparison {
   weighing.compare(bench.evidence(present), bench.evidence(other), bench.tolerance)
 }
 
+// Whether `other` labels some well differently, and leaves no more checks failing.
+pub spec fn fits_as_well(bench: Bench, other: Layout, present: Layout) -> Bool {
+  not bench.design.labels_match(present, other) and bench.failing(other) <= bench.failing(present)
+}
+
+pub spec fn is_in_contention(suspicions: [Suspicion], failing: Int) -> Bool {
+  (every each in suspicions { not each.is_strong })
+    or (any each in suspicions { failing <= each.best.comparison.failing })
+}
+
+pub spec fn Suspicion.names(self, slip: Int) -> Bool {
+  @best.slip == slip
+    or (any alias in @aliases { alias == slip })
+    or (any rival in @rivals { rival.slip == slip })
+}
+
+pub spec fn is_named(suspicions: [Suspicion], not_ruled_out: [SlipId], slip: Int) -> Bool {
+  (any each in suspicions { each.names(slip) }) or (any other in not_ruled_out { other == slip })
+}
+
 pub fn diagnose(bench: Bench, applied: [SlipId]) -> Diagnosis {
+  claim identical(result.layout, bench.layout(applied))
+
+  // Any further slip that fits as well as the table's layout is named, unless a slip is suspected
+  // and this one fits worse than every suspicion.
+  claim every slip in 0..bench.catalog.size {
+    if bench.layout_with(applied, slip) returns other
+        and fits_as_well(bench, other, result.layout)
+        and is_in_contention(result.suspicions, bench.failing(other)) {
+      is_named(result.suspicions, result.not_ruled_out, slip)
+    }
+  }
+
+  claim every each in result.suspicions {
+    each.best.comparison.failing == bench.failing(each.best.layout)
+  }
+
+  claim identical(result.accepted, applied.map(slip => review(bench, applied, slip)))
+
   layout = bench.layout(applied)
   accepted = applied.map(slip => review(bench, applied, slip))
   present = bench.evidence(layout)
@@ -48,39 +86,63 @@ pub fn diagnose(bench: Bench, applied: [SlipId]) -> Diagnosis {
 }
 
 fn review(bench: Bench, applied: [SlipId], slip: SlipId) -> Accepted {
-  present = bench.layout(applied)
-  failing = bench.failing(present)
-  rest = applied.filter(other => other != slip)
+  claim result.slip == slip
+  claim result.fits_without
+    == fits_as_well(bench, bench.layout(all_but(applied, slip)), bench.layout(applied))
+  claim every other in 0..bench.catalog.size {
+    if bench.layout_with(all_but(applied, slip), other) returns instead {
+      result.substitutes.has(other) == fits_as_well(bench, instead, bench.layout(applied))
+    }
+  }
+
+  present = Baseline.of(bench, applied)
+  rest = all_but(applied, slip)
   Accepted {
     slip,
-    comparison: compare(bench, bench.layout(rest), present),
-    fits_without: is_alternative(bench, bench.layout(rest), present, failing),
-    substitutes: bench.slip_ids().filter(other => {
-      is_alternative(bench, bench.layout_with(rest, other), present, failing)
-    }),
+    comparison: compare(bench, bench.layout(rest), present.layout),
+    fits_without: present.is_matched_by(bench, bench.layout(rest)),
+    substitutes: bench.slip_ids()
+      .filter(other => present.is_matched_by(bench, bench.layout_with(rest, other))),
   }
 }
 
-// Whether `other` labels some well differently, and leaves at most `most_failing` checks failing.
-fn is_alternative(bench: Bench, other: Layout, present: Layout, most_failing: Size) -> Bool {
-  not bench.design.labels_match(present, other) and bench.failing(other) <= most_failing
-}
+fn all_but(ids: [SlipId], left_out: SlipId) -> List<SlipId> { ids.filter(id => id != left_out) }
 
 // The slips that would change a label and do no worse than the accepted ones alone, best first.
 fn fitting_candidates(bench: Bench, accepted: [SlipId]) -> List<Candidate> {
-  present = bench.layout(accepted)
-  found = bench.evidence(present)
-  failing = bench.failing(present)
-  candidates = bench.slip_ids().filter_map(slip => {
-    layout = bench.layout_with(accepted, slip)
-    if bench.design.labels_match(present, layout) { return none }
-    comparison = weighing.compare(found, bench.evidence(layout), bench.tolerance)
-    if comparison.gain() < 0 and comparison.failing > failing { return none }
-    Candidate { slip, layout, comparison }
-  })
+  claim every each in result { each.comparison.failing == bench.failing(each.layout) }
+  claim every slip in 0..bench.catalog.size {
+    if bench.layout_with(accepted, slip) returns other
+        and fits_as_well(bench, other, bench.layout(accepted)) {
+      any each in result { each.slip == slip and identical(each.layout, other) }
+    }
+  }
+
+  present = Baseline.of(bench, accepted)
+  candidates = bench.slip_ids().filter_map(slip => weigh(bench, present, slip))
 
   // The catalog ends with the broadest slips, which are the likeliest, so they win a tie.
   candidates.sorted_by(each => (-each.comparison.gain(), each.comparison.failing, -each.slip))
+}
+
+// The plate with the accepted corrections, which each further slip is weighed against.
+type Baseline { accepted: List<SlipId>, layout: Layout, evidence: Evidence, failing: Size }
+
+fn Baseline.of(bench: Bench, accepted: [SlipId]) -> Baseline {
+  layout = bench.layout(accepted)
+  Baseline { accepted, layout, evidence: bench.evidence(layout), failing: bench.failing(layout) }
+}
+
+fn Baseline.is_matched_by(self, bench: Bench, other: Layout) -> Bool {
+  not bench.design.labels_match(@layout, other) and bench.failing(other) <= @failing
+}
+
+fn weigh(bench: Bench, present: Baseline, slip: SlipId) -> Candidate? {
+  layout = bench.layout_with(present.accepted, slip)
+  if bench.design.labels_match(present.layout, layout) { return none }
+  comparison = weighing.compare(present.evidence, bench.evidence(layout), bench.tolerance)
+  if comparison.gain() < 0 and comparison.failing > present.failing { return none }
+  Candidate { slip, layout, comparison }
 }
 
 // One bad well can fail two checks, so a lead that small doesn't settle which slip it was.
@@ -95,6 +157,10 @@ fn is_rival(follower: Comparison, leader: Comparison) -> Bool {
 type Leader { best: Candidate, is_strong: Bool }
 
 fn leaders(bench: Bench, accepted: [SlipId], candidates: [Candidate]) -> List<Leader> {
+  claim every leader in result {
+    any each in candidates { identical(leader.best, each) }
+  }
+
   var chosen = List<Leader>()
   var assumed = copy accepted  // With the strong leaders so far.
   for candidate in candidates {
@@ -145,6 +211,16 @@ fn sort_out(
   candidates: [Candidate],
   chosen: [Leader],
 ) -> (List<Suspicion>, List<SlipId>) {
+  claim every each in candidates {
+    if is_in_contention(result.0, each.comparison.failing) {
+      is_named(result.0, result.1, each.slip)
+    }
+  }
+
+  claim every each in result.0 {
+    any leader in chosen { identical(each.best, leader.best) }
+  }
+
   suspicions = List.filled_by(chosen.size, at => {
     suspicion(design, chosen[at], candidates.filter(each => home(design, chosen, each) == at))
   })
@@ -160,6 +236,9 @@ fn sort_out(
 }
 
 fn suspicion(design: Design, leader: Leader, beside: [Candidate]) -> Suspicion {
+  claim identical(result.best, leader.best) and result.is_strong == leader.is_strong
+  claim every each in beside { result.names(each.slip) }
+
   best = leader.best
   aliases =
     beside.filter(each => each.slip != best.slip and design.labels_match(best.layout, each.layout))

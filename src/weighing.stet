@@ -16,6 +16,8 @@ pub data Comparison {
 }
 
 pub fn compare(present: Evidence, other: Evidence, tolerance: Tolerance) -> Comparison {
+  claim result.failing == checks.failing(other, tolerance.margin(other)).size
+
   (present_margin, other_margin) = (tolerance.margin(present), tolerance.margin(other))
   before = checks.failing(present, present_margin)
   after = checks.run_all(other, other_margin)
