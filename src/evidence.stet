@@ -1,7 +1,7 @@
 // Cuts a plate down to what may decide between layouts: controls, repeats and dilution order.
 // The checks see nothing else, so they can't favor a result that the student hopes for.
 import ./layout { Layout }
-import ./plan { Plan }
+import ./plan { Label, Plan }
 import ./plate { Well }
 import ./readings { Reading }
 import ./series
@@ -17,26 +17,78 @@ pub type Role =
 // A plan without its names. Both fields are in terms of planned wells.
 pub data Design { roles: List<Role>, runs: List<List<Well>> }
 
-pub fn Design.of(planned: Plan) -> Design {
-  runs = series.all(planned).flat_map(found => found.runs)
-  in_a_run = Set.of(runs.flat_map(run => run))
-  wells: List<Well> = List.filled_by(planned.labels.size, well => well)
-  var roles = List.filled(wells.size, Role.lone)
-  for _, alike in wells.group_by(well => planned.labels[well].text()) {
-    first = alike[0]
-    role: Role = match planned.labels[first] {
-      :empty => :empty
-      :blank => :blank
-      :low_control => :low_control
-      :high_control => :high_control
-      :sample(_) | :dilution(_, _) if alike.size > 1 or in_a_run.has(first) => :grouped(first)
-      :sample(_) | :dilution(_, _) => :lone
-    }
+pub spec fn is_repeated(planned: Plan, well: Int) -> Bool {
+  0 <= well < planned.labels.size and any other in 0..planned.labels.size {
+    other != well and planned.labels[other].text() == planned.labels[well].text()
+  }
+}
 
-    for well in alike { roles[well] = role }
+pub fn Design.of(planned: Plan) -> Design {
+  claim result.roles.size == planned.labels.size
+  claim every well, role in result.roles {
+    match planned.labels[well] {
+      :empty => role is :empty
+      :blank => role is :blank
+      :low_control => role is :low_control
+      :high_control => role is :high_control
+      :sample(_) => if is_repeated(planned, well) { role is :grouped(_) } else { role is :lone }
+      :dilution(_, _) => if is_repeated(planned, well) or result.runs.any(run => run.has(well)) {
+        role is :grouped(_)
+      } else {
+        role is :lone
+      }
+    }
   }
 
+  runs = series.all(planned).flat_map(found => found.runs)
+  in_a_run = Set.of(runs.flat_map(run => run))
+  tallies = tally(planned.labels.map(label => label.text()))
+  roles = List.filled_by(planned.labels.size, well => {
+    role_of(planned.labels[well], tallies[well], in_a_run.has(well))
+  })
+
   Design { roles, runs }
+}
+
+// The first well with a label, and whether there's a second.
+type Tally { first: Well, is_repeated: Bool }
+
+fn tally(labels: [Text]) -> List<Tally> {
+  claim result.size == labels.size
+  claim every well, each in result {
+    each.is_repeated
+      == any other in 0..labels.size { other != well and labels[other] == labels[well] }
+  }
+
+  var spans = Map<Text, (Well, Well)>()  // Each label's first and last well.
+  for well, label in labels {
+    invariant every at in 0..well {
+      spans.get(labels[at]) is some(span) and span.0 <= at <= span.1
+    }
+
+    invariant every text, span in spans {
+      span.0 <= span.1 < well and labels[span.0] == text and labels[span.1] == text
+    }
+
+    spans[label] = (spans.get(label)?.0 else well, well)
+  }
+
+  labels.map(label => {
+    (first, last) = spans.get(label) else panic("every label was added")
+    Tally { first, is_repeated: first != last }
+  })
+}
+
+fn role_of(label: Label, alike: Tally, is_in_a_run: Bool) -> Role {
+  match label {
+    :empty => :empty
+    :blank => :blank
+    :low_control => :low_control
+    :high_control => :high_control
+    :sample(_) if alike.is_repeated => :grouped(alike.first)
+    :dilution(_, _) if alike.is_repeated or is_in_a_run => :grouped(alike.first)
+    :sample(_) | :dilution(_, _) => :lone
+  }
 }
 
 pub fn Design.role(self, layout: Layout, well: Well) -> Role {

@@ -1,10 +1,24 @@
+import random
 import ./grid
+import ./sample_plates { SamplePlate }
 
 fn design(written: Str) -> Design { Design.of(plan.from_grid(grid.from_csv(written))) }
 
 test "a sample is evidence only if it's repeated or in a series" {
   expect design("a,b,a,s 1:1,s 1:2,t 1:5,blank,-").roles
     == [:grouped(0), :lone, :grouped(0), :grouped(3), :grouped(4), :lone, :blank, :empty]
+}
+
+test "on any plan, a well is lone unless another shares its label or its series" (seed: u64) {
+  var rng = random.new(seed)
+  sample = SamplePlate.draw(edit rng)
+  for well, role in Design.of(sample.plan()).roles {
+    if role is not :lone | :grouped(_) { continue }
+    label = sample.labels[well]
+    relatives = sample.labels.count(other => other.cut(' ').0 == label.cut(' ').0)
+    expect (role is :lone) == (relatives == 1)
+    if role is :grouped(first) { expect sample.labels.find(label) == first }
+  }
 }
 
 test "a design keeps nothing of the samples' names" {
