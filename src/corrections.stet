@@ -30,6 +30,5 @@ pub fn named(catalog: [Slip], names: [Text]) -> List<Slip> {
 pub fn ids(catalog: [Slip], names: [Text]) -> List<SlipId> {
   claim every id in 0..catalog.size { result.has(id) == names.has(catalog[id].name) }
 
-  every_id: List<SlipId> = List.filled_by(catalog.size, id => id)
-  every_id.filter(id => names.has(catalog[id].name))
+  slips.ids_where(catalog.map(slip => names.has(slip.name)))
 }

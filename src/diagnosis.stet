@@ -1,10 +1,12 @@
 // Tries every slip on top of the accepted corrections, and ranks those that the evidence favors.
+part fairness
+
 import ./bench { Bench }
 import ./checks { Check }
 import ./evidence { Design, Evidence }
 import ./layout { Layout }
 import ./slips { SlipId }
-import ./weighing { Comparison }
+import ./weighing { Comparison, Support }
 
 pub data Candidate { slip: SlipId, layout: Layout, comparison: Comparison }
 
@@ -101,9 +103,16 @@ fn review(bench: Bench, applied: [SlipId], slip: SlipId) -> Accepted {
     slip,
     comparison: compare(bench, bench.layout(rest), present.layout),
     fits_without: present.is_matched_by(bench, bench.layout(rest)),
-    substitutes: bench.slip_ids()
-      .filter(other => present.is_matched_by(bench, bench.layout_with(rest, other))),
+    substitutes: slips.ids_where(try_in_place(bench, present, rest)),
   }
+}
+
+fn try_in_place(bench: Bench, present: Baseline, rest: [SlipId]) -> List<Bool> {
+  List.filled_by(bench.catalog.size, slip => is_substitute(bench, present, rest, slip))
+}
+
+fn is_substitute(bench: Bench, present: Baseline, rest: [SlipId], slip: SlipId) -> Bool {
+  present.is_matched_by(bench, bench.layout_with(rest, slip))
 }
 
 fn all_but(ids: [SlipId], left_out: SlipId) -> List<SlipId> { ids.filter(id => id != left_out) }
@@ -118,10 +127,12 @@ fn fitting_candidates(bench: Bench, accepted: [SlipId]) -> List<Candidate> {
     }
   }
 
-  present = Baseline.of(bench, accepted)
-  candidates = bench.slip_ids().filter_map(slip => weigh(bench, present, slip))
+  best_first(weigh_all(bench, Baseline.of(bench, accepted)))
+}
 
-  // The catalog ends with the broadest slips, which are the likeliest, so they win a tie.
+// The catalog ends with the broadest slips, which are the likeliest, so they win a tie.
+fn best_first(weighed: [Candidate?]) -> List<Candidate> {
+  candidates = weighed.filter_map(each => each)
   candidates.sorted_by(each => (-each.comparison.gain(), each.comparison.failing, -each.slip))
 }
 
@@ -135,6 +146,10 @@ fn Baseline.of(bench: Bench, accepted: [SlipId]) -> Baseline {
 
 fn Baseline.is_matched_by(self, bench: Bench, other: Layout) -> Bool {
   not bench.design.labels_match(@layout, other) and bench.failing(other) <= @failing
+}
+
+fn weigh_all(bench: Bench, present: Baseline) -> List<Candidate?> {
+  List.filled_by(bench.catalog.size, slip => weigh(bench, present, slip))
 }
 
 fn weigh(bench: Bench, present: Baseline, slip: SlipId) -> Candidate? {
@@ -161,33 +176,48 @@ fn leaders(bench: Bench, accepted: [SlipId], candidates: [Candidate]) -> List<Le
     any each in candidates { identical(leader.best, each) }
   }
 
-  var chosen = List<Leader>()
-  var assumed = copy accepted  // With the strong leaders so far.
-  for candidate in candidates {
-    alone = candidate.comparison.support()
-    if alone is :unsupported or twin(bench.design, chosen, candidate) is not none { continue }
+  choice = choose(bench, accepted, candidates)
+  choice.settled(compare(bench, bench.layout(accepted), bench.layout(choice.assumed)))
+}
 
-    // A further slip has to mend something that the better ones leave wrong.
-    further =
-      compare(bench, bench.layout(assumed), bench.layout_with(assumed, candidate.slip)).support()
-    if further is :strong and alone is :strong {
-      chosen.push(Leader { best: candidate, is_strong: true })
-      assumed.push(candidate.slip)
-    } else if further is not :unsupported and chosen.all(earlier => {
-      earlier.is_strong and not is_rival(candidate.comparison, earlier.best.comparison)
-    }) {
-      chosen.push(Leader { best: candidate, is_strong: false })
-    }
+// `assumed` has the accepted slips and the strong leaders.
+type Choice { leaders: List<Leader>, assumed: List<SlipId> }
+
+fn choose(bench: Bench, accepted: [SlipId], candidates: [Candidate]) -> Choice {
+  var choice = Choice { leaders: [], assumed: accepted }
+  for candidate in candidates { choice = choice.considering(bench, candidate) }
+  choice
+}
+
+fn Choice.considering(take self, bench: Bench, candidate: Candidate) -> Choice {
+  if candidate.comparison.support() is :unsupported
+      or twin(bench.design, @leaders, candidate) is not none {
+    return self
   }
 
-  // With the wrong plan for a plate, a few slips will look good by luck, and leave most of it
-  // wrong.
-  together = compare(bench, bench.layout(accepted), bench.layout(assumed))
-  if together.failing > together.mended.size {
-    for edit leader in chosen { leader.is_strong = false }
+  // A further slip has to mend something that the better ones leave wrong.
+  further = compare(bench, bench.layout(@assumed), bench.layout_with(@assumed, candidate.slip))
+  @admitting(candidate, further.support())
+}
+
+fn Choice.admitting(take self, candidate: Candidate, further: Support) -> Choice {
+  if further is :strong and candidate.comparison.support() is :strong {
+    @leaders.push(Leader { best: candidate, is_strong: true })
+    @assumed.push(candidate.slip)
+  } else if further is not :unsupported and @leaders.all(earlier => {
+    earlier.is_strong and not is_rival(candidate.comparison, earlier.best.comparison)
+  }) {
+    @leaders.push(Leader { best: candidate, is_strong: false })
   }
 
-  chosen
+  self
+}
+
+// With the wrong plan for a plate, a few slips will look good by luck, and `together` they leave
+// most of it wrong.
+fn Choice.settled(self, together: Comparison) -> List<Leader> {
+  if together.failing <= together.mended.size { return @leaders }
+  @leaders.map(leader => Leader { ..leader, is_strong: false })
 }
 
 // The position of the leader that gives every well the same label as this candidate does.

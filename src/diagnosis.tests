@@ -154,6 +154,13 @@ test "a shuffled plate isn't blamed on a slip" (seed: u64) {
   expect examine(values.chunks(12).map(row => copy row)).verdict() == :unexplained
 }
 
+test "a well that's lone in every layout has no say in the diagnosis" (reading: i16) {
+  labels = "high control,blank,blank,u,v,w,x,y,z"
+  found = examine_written(labels, "0.04 0.5 1 1 {reading} 1 0.04 0.04 2")
+  expect found.verdict() == :slip_suspected
+  expect found == examine_written(labels, "0.04 0.5 1 1 1 1 0.04 0.04 2")
+}
+
 test "a slip among lone samples can't be ruled out" {
   expect assay_names(examine(signals(1)).not_ruled_out).has("swapped-columns:9-10")
   expect not assay_names(examine(signals(1)).not_ruled_out).has("rotated")

@@ -20,6 +20,14 @@ pub data Slip {
 // A slip's position in the catalog.
 pub type SlipId = Size
 
+// Takes a flag for each slip of the catalog.
+pub fn ids_where(flags: [Bool]) -> List<SlipId> {
+  claim every id: SlipId { result.has(id) == (id < flags.size and flags[id]) }
+
+  every_id: List<SlipId> = List.filled_by(flags.size, id => id)
+  every_id.filter(id => flags[id])
+}
+
 pub spec fn Moves.leaves_alone(self, well: Int) -> Bool {
   (every pair in @swaps { pair.0 != well and pair.1 != well })
     and (every emptied in @left_empty { emptied != well })

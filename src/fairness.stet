@@ -1,0 +1,255 @@
+// The proof that what the lone samples read doesn't affect the diagnosis. The rule is
+// `results_dont_decide`, and the lemmas after it follow `diagnose` a call at a time.
+part of diagnosis
+
+// One plate with two sets of readings. `candidates` are the slips that fit the first.
+pub data TwoOutcomes {
+  hoped: Bench,
+  feared: Bench,
+  applied: List<SlipId>,
+  candidates: List<Candidate>,
+}
+
+// The readings differ only in wells that hold a lone sample in every layout that's weighed. A well
+// that some slip would fill with a control is evidence about that slip.
+pub spec fn TwoOutcomes.differ_only_in_results(self) -> Bool {
+  identical(@hoped.design, @feared.design)
+    and identical(@hoped.catalog, @feared.catalog)
+    and identical(@hoped.tolerance, @feared.tolerance)
+    and @hoped.measured.size == @feared.measured.size == @hoped.design.roles.size
+    and every chosen: List<SlipId> {
+      if @is_weighed(chosen) and @hoped.layout(chosen) returns layout {
+        evidence.differ_only_in_lone_samples(
+          @hoped.design, layout, @hoped.measured, @feared.measured,
+        )
+      }
+    }
+}
+
+// Beyond the accepted slips, the diagnosis tries any one, and combines only those with support.
+pub spec fn TwoOutcomes.is_weighed(self, chosen: [SlipId]) -> Bool {
+  (every at in 0..chosen.size - 1 { @applied.has(chosen[at]) }) or @are_supported(chosen)
+}
+
+pub spec fn TwoOutcomes.are_supported(self, chosen: [SlipId]) -> Bool {
+  every slip in chosen {
+    @applied.has(slip) or any each in @candidates {
+      each.slip == slip and each.comparison.support() is not :unsupported
+    }
+  }
+}
+
+pub proof fn TwoOutcomes.results_dont_decide(self) {
+  require fitting_candidates(@hoped, @applied) returns _
+  require identical(fitting_candidates(@hoped, @applied), @candidates)
+  require @differ_only_in_results()
+
+  claim if diagnose(@hoped, @applied) returns one and diagnose(@feared, @applied) returns other {
+    identical(one, other)
+  }
+
+  @same_evidence(@applied)
+  @same_candidates()
+  @same_leaders()
+  prove every slip in @applied {
+    if review(@hoped, @applied, slip) returns one
+        and review(@feared, @applied, slip) returns other {
+      identical(one, other)
+    }
+  } by {
+    @same_review(slip)
+  }
+}
+
+proof fn TwoOutcomes.same_evidence(self, chosen: [SlipId]) {
+  require @differ_only_in_results()
+  require @is_weighed(chosen)
+
+  claim if @hoped.layout(chosen) returns layout and @feared.layout(chosen) returns same {
+    identical(layout, same)
+      and if @hoped.evidence(layout) returns one and @feared.evidence(layout) returns other {
+        identical(one, other)
+      }
+  }
+
+  if @hoped.layout(chosen) returns layout {
+    evidence.lone_samples_are_not_evidence(@hoped.design, layout, @hoped.measured, @feared.measured)
+  }
+}
+
+proof fn TwoOutcomes.same_evidence_with(self, chosen: [SlipId], slip: SlipId) {
+  require @differ_only_in_results()
+  require @is_weighed(chosen + [slip])
+
+  claim if @hoped.layout_with(chosen, slip) returns layout
+      and @hoped.evidence(layout) returns one
+      and @feared.evidence(layout) returns other {
+    identical(one, other)
+  }
+
+  if @hoped.layout_with(chosen, slip) returns layout {
+    evidence.lone_samples_are_not_evidence(@hoped.design, layout, @hoped.measured, @feared.measured)
+  }
+}
+
+proof fn TwoOutcomes.same_weight(self, present: Baseline, slip: SlipId) {
+  require @differ_only_in_results(), present.accepted == @applied
+
+  claim if weigh(@hoped, present, slip) returns one
+      and weigh(@feared, present, slip) returns other {
+    identical(one, other)
+  }
+
+  @same_evidence_with(@applied, slip)
+}
+
+proof fn TwoOutcomes.same_candidates(self) {
+  require @differ_only_in_results()
+
+  claim if fitting_candidates(@hoped, @applied) returns one
+      and fitting_candidates(@feared, @applied) returns other {
+    identical(one, other)
+  }
+
+  @same_baseline()
+  if Baseline.of(@hoped, @applied) returns present { @same_weights(present) }
+}
+
+proof fn TwoOutcomes.same_baseline(self) {
+  require @differ_only_in_results()
+
+  claim if Baseline.of(@hoped, @applied) returns one
+      and Baseline.of(@feared, @applied) returns other {
+    identical(one, other)
+  }
+
+  @same_evidence(@applied)
+}
+
+proof fn TwoOutcomes.same_weights(self, present: Baseline) {
+  require @differ_only_in_results()
+  require present.accepted == @applied
+
+  claim if weigh_all(@hoped, present) returns one and weigh_all(@feared, present) returns other {
+    identical(one, other)
+  }
+
+  prove every slip in 0..@hoped.catalog.size {
+    if weigh(@hoped, present, slip) returns one and weigh(@feared, present, slip) returns other {
+      identical(one, other)
+    }
+  } by {
+    @same_weight(present, slip)
+  }
+}
+
+proof fn TwoOutcomes.same_review(self, slip: SlipId) {
+  require @differ_only_in_results()
+
+  claim if review(@hoped, @applied, slip) returns one
+      and review(@feared, @applied, slip) returns other {
+    identical(one, other)
+  }
+
+  rest = all_but(@applied, slip)
+  @same_baseline()
+  @same_evidence(@applied)
+  @same_evidence(rest)
+  if Baseline.of(@hoped, @applied) returns present { @same_substitutes(present, rest) }
+}
+
+proof fn TwoOutcomes.same_substitutes(self, present: Baseline, rest: [SlipId]) {
+  require @differ_only_in_results()
+  require every slip in rest { @applied.has(slip) }
+
+  claim if try_in_place(@hoped, present, rest) returns one
+      and try_in_place(@feared, present, rest) returns other {
+    identical(one, other)
+  }
+
+  prove every slip in 0..@hoped.catalog.size {
+    if is_substitute(@hoped, present, rest, slip) returns one
+        and is_substitute(@feared, present, rest, slip) returns other {
+      identical(one, other)
+    }
+  } by {
+    @same_evidence_with(rest, slip)
+  }
+}
+
+proof fn TwoOutcomes.same_step(self, choice: Choice, at: Int) {
+  require @differ_only_in_results()
+  require 0 <= at < @candidates.size, @are_supported(choice.assumed)
+
+  claim if choice.considering(@hoped, @candidates[at]) returns one
+      and choice.considering(@feared, @candidates[at]) returns other {
+    identical(one, other)
+  }
+
+  claim if choice.considering(@hoped, @candidates[at]) returns next { @are_supported(next.assumed) }
+
+  @same_evidence(choice.assumed)
+  if @candidates[at].comparison.support() is not :unsupported {
+    @same_evidence_with(choice.assumed, @candidates[at].slip)
+  }
+}
+
+proof fn TwoOutcomes.same_choice(self, count: Int) {
+  require @differ_only_in_results()
+  require 0 <= count <= @candidates.size
+  decreases count
+
+  claim if choose.given(@hoped, @applied, @candidates).reaches(count)
+      and choose.given(@feared, @applied, @candidates).reaches(count) {
+    identical(
+      choose.given(@hoped, @applied, @candidates).after(count).choice,
+      choose.given(@feared, @applied, @candidates).after(count).choice,
+    ) and @are_supported(choose.given(@hoped, @applied, @candidates).after(count).choice.assumed)
+  }
+
+  if count > 0
+      and choose.given(@hoped, @applied, @candidates).reaches(count)
+      and choose.given(@feared, @applied, @candidates).reaches(count) {
+    @same_choice(count - 1)
+    @same_step(choose.given(@hoped, @applied, @candidates).after(count - 1).choice, count - 1)
+  }
+}
+
+proof fn TwoOutcomes.same_final_choice(self) {
+  require @differ_only_in_results()
+
+  claim if choose(@hoped, @applied, @candidates) returns one
+      and choose(@feared, @applied, @candidates) returns other {
+    identical(one, other) and @are_supported(one.assumed)
+  }
+
+  @same_choice(@candidates.size)
+}
+
+proof fn TwoOutcomes.same_comparison(self, chosen: [SlipId]) {
+  require @differ_only_in_results()
+  require @is_weighed(chosen)
+
+  claim if compare(@hoped, @hoped.layout(@applied), @hoped.layout(chosen)) returns one
+      and compare(@feared, @feared.layout(@applied), @feared.layout(chosen)) returns other {
+    identical(one, other)
+  }
+
+  @same_evidence(@applied)
+  @same_evidence(chosen)
+}
+
+proof fn TwoOutcomes.same_leaders(self) {
+  require @differ_only_in_results()
+
+  claim if leaders(@hoped, @applied, @candidates) returns one
+      and leaders(@feared, @applied, @candidates) returns other {
+    identical(one, other)
+  }
+
+  @same_final_choice()
+  if choose(@hoped, @applied, @candidates) returns choice
+      and choose(@feared, @applied, @candidates) returns _ {
+    @same_comparison(choice.assumed)
+  }
+}
