@@ -2,6 +2,7 @@
 import csv
 import random
 import server/scenarios { CommandResult, read_file, run_command, start_command, write_file }
+import ./by_hand
 import ./sample_plates { SamplePlate }
 
 const small_plan = """
@@ -219,6 +220,10 @@ fn write_grid(name: Str, cells: [Str], width: Width) {
   write_file(name, cells.chunks(width).map(row => row.join(",")).join("\n"))
 }
 
+fn label_in(row: [Text]) -> Text {
+  if row[3] == "" { row[2] } else if row[4] == "" { row[3] } else { "{row[3]} 1:{row[4]}" }
+}
+
 test "any corrections keep every well and its value, and copy no label" (
   contents: [Content; 12],
   width: Width,
@@ -238,7 +243,7 @@ test "any corrections keep every well and its value, and copy no label" (
     for at, row in rows[1..] {
       expect row[0] == "{Char("ABCDEF"[at / width])}{at % width + 1}"
       expect row[1] == contents[11 - at].reading and row[5] == labels[at]
-      given.push(if row[3] == "" { row[2] } else if row[4] == "" { row[3] } else { "s 1:{row[4]}" })
+      given.push(label_in(row))
       if accepts.is_empty() { expect given[at] == labels[at] }
     }
 
@@ -246,6 +251,35 @@ test "any corrections keep every well and its value, and copy no label" (
       missing = labels.count(each => each == label) - given.count(each => each == label)
       expect missing == 0 or (missing > 0 and outcome.stderr.contains("run off the plate"))
     }
+  })
+}
+
+test "the table and the lost wells are those of a plate that's moved by hand" (seed: u64)
+    with scenarios {
+  var rng = random.new(seed)
+  sample = SamplePlate.draw(edit rng).spoiled(edit rng)
+  shape = sample.plan().shape
+  names = by_hand.names(shape).filter(_ => rng.below(8) == 0)
+  sources = by_hand.sources(shape, names)
+  with_plate(sample.readings_file(), () => {
+    write_file("plan", sample.plan_file())
+    accepts = names.reversed().map(name => " --accept {name}").join("")
+    outcome = run_command("plan readings{accepts}")
+    rows = csv.rows(outcome.stdout, ',')
+    expect rows.size == sources.size + 1
+    var lost = List<Text>()
+    for well, row in rows[1..] {
+      expect row[1] == sample.readings()[well].text
+      expect label_in(row) == (sources[well].map(source => copy sample.labels[source]) else "empty")
+      if not sources.has(well) and sample.labels[well] != "empty" {
+        lost.push("{row[0]} ({sample.labels[well]})")
+      }
+    }
+
+    // The second paragraph is about the accepted corrections, if there are any.
+    told = outcome.stderr.split_text("\n\n").list()[1].words().list().join(" ")
+    listed = told.cut_text("have no reading: ").1
+    if lost.is_empty() { expect listed is none } else { expect listed == "{lost.join(", ")}." }
   })
 }
 

@@ -15,7 +15,9 @@ pub fn pair(planned: Plan, measured: [Reading], accepted: [Slip]) -> List<Measur
   // Every well appears once, with its own reading.
   claim result.size == measured.size
   claim every well in 0..measured.size {
-    result[well].well == well and result[well].reading == measured[well].text
+    result[well].well == well
+      and result[well].reading == measured[well].text
+      and identical(result[well].planned, planned.labels[well])
   }
 
   // A well keeps its planned label unless an accepted correction reaches it.

@@ -1,5 +1,6 @@
 import ./grid
 import ./layout { Layout }
+import ./by_hand
 
 // Plates are written with a / between rows.
 fn after(name: Str, written: Str) -> Text {
@@ -35,4 +36,59 @@ test "what a skip pushes off the plate is lost, unless it was empty" {
   planned = plan.from_grid(grid.from_csv("a,b,c\nd,e,-"))
   skip = catalog(planned).filter(slip => slip.name == "skipped-column:1")
   expect Layout.after(6, [skip[0].moves]).lost(planned) == [2]
+}
+
+fn sources(planned: Plan, applied: [Slip]) -> List<Well?> {
+  moved = Layout.after(planned.labels.size, applied.map(slip => slip.moves))
+  List.filled_by(planned.labels.size, well => moved.source(well))
+}
+
+fn expect_moves_as_named(shape: Shape) {
+  planned = Plan { shape, labels: List.filled(shape.well_count(), plan.Label.blank) }
+  expect catalog(planned).map(slip => slip.name) == by_hand.names(shape)
+  for slip in catalog(planned) {
+    expect sources(planned, [slip]) == by_hand.sources(shape, [slip.name])
+  }
+}
+
+test "each correction moves the wells that its name says, on every plate up to 12 by 12" {
+  for rows in 1..=12 {
+    for columns in 1..=12 { expect_moves_as_named(Shape { rows, columns }) }
+  }
+}
+
+test "and on plates of 384 and 1,536 wells" {
+  expect_moves_as_named(each(Shape { rows: 16, columns: 24 }, Shape { rows: 32, columns: 48 }))
+}
+
+// Each copy is a row: the steps of s, their blank, and a step of t.
+fn curves(steps: Size, copies: Size) -> List<List<Text>> {
+  List.filled_by(copies, row => {
+    List.filled_by(steps, step => "s 1:{1 << step}") + ["blank", "t 1:{row + 1}"]
+  })
+}
+
+test "a backward series moves just its own wells, whichever way it lies" {
+  (steps, copies, turns) = (each(2..=6), each(1..=3), each(0..4))
+  plain = curves(steps, copies)
+  written = turned_text(plain, turns)
+  var whole = copy plain, with_blank = copy plain
+  for edit row in whole { row[..steps].reverse() }
+  for edit row in with_blank { row[..steps + 1].reverse() }
+  expect after("backward-series:s", written) == turned_text(whole, turns)
+  expect after("backward-with-blank:s", written) == turned_text(with_blank, turns)
+  if copies == 1 { return }
+  for row in 0..copies {
+    var one_copy = copy plain, marked = copy plain
+    one_copy[row][..steps].reverse()
+    marked[row][0] = "start"
+    cells = grid.from_csv(turned_text(marked, turns).replace("/", "\n"))
+    start = cells.shape.well_name(cells.cells.find("start") else panic("just marked"))
+    expect after("backward-run:{start}", written) == turned_text(one_copy, turns)
+  }
+}
+
+fn turned_text(rows: [List<Text>], turns: Int) -> Text {
+  if turns > 0 { return turned_text(by_hand.turned_right(rows), turns - 1) }
+  rows.map(row => row.join(",")).join("/")
 }
