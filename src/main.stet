@@ -68,6 +68,29 @@ fn run(options: Options) -> u8 {
     every slip in applied { options.accept.has(slip.name) }
   }
 
+  // What's printed is that table, for what the two files hold, and nothing else.
+  claim if succeeds {
+    any read_inputs(_) returned inputs {
+      io.printed()
+        == measurements.to_csv(
+          inputs.0.shape,
+          measurements.pair(
+            inputs.0,
+            inputs.1,
+            corrections.named(slips.catalog(inputs.0), options.accept),
+          ),
+        ).bytes
+    }
+  }
+
+  // The diagnosis is of the same plate, with the same corrections.
+  claim before diagnosis.diagnose(weighed, applied) {
+    any read_inputs(_) returned inputs {
+      identical(weighed, Bench.of(inputs.0, inputs.1, weighed.tolerance))
+        and applied == corrections.ids(slips.catalog(inputs.0), options.accept)
+    }
+  }
+
   (planned, measured) = read_inputs(options)
   catalog = slips.catalog(planned)
   accepted = corrections.accepted(catalog, options.accept) catch e {

@@ -1,5 +1,6 @@
 // The labeled table, which has one row for each well.
 import csv
+import system
 import ./layout { Layout }
 import ./plan { Label, Plan }
 import ./plate { Shape, Well }
@@ -44,22 +45,64 @@ pub fn pair(planned: Plan, measured: [Reading], accepted: [Slip]) -> List<Measur
 }
 
 pub fn to_csv(shape: Shape, rows: [Measurement]) -> Text {
-  // A writer for people would put a ' before some readings, and so change them.
-  var out = csv.Writer.for_programs(',', line_ending: :lf)
-  out.write_row(["well", "reading", "kind", "sample", "dilution", "planned"])
-  for row in rows {
-    out.write_cell(shape.well_name(row.well))
-    out.write_cell(row.reading)
-    for cell in label_cells(row.label) { out.write_cell(cell) }
-    out.write_cell(row.planned.text())
-    out.end_row()
+  // A CSV reader finds the headings and then one line for each row, whatever is in the cells.
+  claim csv.is_table(result, ',', system.no_limit)
+  claim csv.table_of(result, ',').size == rows.size + 1
+  claim every at, row in rows { is_line_for(csv.table_of(result, ',')[at + 1], shape, row) }
+
+  write_table(table_cells(shape, rows))
+}
+
+pub spec fn is_line_for(line: [List<u8>], shape: Shape, row: Measurement) -> Bool {
+  line.size == 6
+    and line[0] == shape.well_name(row.well)
+    and line[1] == row.reading
+    and (every at in 0..3 { line[at + 2] == label_cells(row.label)[at] })
+    and line[5] == row.planned.text()
+}
+
+const headings: List<Text> = ["well", "reading", "kind", "sample", "dilution", "planned"]
+
+fn table_cells(shape: Shape, rows: [Measurement]) -> List<List<Text>> {
+  List.filled_by(rows.size + 1, at => if at == 0 {
+    headings
+  } else {
+    row_cells(shape, rows[at - 1])
+  })
+}
+
+fn row_cells(shape: Shape, row: Measurement) -> List<Text> {
+  [kind, sample, dilution] = label_cells(row.label)
+  [shape.well_name(row.well), row.reading, kind, sample, dilution, row.planned.text()]
+}
+
+fn write_table(lines: [List<Text>]) -> Text {
+  proved require every line in lines { line.size == 6 }
+
+  claim csv.is_table(result, ',', system.no_limit)
+  claim csv.table_of(result, ',').size == lines.size
+  claim every at, line in lines {
+    csv.table_of(result, ',')[at].size == 6
+      and every column in 0..6 { csv.table_of(result, ',')[at][column] == line[column] }
   }
 
+  // A writer for people would put a ' before some readings, and so change them.
+  var out = csv.Writer.for_programs(',', line_ending: :lf)
+  for at, line in lines {
+    invariant not out.escapes_formulas() and out.separator_byte() == ','
+    invariant csv.is_written_table(out.pending_text(), lines[..at], ',', false)
+
+    spec before = out.pending_text()
+    out.write_row(line)
+    proof csv.written_table_grows(out.pending_text(), before, lines, at, out)
+  }
+
+  proof csv.written_table_reads_back(out.pending_text(), lines, ',', false)
   out.take_text()
 }
 
 // The kind, sample and dilution columns.
-fn label_cells(label: Label) -> List<Text> {
+fn label_cells(label: Label) -> [Text; 3] {
   match label {
     :empty | :blank => [label.text(), "", ""]
     :low_control | :high_control => ["control", label.text(), ""]
