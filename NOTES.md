@@ -22,6 +22,7 @@
 - A file's commas inside numbers mark thousands if all of them could, and decimals otherwise.
 - A reading may be empty, `-`, NA, N/A, NaN, OVER, OVERFLOW, OVRFLW, #SAT or asterisks, or start
   with `<` or `>`. Any other text that isn't a number is refused.
+- Blank lines are skipped. So in a plate of one column, an empty or unread well has to be written `-`.
 - If both files have column numbers and no row letters, they're refused.
 - A pair of repeats is one check. Each well of a larger group is compared with the group's median.
 - Without blanks, empty wells are compared with the lowest group. High controls are compared with

@@ -10,24 +10,60 @@ pub data Grid { shape: Shape, cells: List<Text> }
 pub data BadInput { message: Text }
 
 // Reads cells that are separated by commas, semicolons or tabs.
-pub fn from_csv(text: Str) -> Grid {
-  separator = csv.guess_separator(text)
-  leniency = csv.Leniency { trim_around_quotes: true, allow_lone_cr: true }
-  rows = csv.rows(csv.repair(text, separator, leniency), separator) catch e {
+pub fn from_csv(text: Str) -> Grid { from_rows(csv_rows(text)) }
+
+pub fn csv_rows(text: Str) -> List<List<Text>> {
+  // These are the CSV's own cells, less the spaces around them.
+  claim if succeeds and csv.rows(strict_csv(text), csv.guess_separator(text)) returns raw {
+    result.size == raw.size and every at, row in result {
+      row.size == raw[at].size
+        and every column, cell in row { cell == unicode.trim(raw[at][column]) }
+    }
+  }
+
+  rows = csv.rows(strict_csv(text), csv.guess_separator(text)) catch e {
     fail BadInput { message: "{e}" }
   }
 
-  from_rows(rows.map(row => row.map(cell => "{unicode.trim(cell)}")))
+  rows.map(row => row.map(cell => "{unicode.trim(cell)}"))
+}
+
+fn strict_csv(text: Str) -> Text {
+  leniency = csv.Leniency { trim_around_quotes: true, allow_lone_cr: true }
+  csv.repair(text, csv.guess_separator(text), leniency)
 }
 
 // Reads cells that are lined up with spaces.
-pub fn from_words(text: Str) -> Grid {
+pub fn word_rows(text: Str) -> List<List<Text>> {
   plain = text.trim_prefix("\u{feff}").replace("\r", "\n")
   lines = plain.lines().filter(line => not line.is_blank())
-  from_rows(lines.map(line => line.words().map(word => "{word}")))
+  lines.map(line => line.words().map(word => "{word}"))
 }
 
-fn from_rows(written: [List<Text>]) -> Grid {
+// The first row counts the columns, and each of the others starts with its letter.
+pub spec fn has_headings(rows: [List<Text>]) -> Bool {
+  if rows.size < 2 or rows[1].size < 2 { return false }
+  columns = rows[1].size - 1
+  columns <= rows[0].size <= columns + 1
+    and (every at in 0..columns { rows[0][rows[0].size - columns + at].to_int() == at + 1 })
+    and every at in 1..rows.size { starts_with_letter(rows[at], at - 1) }
+}
+
+// Whether the grid has every written cell but the headings, each in its own row and column.
+pub spec fn Grid.is_read_from(self, written: [List<Text>]) -> Bool {
+  margin = if has_headings(written) { 1 } else { 0 }
+  columns = @shape.columns
+  written.size == @shape.rows + margin
+    and @cells.size == @shape.rows * columns
+    and (every row in margin..written.size { written[row].size == columns + margin })
+    and every well, cell in @cells {
+      cell == written[well / columns + margin][well % columns + margin]
+    }
+}
+
+pub fn from_rows(written: [List<Text>]) -> Grid {
+  claim if succeeds { result.is_read_from(written) }
+
   rows = without_headings(written) else copy written
   first = rows.first() else fail BadInput { message: "there are no wells in it" }
   for index, row in rows {
@@ -37,21 +73,34 @@ fn from_rows(written: [List<Text>]) -> Grid {
     }
   }
 
-  Grid { shape: Shape { rows: rows.size, columns: first.size }, cells: rows.flat_map(row => row) }
+  shape = Shape { rows: rows.size, columns: first.size }
+  cells =
+    List.filled_by(shape.well_count(), well => copy rows[well / first.size][well % first.size])
+  Grid { shape, cells }
 }
 
 // Headings count only if both the column numbers and the row letters are there, since either alone
 // could be the names of samples. The corner may hold anything, or be left out.
 fn without_headings(rows: [List<Text>]) -> List<List<Text>>? {
+  claim (result is not none) == has_headings(rows)
+  claim if result is some(body) {
+    body.size == rows.size - 1
+      and every at, row in body { rows[at + 1].size >= 1 and row == rows[at + 1][1..] }
+  }
+
   if rows.size < 2 or rows[1].size < 2 { return none }
   columns = rows[1].size - 1
   if not (columns <= rows[0].size <= columns + 1) { return none }
   if not counts_from_one(rows[0].last_items(columns)) { return none }
   for index, row in rows[1..] {
-    if not row[0].equals_no_case_ascii(row_name(index)) { return none }
+    if not starts_with_letter(row, index) { return none }
   }
 
   rows[1..].map(row => copy row[1..])
+}
+
+fn starts_with_letter(row: [Text], index: Size) -> Bool {
+  row.size > 0 and row[0].equals_no_case_ascii(row_name(index))
 }
 
 fn counts_from_one(cells: [Text]) -> Bool {

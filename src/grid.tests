@@ -14,7 +14,7 @@ test "separators, line endings and headings don't change the cells" {
 
 test "cells may be lined up with spaces" {
   text = each("5  6\n 7 8\n\n", "\u{feff}5 6\r7 8", "   1  2\nA  5  6\nB  7  8\n")
-  expect from_words(text) == two_by_two(["5", "6", "7", "8"])
+  expect from_rows(word_rows(text)) == two_by_two(["5", "6", "7", "8"])
 }
 
 test "letters or numbers alone are cells" {

@@ -48,6 +48,18 @@ fn parse_file<T: Owned>(file: cli.File, parse: fn(Str) -> T fails BadInput) -> T
 }
 
 fn read_inputs(options: Options) -> (Plan, List<Reading>) {
+  // The readings are the cells of the file that was named, and it has the plan's shape.
+  claim if succeeds {
+    any io.read_text(path, _) returned text {
+      path == options.readings.path()
+        and if readings.split(text) returns written {
+          written.shape == result.0.shape
+            and result.1.size == written.cells.size
+            and every well, reading in result.1 { reading.text == written.cells[well] }
+        }
+    }
+  }
+
   (planned, plan_cells) = parse_file(options.plan, text => {
     cells = grid.from_csv(text)
     (plan.from_grid(cells), cells)

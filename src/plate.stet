@@ -43,3 +43,8 @@ pub fn row_name(row: Size) -> Text {
 expect Shape { rows: 8, columns: 12 }.well_name(0) == "A1"
 expect Shape { rows: 8, columns: 12 }.well_name(95) == "H12"
 expect Shape { rows: 32, columns: 48 }.well_name(1535) == "AF48"
+
+test "no two wells have the same name" {
+  shape = Shape { rows: 750, columns: 12 }
+  expect Set.of(List.filled_by(9000, well => shape.well_name(well))).size == 9000
+}

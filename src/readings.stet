@@ -7,12 +7,14 @@ pub data Reading { text: Text, value: F64? }
 
 const markers: List<Text> = ["", "-", "na", "n/a", "nan", "over", "overflow", "ovrflw", "#sat"]
 
+pub fn split(text: Str) -> Grid { grid.from_rows(written_rows(text)) }
+
 // Unlike labels, numbers hold no spaces, so spaces may separate them too.
-pub fn split(text: Str) -> Grid {
+pub fn written_rows(text: Str) -> List<List<Text>> {
   if text.has(',') or text.has(';') or text.has('\t') {
-    grid.from_csv(text)
+    grid.csv_rows(text)
   } else {
-    grid.from_words(text)
+    grid.word_rows(text)
   }
 }
 

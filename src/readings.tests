@@ -1,3 +1,6 @@
+import random
+import ./plate { Shape }
+
 fn values(text: Str) -> List<F64?> { from_grid(split(text)).map(reading => reading.value) }
 
 expect values("0.50 -.02 1e3") == [0.5, -0.02, 1000.0]
@@ -12,5 +15,43 @@ test "a reading keeps the reader's own digits" {
 
 test "a mistyped number is refused by its well" {
   expect values("1,2\n0.1O5,4") fails BadInput { message: `B1 has "0.1O5", which isn't a number` }
+  expect values("0,5;1\n8,000.5;2") fails BadInput { .. }
   expect values(each("1e999", "inf")) fails BadInput { .. }
+}
+
+type Side = Int where 2 <= it <= 26
+
+table Separator | text: Str {
+  comma         | ","
+  padded_comma  | " , "
+  semicolon     | ";"
+  tab           | "\t"
+  spaces        | "  "
+}
+
+test "however a plate is written, each well gets its own cell" (
+  seed: u64,
+  rows: Side,
+  columns: Side,
+  separator: Separator,
+  has_headings: Bool,
+) {
+  var rng = random.new(seed)
+  var forms: List<Str> = ["0.#0", "-.#", "+#E-2", "#0", ">#", "OVRFLW", "****", "-"]
+  if separator is :semicolon | :tab { forms.push(["0,#", "1,000.#"][rng.below(2)]) }
+  if separator is not :spaces { forms.push("") }
+  cells =
+    List.filled_by(rows * columns, well => forms[rng.below(forms.size)].replace("#", "{well}"))
+  var lines = cells.chunks(columns).map(row => copy row)
+  if has_headings {
+    for row in 0..rows { lines[row].insert(0, "{Char(u8(row) + 'A')}") }
+    lines.insert(0, List.filled_by(columns + 1, at => if at == 0 { "" } else { "{at}" }))
+  }
+
+  line_end = ["\n", "\r\n", "\r"][rng.below(3)]
+  found = split(
+    lines.map(line => line.join(separator.text)).join(line_end) + line_end.repeat(rng.below(3))
+  )
+  expect found.shape == Shape { rows, columns }
+  expect from_grid(found).map(reading => reading.text) == cells
 }
