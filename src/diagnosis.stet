@@ -75,6 +75,11 @@ pub fn diagnose(bench: Bench, applied: [SlipId]) -> Diagnosis {
     each.best.comparison.failing == bench.failing(each.best.layout)
   }
 
+  // The ranking never makes more of a slip than its own evidence does.
+  claim every each in result.suspicions {
+    if each.is_strong { each.best.comparison.support() is :strong }
+  }
+
   claim identical(result.accepted, applied.map(slip => review(bench, applied, slip)))
 
   layout = bench.layout(applied)
@@ -176,6 +181,10 @@ fn leaders(bench: Bench, accepted: [SlipId], candidates: [Candidate]) -> List<Le
     any each in candidates { identical(leader.best, each) }
   }
 
+  claim every leader in result {
+    if leader.is_strong { leader.best.comparison.support() is :strong }
+  }
+
   choice = choose(bench, accepted, candidates)
   choice.settled(compare(bench, bench.layout(accepted), bench.layout(choice.assumed)))
 }
@@ -248,7 +257,9 @@ fn sort_out(
   }
 
   claim every each in result.0 {
-    any leader in chosen { identical(each.best, leader.best) }
+    any leader in chosen {
+      identical(each.best, leader.best) and each.is_strong == leader.is_strong
+    }
   }
 
   suspicions = List.filled_by(chosen.size, at => {
@@ -284,6 +295,9 @@ pub type Verdict = fits | unchecked | slip_suspected | unexplained
 
 pub fn Diagnosis.verdict(self) -> Verdict {
   claim (result is :fits) == (@checks.size > 0 and every made in @checks { not made.has_failed() })
+  claim if result is :slip_suspected {
+    any each in @suspicions { each.is_strong }
+  }
 
   if @checks.is_empty() { return :unchecked }
   if not @checks.any(made => made.has_failed()) { return :fits }

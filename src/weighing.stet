@@ -17,6 +17,9 @@ pub data Comparison {
 
 pub fn compare(present: Evidence, other: Evidence, tolerance: Tolerance) -> Comparison {
   claim result.failing == checks.failing(other, tolerance.margin(other)).size
+  claim if result.support() is :strong {
+    bad_well.excuse(present, tolerance, blamed(result.mended)) is none
+  }
 
   (present_margin, other_margin) = (tolerance.margin(present), tolerance.margin(other))
   before = checks.failing(present, present_margin)
@@ -43,11 +46,13 @@ pub fn compare(present: Evidence, other: Evidence, tolerance: Tolerance) -> Comp
   }
 
   if weighed.support() is :strong {
-    weighed.excuse = bad_well.excuse(present, tolerance, weighed.mended.map(mend => mend.before))
+    weighed.excuse = bad_well.excuse(present, tolerance, blamed(weighed.mended))
   }
 
   weighed
 }
+
+fn blamed(mended: [Mend]) -> List<Check> { mended.map(mend => mend.before) }
 
 // Pairs each failure with its check in the other layout, if that passes. A control that a skip
 // pushes off the plate has no check there, so its reading has to pass under its new label.
