@@ -71,10 +71,6 @@ proof fn TwoOutcomes.same_evidence(self, chosen: [SlipId]) {
         identical(one, other)
       }
   }
-
-  if @hoped.layout(chosen) returns layout {
-    evidence.lone_samples_are_not_evidence(@hoped.design, layout, @hoped.measured, @feared.measured)
-  }
 }
 
 proof fn TwoOutcomes.same_evidence_with(self, chosen: [SlipId], slip: SlipId) {

@@ -44,11 +44,15 @@ pub fn Layout.after(well_count: Size, slips: [Moves]) -> Layout {
 
 // Where the contents of a well were before these slips.
 pub spec fn traced_back(slips: [Moves], well: Int) -> Int {
+  claim if every slip in slips { slip.leaves_alone(well) } { result == well }
+
   last = slips.last() else return well
   traced_back(slips[..slips.size - 1], unswapped(last.swaps, well))
 }
 
 pub spec fn unswapped(swaps: [Swap], well: Int) -> Int {
+  claim if every pair in swaps { pair.0 != well and pair.1 != well } { result == well }
+
   (first, second) = swaps.last() else return well
   before = if well == first { second } else if well == second { first } else { well }
   unswapped(swaps[..swaps.size - 1], before)

@@ -89,7 +89,7 @@ fn write_table(lines: [List<Text>]) -> Text {
   // A writer for people would put a ' before some readings, and so change them.
   var out = csv.Writer.for_programs(',', line_ending: :lf)
   for at, line in lines {
-    invariant not out.escapes_formulas() and out.separator_byte() == ','
+    // What's written so far reads back as the lines before this one.
     invariant csv.is_written_table(out.pending_text(), lines[..at], ',', false)
 
     spec before = out.pending_text()
