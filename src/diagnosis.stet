@@ -31,7 +31,7 @@ pub data Diagnosis {
   layout: Layout,  // With the accepted corrections, and no others.
   checks: List<Check>,
   suspicions: List<Suspicion>,
-  not_ruled_out: List<SlipId>,  // The other slips that fit as well as `layout` or a suspicion.
+  not_ruled_out: List<SlipId>,  // The other slips that fit as well as `layout` or a suspect.
 }
 
 fn compare(bench: Bench, present: Layout, other: Layout) -> Comparison {
@@ -45,7 +45,7 @@ pub spec fn fits_as_well(bench: Bench, other: Layout, present: Layout) -> Bool {
 
 pub spec fn is_in_contention(suspicions: [Suspicion], failing: Int) -> Bool {
   (every each in suspicions { not each.is_strong })
-    or (any each in suspicions { failing <= each.best.comparison.failing })
+    or (any each in suspicions { each.is_strong and failing <= each.best.comparison.failing })
 }
 
 pub spec fn Suspicion.names(self, slip: Int) -> Bool {
@@ -62,7 +62,7 @@ pub fn diagnose(bench: Bench, applied: [SlipId]) -> Diagnosis {
   claim identical(result.layout, bench.layout(applied))
 
   // Any further slip that fits as well as the table's layout is named, unless a slip is suspected
-  // and this one fits worse than every suspicion.
+  // and this one fits worse than every suspected one.
   claim every slip in 0..bench.catalog.size {
     if bench.layout_with(applied, slip) returns other
         and fits_as_well(bench, other, result.layout)
@@ -270,7 +270,9 @@ fn sort_out(
   others = candidates.filter(each => {
     home(design, chosen, each) is none
       and (chosen.all(leader => not leader.is_strong)
-        or chosen.any(leader => each.comparison.failing <= leader.best.comparison.failing))
+        or chosen.any(
+          leader => leader.is_strong and each.comparison.failing <= leader.best.comparison.failing
+        ))
   })
 
   (suspicions, others.map(each => each.slip))

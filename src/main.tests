@@ -118,6 +118,19 @@ test "a slip that gives the same labels as a rival is named too" with scenarios 
   })
 }
 
+test "so is one that fits as well as a second suspected slip" with scenarios {
+  with_plate("2 4 16 8\n2 4 16 8", () => {
+    write_file("plan", "s 1:1,s 1:2,s 1:4,s 1:8\nt 1:1,t 1:2,t 1:4,t 1:8")
+    told = run_command("plan readings").stderr
+    expect told.contains("; swapped-columns:1-2") and told.contains("rule out: reversed-row:B,")
+
+    // Here the second has only weak evidence.
+    write_file("readings", "2 1 4 8\n1 2 8 4")
+    weaker = run_command("plan readings").stderr
+    expect weaker.contains("Weak evidence for") and not weaker.contains("rule out")
+  })
+}
+
 test "accepting one of two layouts that fit alike doesn't hide the other" with scenarios {
   with_plate("0.04 0.04 0.04 0.9 2.0 2.0", () => {
     write_file("plan", "blank,u,v,high control,high control,-")
