@@ -6,6 +6,8 @@
   checks.
 - When a column is skipped and the plan fills the last column, where did that column's samples go?
   They're taken to be off the plate. The report names them, and no reading gets their labels.
+- When either a slip or one bad well would explain a plate, which should be reported? Rule 5 wins,
+  so the slip is shown with weak evidence, even if it really happened.
 
 ## Rules that must always hold
 1. Every well is in my table exactly once, with the value that the reader gave it.
@@ -22,7 +24,7 @@
 - A file's commas inside numbers mark thousands if all of them could, and decimals otherwise.
 - A reading may be empty, `-`, NA, N/A, NaN, OVER, OVERFLOW, OVRFLW, #SAT or asterisks, or start
   with `<` or `>`. Any other text that isn't a number is refused.
-- Blank lines are skipped. So in a plate of one column, an empty or unread well has to be written `-`.
+- Blank lines are skipped. So in a plate of one column, an empty or unread well has to be `-`.
 - If both files have column numbers and no row letters, they're refused.
 - A pair of repeats is one check. Each well of a larger group is compared with the group's median.
 - Without blanks, empty wells are compared with the lowest group. High controls are compared with
