@@ -161,6 +161,15 @@ test "a result that looks backward is no evidence of a slip" with scenarios {
   })
 }
 
+test "nor is a result that dwarfs the controls" with scenarios {
+  with_plate("50 5000 900000\n52 5100 910000\n49 4900 890000", () => {
+    write_file("plan", "blank,high control,treated\n".repeat(3))
+    told = run_command("plan readings").stderr
+    expect not told.contains("Suspected") and not told.contains("--accept")
+    expect run_command("plan readings --noise 10").exit_code == 0
+  })
+}
+
 test "a well with no number stays in the table, and is named in the report" with scenarios {
   with_plate(as_planned.replace("0.040", "OVRFLW"), () => {
     outcome = run_command("plan readings")
