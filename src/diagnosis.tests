@@ -140,6 +140,22 @@ test "spoiling one well of a plate that barely passes never makes a suspected sl
   }
 }
 
+test "however strongly a repeated sample responds, a sound plate shows no slip" (seed: u64) {
+  tolerance = Tolerance { fraction: 0.2 }
+  var rng = random.new(seed)
+  for _ in 0..30 {
+    var sample = SamplePlate.draw(edit rng)
+    if not sample.passes(tolerance) { continue }
+    response = F64(2 << rng.below(16))
+    for well, label in sample.labels {
+      if label == "leaf" { sample.values[well] = response }
+    }
+
+    found = diagnose(Bench.of(sample.plan(), sample.readings(), tolerance), [])
+    expect found.suspicions.all(each => not each.is_strong)
+  }
+}
+
 test "one wild well doesn't make the other controls fail" {
   var rows = signals(0)
   rows[1][10] = -67.07
