@@ -34,6 +34,8 @@
 - A slip is suspected if it mends at least three checks for each that it breaks, or gives new
   readings and still fails, and no one well could explain them all. The suspected slips together
   also have to mend as many checks as they leave failing. Short of that, the evidence is weak.
+- A slip gets no credit for mending a check that would pass with the noise taken from the controls
+  and series alone.
 - One well explains some failures if it's compared in them all, or if some other reading of it would
   mend them and break nothing. That may be a well with no number. No slip is suspected if each
   failure would pass with the noise taken from the largest reading, or from the third largest.

@@ -1,7 +1,7 @@
 // Looks for one bad well behind some failed checks. A well can fail checks that it takes no part
 // in, by moving its group's median or the default noise. So this gives a well other readings, and
 // runs the real checks again.
-import ./checks { Check, CheckId, Tolerance }
+import ./checks { Check, CheckId, Tolerance, ids }
 import ./evidence { Evidence, Place }
 import ./plate { Well }
 
@@ -25,8 +25,6 @@ pub fn excuse(found: Evidence, tolerance: Tolerance, blamed: [Check]) -> Excuse?
 
   if firm.is_empty() { :noise } else { none }
 }
-
-fn ids(made: [Check]) -> Set<CheckId> { Set.of(made.map(each => each.id())) }
 
 // Whether the check depends on this well, other than through the noise.
 fn can_sway(found: Evidence, place: Place, made: Check) -> Bool {

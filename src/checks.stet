@@ -23,6 +23,8 @@ pub type CheckId = (Rule, Well)
 
 pub fn Check.id(self) -> CheckId { (@rule, @subject.origin) }
 
+pub fn ids(made: [Check]) -> Set<CheckId> { Set.of(made.map(each => each.id())) }
+
 pub fn Check.has_failed(self) -> Bool { @outcome is :failed(_) }
 
 pub fn Check.could_be_caused_by(self, well: Well) -> Bool {
@@ -65,16 +67,22 @@ pub data Tolerance { fraction: F64, noise: F64? = none }
 // would then make every other well look alike.
 const noise_share = 0.02
 
-pub fn Tolerance.margin(self, found: Evidence) -> Margin { @margin_at(found, rank: 1) }
+pub fn Tolerance.margin(self, found: Evidence) -> Margin { @margin_at(found.witnesses, rank: 1) }
+
+// The margin that the controls and series would set, whatever the repeated samples read.
+pub fn Tolerance.margin_without_samples(self, found: Evidence) -> Margin {
+  controls = found.witnesses.filter(seen => seen.role is not :grouped(_))
+  @margin_at(controls + found.runs.flat_map(run => run), rank: 1)
+}
 
 // The narrowest and the widest that the margin could be, if one well had read something else.
 pub fn Tolerance.extreme_margins(self, found: Evidence) -> (Margin, Margin) {
-  (@margin_at(found, rank: 2), @margin_at(found, rank: 0))
+  (@margin_at(found.witnesses, rank: 2), @margin_at(found.witnesses, rank: 0))
 }
 
 // Takes the signal from the reading of this rank, where the largest is 0.
-fn Tolerance.margin_at(self, found: Evidence, rank: Size) -> Margin {
-  sizes = found.witnesses.map(seen => seen.value.abs()).sorted_by(size => -size)
+fn Tolerance.margin_at(self, witnesses: [Witness], rank: Size) -> Margin {
+  sizes = witnesses.map(seen => seen.value.abs()).sorted_by(size => -size)
   signal = if rank < sizes.size { sizes[rank] } else { 0.0 }
   Margin { fraction: @fraction, noise: @noise else (noise_share * signal) }
 }

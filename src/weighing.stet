@@ -26,16 +26,18 @@ pub fn compare(present: Evidence, other: Evidence, tolerance: Tolerance) -> Comp
   after = checks.run_all(other, other_margin)
   failing = after.filter(made => made.has_failed())
 
-  // A layout gets no credit for a check that its own margin would have passed anyway, or for
-  // handing the same bad reading to another well with the same label.
-  still_wrong = Set.of(checks.failing(present, other_margin).map(made => made.id()))
+  // A layout gets no credit for a check that its own margin would have passed anyway, or that
+  // fails only because strong samples raise the noise. Nor does it for handing the same bad reading
+  // to another well with the same label.
+  still_wrong = checks.ids(checks.failing(present, other_margin))
+    .intersection(checks.ids(checks.failing(present, tolerance.margin_without_samples(present))))
   symptoms_after = Set.of(failing.map(made => symptom(made)))
   suspect =
     before.filter(made => still_wrong.has(made.id()) and not symptoms_after.has(symptom(made)))
   mended = mends(suspect, after)
 
   symptoms_before = Set.of(before.map(made => symptom(made)))
-  failed_before = Set.of(before.map(made => made.id()))
+  failed_before = checks.ids(before)
   fresh = failing.filter(made => not symptoms_before.has(symptom(made)))
   broken = fresh.filter(made => not failed_before.has(made.id()))
   var weighed = Comparison {
