@@ -151,6 +151,21 @@ test "a skipped column is found even though it pushed the blanks off the plate" 
   })
 }
 
+test "empty wells that are half full don't pass for lack of other controls" with scenarios {
+  with_plate("0.04 0.04 0.04 1.0 1.1\n0.04 0.04 0.04 1.0 1.1", () => {
+    write_file("plan", "a,b,-,-,-\nc,d,-,-,-")
+    expect run_command("plan readings").exit_code == 1
+    expect run_command("plan readings --accept rotated").exit_code == 0
+  })
+}
+
+test "a skip doesn't fit just because it pushes every control off the plate" with scenarios {
+  with_plate("1 2 1 2", () => {
+    write_file("plan", "a,a,b,b")
+    expect run_command("plan readings").stderr.contains("Suspected: swapped-columns:2-3. ")
+  })
+}
+
 test "a result that looks backward is no evidence of a slip" with scenarios {
   with_plate("0.04 0.3 0.3 1.5 1.5 0.04", () => {
     write_file("plan", "blank,control,control,treated,treated,blank")
