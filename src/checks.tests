@@ -32,6 +32,25 @@ test "an empty well may read below the blanks, but not above them" {
   expect failures("a,a,-,-", "2 2 50 50") == ["empty_is_low A3", "empty_is_low A4"]
 }
 
+type Company = nothing | lone_sample | blank | dim_repeats | bright_repeats | high_control
+
+test "a filled well can't pass as empty beside one that is, whatever else is on the plate" (
+  is_filled: List<Bool>,
+) {
+  (labels, values) = match each(Company.all) {
+    :nothing => ("", "")
+    :lone_sample => (",a", " 50")
+    :blank => (",blank", " 2")
+    :dim_repeats => (",a,a", " 10 10")
+    :bright_repeats => (",a,a", " 90 90")
+    :high_control => (",blank,high control", " 2 50")
+  }
+
+  planned = "-{",-".repeat(is_filled.size)}{labels}"
+  measured = "2{is_filled.map(each => if each { " 50" } else { " 2" }).join("")}{values}"
+  expect failures(planned, measured).is_empty() == not is_filled.has(true)
+}
+
 test "a high control has to clear the low control, or else the blanks" {
   expect failures("blank,high control", "5 50") == []
   expect failures("blank,high control", "5 6") == ["high_is_high A2"]
