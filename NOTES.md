@@ -27,8 +27,9 @@
 - Blank lines are skipped. So in a plate of one column, an empty or unread well has to be `-`.
 - If both files have column numbers and no row letters, they're refused.
 - A pair of repeats is one check. Each well of a larger group is compared with the group's median.
-- Without blanks, empty wells are compared with the lowest group. High controls are compared with
-  the low controls, or else the blanks, or else the empty wells.
+- Without blanks, empty wells are compared with the lowest group. If they are that group, they have
+  to agree with each other.
+- High controls are compared with the low controls, or else the blanks, or else the empty wells.
 - The default noise is 2% of the second largest reading that the checks use. If blanks that scatter
   around zero are a plan's only controls, they fail unless `--noise` is given.
 - A slip is suspected if it mends at least three checks for each that it breaks, or gives new

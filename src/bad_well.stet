@@ -31,10 +31,12 @@ fn can_sway(found: Evidence, place: Place, made: Check) -> Bool {
   match made.rule {
     :agrees => place.role == made.subject.role
 
-    // A blank or low control with no number would have been the background if it had one.
+    // A blank or low control with no number would have been the background if it had one. Any
+    // lower group would be, for empty wells that are their own.
     :blank_is_low | :empty_is_low | :high_is_high => place.well == made.subject.well
       or place.role == made.reference.role
       or place.role is :blank | :low_control
+      or made.subject.role == made.reference.role
     :step_falls | :run_falls =>
       found.planned_runs.any(run => run.has(made.subject.origin) and run.has(place.origin))
   }

@@ -23,6 +23,11 @@ test "a missed control is blamed for the blanks that fail without its share of t
   expect excuse_for_row(written, [2.0, 0.02, 0.01, 0.02, 0.04]) == :well(1)
 }
 
+test "the well that empty wells were compared with is blamed when they're left to each other" {
+  written = "s 1:1,s 1:2,s 1:4,-,-,-,-,-"
+  expect excuse_for_row(written, [1.0, 0.5, none, 0.1, 0.1, 0.1, 0.02, 0.02]) == :well(2)
+}
+
 test "no one well is blamed for two faults, or for a backward series" {
   expect excuse_for_row("a,a,b,b", [1.0, 2.0, 1.0, 2.0]) is none
   expect excuse_for_row("a,a,a,a,a", [1.0, 1.0, 1.0, 2.0, 2.0]) is none

@@ -150,14 +150,18 @@ fn control_level(group: Group, grouped: [Group], margin: Margin) -> List<Check> 
 
   // Of an even group's two middle wells, take the one that favors the control.
   reference = if rule is :high_is_high { background.low_median() } else { background.high_median() }
+
+  // Empty wells can be their own background. If most were filled, the rest read below it.
+  is_own = background.role == group.role
+  rests_on_one_well = background.members.size == (if is_own { 2 } else { 1 })
   group.members.filter(seen => seen.well != reference.well).map(subject => {
-    is_wrong = margin.is_above(subject, reference) != (rule is :high_is_high)
-    culprits: List<Witness> = if background.members.size == 1 {
-      [subject, reference]
+    is_wrong = if is_own {
+      margin.differ(subject, reference)
     } else {
-      [subject]
+      margin.is_above(subject, reference) != (rule is :high_is_high)
     }
 
+    culprits: List<Witness> = if rests_on_one_well { [subject, reference] } else { [subject] }
     Check { rule, subject, reference, outcome: outcome(is_wrong, culprits) }
   })
 }

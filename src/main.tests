@@ -154,7 +154,9 @@ test "a skipped column is found even though it pushed the blanks off the plate" 
 test "empty wells that are half full don't pass for lack of other controls" with scenarios {
   with_plate("0.04 0.04 0.04 1.0 1.1\n0.04 0.04 0.04 1.0 1.1", () => {
     write_file("plan", "a,b,-,-,-\nc,d,-,-,-")
-    expect run_command("plan readings").exit_code == 1
+    outcome = run_command("plan readings")
+    expect outcome.exit_code == 1
+    expect outcome.stderr.contains("A3 (empty) reads 0.04, far from B4 (empty) at 1.0\n")
     expect run_command("plan readings --accept rotated").exit_code == 0
   })
 }

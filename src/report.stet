@@ -199,7 +199,10 @@ table relation(rule: Rule, has_failed: Bool) -> Str {
 fn Report.describe(self, layout: Layout, made: Check) -> Text {
   subject = "{@well(layout, made.subject.well)} reads {@measured[made.subject.well].text}"
   reference = "{@well(layout, made.reference.well)} at {@measured[made.reference.well].text}"
-  "{subject}, {relation(made.rule, made.has_failed())} {reference}"
+
+  // Wells with the same label, such as two empty ones, are only asked to be alike.
+  rule = if made.subject.role == made.reference.role { Rule.agrees } else { made.rule }
+  "{subject}, {relation(rule, made.has_failed())} {reference}"
 }
 
 fn Report.name(self, slip: SlipId) -> Text { @catalog[slip].name }
