@@ -394,6 +394,26 @@ test "inputs that can't be paired are refused, and no table is printed" with sce
   })
 }
 
+test "a label may hold another file's separator" with scenarios {
+  with_plate("1 1\n2 2", () => {
+    write_file("plan", "WT, 1h\tWT, 1h\nKO, 1h\tKO, 1h")
+    expect run_command("plan readings").stdout.contains(`A2,1,sample,"WT, 1h",`)
+    write_file("plan", each("WT|1h,WT|1h\nKO|1h,KO|1h", "w;CyO,w;CyO\nw;TM3,w;TM3"))
+    expect run_command("plan readings").exit_code == 0
+  })
+}
+
+test "a plan that can be split into the plate's wells in two ways is refused" with scenarios {
+  with_plate("1 1 0.04", () => {
+    write_file("plan", "w;CyO,w;CyO,blank")
+    expect run_command("plan readings") == refusal(
+      "plan: it could be split at its commas or its semicolons, so add column numbers and row letters"
+    )
+    write_file("plan", ",1,2,3\nA,w;CyO,w;CyO,blank")
+    expect run_command("plan readings").exit_code == 0
+  })
+}
+
 test "a damaged file gives a table or a refusal" (in_plan: Bool, position: u16, new_byte: u8?)
     with scenarios {
   var input = copy (if in_plan { small_plan } else { as_planned }).bytes
