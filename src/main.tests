@@ -414,6 +414,36 @@ test "a plan that can be split into the plate's wells in two ways is refused" wi
   })
 }
 
+test "whatever punctuation the labels hold, each well gets its own, or the plan is refused" (
+  seed: u64,
+  width: Width,
+  has_headings: Bool,
+) with scenarios {
+  var rng = random.new(seed)
+  (separator, padding) = (each(",", ";", "\t"), ["", " ", "\t"][rng.below(3)])
+  marks: List<Str> = [",", ", ", ";", "|", " "]
+  palette = List.filled_by(2, _ => marks[rng.below(marks.size)])
+  labels = List.filled_by(width * (1 + rng.below(2)), well => "w{palette[rng.below(2)]}{well}")
+  cells = labels.map(label => if label.contains(separator) { "\"{label}\"" } else { label })
+  var lines = cells.chunks(width).map(row => copy row)
+  if has_headings {
+    for row in 0..lines.size { lines[row].insert(0, "{Char(u8(row) + 'A')}") }
+    lines.insert(0, List.filled_by(width + 1, at => "{at}"))
+  }
+
+  between = if separator == "\t" { "\t" } else { "{separator}{padding}" }
+  with_plate("", () => {
+    write_file("plan", lines.map(line => line.join(between)).join("\n"))
+    write_grid("readings", labels.map(_ => "1"), width)
+    outcome = run_command("plan readings")
+    if outcome.stderr.contains("could be split") {
+      expect outcome.exit_code == 2 and not has_headings and separator != "\t"
+    } else {
+      expect csv.rows(outcome.stdout, ',').map(row => row[5]) == ["planned"] + labels
+    }
+  })
+}
+
 test "a damaged file gives a table or a refusal" (in_plan: Bool, position: u16, new_byte: u8?)
     with scenarios {
   var input = copy (if in_plan { small_plan } else { as_planned }).bytes
