@@ -20,6 +20,8 @@
 
 ## Other rules
 - Keywords in a plan ignore case. Sample names don't, and runs of spaces count as one.
+- A plan's labels may hold commas and semicolons. Tabs separate its cells if they can, and otherwise
+  whichever of the two gives it the readings' size. If both do, it's refused.
 - A label whose last word starts with `1:` has to be a dilution of 1:1 or weaker, or it's refused.
 - A file's commas inside numbers mark thousands if all of them could, and decimals otherwise.
 - A reading may be empty, `-`, NA, N/A, NaN, OVER, OVERFLOW, OVRFLW, #SAT or asterisks, or start

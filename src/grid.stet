@@ -9,28 +9,55 @@ pub data Grid { shape: Shape, cells: List<Text> }
 // What's wrong with an input, in words for the student.
 pub data BadInput { message: Text }
 
-// Reads cells that are separated by commas, semicolons or tabs.
-pub fn from_csv(text: Str) -> Grid { from_rows(csv_rows(text)) }
+const separators: List<csv.Separator> = [',', ';', '\t']
 
-pub fn csv_rows(text: Str) -> List<List<Text>> {
+// Reads cells that are separated by commas, semicolons or tabs. A label may hold a comma or a
+// semicolon too, so the plate's `expected` shape decides between those.
+pub fn from_csv(text: Str, expected: Shape? = none) -> Grid {
+  if not is_padded_with_tabs(text) and split_at(text, '\t') is some(cells) { return cells }
+  readable = [split_at(text, ','), split_at(text, ';')].filter_map(cells => cells)
+  match readable.filter(cells => cells.shape == expected) {
+    [only] => return only
+    [] => if readable.first() is some(misfit) { return misfit }
+    else => fail BadInput {
+      message: "it could be split at its commas or its semicolons, so add column numbers and row letters",
+    }
+  }
+
+  // It has just one column, or else this says what's wrong with it.
+  commonest = separators.max_by(mark => text.bytes.count(byte => byte == mark))
+  from_rows(csv_rows(text, commonest else panic("there are three")))
+}
+
+// Whether tabs only line up the cells, after the real separator.
+pub fn is_padded_with_tabs(text: Str) -> Bool { text.contains(",\t") or text.contains(";\t") }
+
+// Returns none unless this separator splits the rows, and makes a grid of them.
+fn split_at(text: Str, separator: csv.Separator) -> Grid? {
+  rows = csv_rows(text, separator) catch _ { return none }
+  if rows.all(row => row.size == 1) { return none }
+  from_rows(rows) catch _ { return none }
+}
+
+pub fn csv_rows(text: Str, separator: csv.Separator) -> List<List<Text>> {
   // These are the CSV's own cells, less the spaces around them.
-  claim if succeeds and csv.rows(strict_csv(text), csv.guess_separator(text)) returns raw {
+  claim if succeeds and csv.rows(strict_csv(text, separator), separator) returns raw {
     result.size == raw.size and every at, row in result {
       row.size == raw[at].size
         and every column, cell in row { cell == unicode.trim(raw[at][column]) }
     }
   }
 
-  rows = csv.rows(strict_csv(text), csv.guess_separator(text)) catch e {
+  rows = csv.rows(strict_csv(text, separator), separator) catch e {
     fail BadInput { message: "{e}" }
   }
 
   rows.map(row => row.map(cell => "{unicode.trim(cell)}"))
 }
 
-fn strict_csv(text: Str) -> Text {
+fn strict_csv(text: Str, separator: csv.Separator) -> Text {
   leniency = csv.Leniency { trim_around_quotes: true, allow_lone_cr: true }
-  csv.repair(text, csv.guess_separator(text), leniency)
+  csv.repair(text, separator, leniency)
 }
 
 // Reads cells that are lined up with spaces.

@@ -60,14 +60,14 @@ fn read_inputs(options: Options) -> (Plan, List<Reading>) {
     }
   }
 
-  (planned, plan_cells) = parse_file(options.plan, text => {
-    cells = grid.from_csv(text)
-    (plan.from_grid(cells), cells)
-  })
-
   (measured, reading_cells) = parse_file(options.readings, text => {
     cells = readings.split(text)
     (readings.from_grid(cells), cells)
+  })
+
+  (planned, plan_cells) = parse_file(options.plan, text => {
+    cells = grid.from_csv(text, expected: reading_cells.shape)
+    (plan.from_grid(cells), cells)
   })
 
   grid.require_aligned(plan_cells, reading_cells) catch e { fail Failure.refused(e.message) }

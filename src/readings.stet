@@ -1,4 +1,5 @@
 // What the plate reader measured.
+import csv
 import ./grid { BadInput, Grid }
 
 // `text` is what the reader wrote, and the only form that's ever printed. `value` is for the
@@ -12,7 +13,7 @@ pub fn split(text: Str) -> Grid { grid.from_rows(written_rows(text)) }
 // Unlike labels, numbers hold no spaces, so spaces may separate them too.
 pub fn written_rows(text: Str) -> List<List<Text>> {
   if text.has(',') or text.has(';') or text.has('\t') {
-    grid.csv_rows(text)
+    grid.csv_rows(text, csv.guess_separator(text))
   } else {
     grid.word_rows(text)
   }
