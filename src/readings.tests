@@ -8,6 +8,12 @@ expect values("0,25;1,234\n2;3") == [0.25, 1.234, 2.0, 3.0]
 expect values("987\t1,234\n-1,000,000.5\t2") == [987.0, 1234.0, -1000000.5, 2.0]
 expect values("OVRFLW,,NaN,>4.0,****,1") == [none, none, none, none, none, 1.0]
 
+test "a comma separates readings only where it isn't part of one" {
+  expect values("0,50 0,52\n0,04 1") == [0.5, 0.52, 0.04, 1.0]
+  expect values("1,500 1,520 40") == [1500.0, 1520.0, 40.0]
+  expect split("100,\t100,\t3").cells == ["100", "100", "3"]
+}
+
 test "a reading keeps the reader's own digits" {
   expect from_grid(split("0.500 +1E2 Over")).map(reading => reading.text)
     == ["0.500", "+1E2", "Over"]
