@@ -30,6 +30,7 @@ type Side = Int where 2 <= it <= 26
 table Separator | text: Str {
   comma         | ","
   padded_comma  | " , "
+  tabbed_comma  | ",\t"
   semicolon     | ";"
   tab           | "\t"
   spaces        | "  "
@@ -44,14 +45,15 @@ test "however a plate is written, each well gets its own cell" (
 ) {
   var rng = random.new(seed)
   var forms: List<Str> = ["0.#0", "-.#", "+#E-2", "#0", ">#", "OVRFLW", "****", "-"]
-  if separator is :semicolon | :tab { forms.push(["0,#", "1,000.#"][rng.below(2)]) }
+  if separator is :semicolon | :tab | :spaces { forms.push(["0,#", "1,000.#"][rng.below(2)]) }
   if separator is not :spaces { forms.push("") }
   cells =
     List.filled_by(rows * columns, well => forms[rng.below(forms.size)].replace("#", "{well}"))
   var lines = cells.chunks(columns).map(row => copy row)
   if has_headings {
+    corner = if separator is :semicolon | :tab { ["", "OD, 600"][rng.below(2)] } else { "" }
     for row in 0..rows { lines[row].insert(0, "{Char(u8(row) + 'A')}") }
-    lines.insert(0, List.filled_by(columns + 1, at => if at == 0 { "" } else { "{at}" }))
+    lines.insert(0, List.filled_by(columns + 1, at => if at == 0 { "{corner}" } else { "{at}" }))
   }
 
   line_end = ["\n", "\r\n", "\r"][rng.below(3)]
