@@ -1,5 +1,4 @@
 // What the plate reader measured.
-import csv
 import ./grid { BadInput, Grid }
 
 // `text` is what the reader wrote, and the only form that's ever printed. `value` is for the
@@ -12,10 +11,26 @@ pub fn split(text: Str) -> Grid { grid.from_rows(written_rows(text)) }
 
 // Unlike labels, numbers hold no spaces, so spaces may separate them too.
 pub fn written_rows(text: Str) -> List<List<Text>> {
-  if text.has(',') or text.has(';') or text.has('\t') {
-    grid.csv_rows(text, csv.guess_separator(text))
+  // The first line may start with a corner that holds anything, so the others decide.
+  lines = text.replace("\r", "\n").lines().filter(line => not line.is_empty()).map(line => "{line}")
+  body = lines.last_items(max(lines.size - 1, 1))
+  if body.any(line => line.has(';')) {
+    grid.csv_rows(text, ';')
+  } else if body.any(line => line.has('\t'))
+      and not body.any(line => grid.is_padded_with_tabs(line)) {
+    grid.csv_rows(text, '\t')
+  } else if text.has(',') and not body.all(line => is_spaced(line)) {
+    grid.csv_rows(text, ',')
   } else {
     grid.word_rows(text)
+  }
+}
+
+// Whether the line has several words or none, and any commas are inside its numbers.
+fn is_spaced(line: Str) -> Bool {
+  line.words().count() != 1 and every at in 0..line.size {
+    line[at] != ','
+      or (0 < at < line.size - 1 and line[at - 1].is_digit() and line[at + 1].is_digit())
   }
 }
 
