@@ -6,6 +6,7 @@ fn values(text: Str) -> List<F64?> { from_grid(split(text)).map(reading => readi
 expect values("0.50 -.02 1e3") == [0.5, -0.02, 1000.0]
 expect values("0,25;1,234\n2;3") == [0.25, 1.234, 2.0, 3.0]
 expect values("987\t1,234\n-1,000,000.5\t2") == [987.0, 1234.0, -1000000.5, 2.0]
+expect values("1,0E3;990") == [1000.0, 990.0]
 expect values("OVRFLW,,NaN,>4.0,****,1") == [none, none, none, none, none, 1.0]
 
 test "a comma separates readings only where it isn't part of one" {
