@@ -15,6 +15,12 @@ test "a comma separates readings only where it isn't part of one" {
   expect split("100,\t100,\t3").cells == ["100", "100", "3"]
 }
 
+test "a decimal comma reads as a point does, unless it could mark thousands" (whole: u8) {
+  (decimals, exponent) = (each("5", "25", "125", "0625"), each("", "E3", "e12", "E+3", "E-03"))
+  if decimals.size == 3 and exponent == "" { return }
+  expect values("{whole},{decimals}{exponent};7") == values("{whole}.{decimals}{exponent};7")
+}
+
 test "a reading keeps the reader's own digits" {
   expect from_grid(split("0.500 +1E2 Over")).map(reading => reading.text)
     == ["0.500", "+1E2", "Over"]
