@@ -63,7 +63,7 @@ fn has_thousands_commas(cell: Str) -> Bool {
   (lead, some(rest)) = whole.cut(',') else return false
   1 <= lead.size <= 3
     and not lead.starts_with("0")
-    and rest.split(',').all(group => group.size == 3)
+    and rest.split(',').all(group => group.size == 3 and group.bytes.all(byte => byte.is_digit()))
 }
 
 const signs = ascii_set("+-<>")
