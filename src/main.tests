@@ -444,6 +444,14 @@ test "whatever punctuation the labels hold, each well gets its own, or the plan 
   })
 }
 
+test "a blank line in a plate of one column is refused" with scenarios {
+  with_plate("1\n0.04\n2\n\n", () => {
+    write_file("plan", "a\n\nb\nc\n")
+    expect run_command("plan readings")
+      == refusal("plan: line 2 is blank, so write - if it's a well, or else remove it")
+  })
+}
+
 test "a damaged file gives a table or a refusal" (in_plan: Bool, position: u16, new_byte: u8?)
     with scenarios {
   var input = copy (if in_plan { small_plan } else { as_planned }).bytes
