@@ -452,6 +452,28 @@ test "a blank line in a plate of one column is refused" with scenarios {
   })
 }
 
+test "cells that are left out never move a well to another row" (
+  has_label: [Bool; 3],
+  has_reading: [Bool; 3],
+) with scenarios {
+  (columns, line_end) = (each(1, 2), each("\n", "\r\n", "\r"))
+  labels = List.filled_by(4, row => if row == 3 or has_label[row] { "s{row}" } else { "" })
+  values = List.filled_by(4, row => if row == 3 or has_reading[row] { "{row}" } else { "" })
+  with_plate("", () => {
+    for (name, cells) in [("plan", labels), ("readings", values)] {
+      lines = cells.map(cell => List.filled(columns, cell).join(","))
+      write_file(name, lines.join(line_end) + line_end.repeat(2))
+    }
+
+    outcome = run_command("plan readings")
+    expect (outcome.exit_code == 2) == (columns == 1 and (labels.has("") or values.has("")))
+    for at, row in csv.rows(outcome.stdout, ',') {
+      if at == 0 { continue }
+      expect row[1] == values[(at - 1) / columns] and row[3] == labels[(at - 1) / columns]
+    }
+  })
+}
+
 test "a damaged file gives a table or a refusal" (in_plan: Bool, position: u16, new_byte: u8?)
     with scenarios {
   var input = copy (if in_plan { small_plan } else { as_planned }).bytes
