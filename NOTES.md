@@ -26,7 +26,8 @@
 - A file's commas inside numbers mark thousands if all of them could, and decimals otherwise.
 - A reading may be empty, `-`, NA, N/A, NaN, OVER, OVERFLOW, OVRFLW, #SAT or asterisks, or start
   with `<` or `>`. Any other text that isn't a number is refused.
-- Blank lines are skipped. So in a plate of one column, an empty or unread well has to be `-`.
+- Blank lines are skipped, and never stand for a row. In a bare plate of one column, one that comes
+  before the last well is refused, so an empty or unread well there has to be `-`.
 - If both files have column numbers and no row letters, they're refused.
 - A pair of repeats is one check. Each well of a larger group is compared with the group's median.
 - Without blanks, empty wells are compared with the lowest group. If they are that group, they have

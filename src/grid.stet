@@ -26,7 +26,7 @@ pub fn from_csv(text: Str, expected: Shape? = none) -> Grid {
 
   // It has just one column, or else this says what's wrong with it.
   commonest = separators.max_by(mark => text.bytes.count(byte => byte == mark))
-  from_rows(csv_rows(text, commonest else panic("there are three")))
+  from_text(text, csv_rows(text, commonest else panic("there are three")))
 }
 
 // Whether tabs only line up the cells, after the real separator.
@@ -88,7 +88,24 @@ pub spec fn Grid.is_read_from(self, written: [List<Text>]) -> Bool {
     }
 }
 
-pub fn from_rows(written: [List<Text>]) -> Grid {
+// Takes the rows that were `written` in `text`, which leave out its blank lines. In a plate of one
+// column such a line may be a well, and skipping it would move up all that follow.
+pub fn from_text(text: Str, written: [List<Text>]) -> Grid {
+  claim if succeeds { result.is_read_from(written) }
+
+  if not written.is_empty() and written.all(row => row.size == 1) {
+    plain = if text.has('\n') { "{text}" } else { text.replace("\r", "\n") }
+    if plain.trim_end().lines().find_where(line => line.is_blank()) is some(at) {
+      fail BadInput {
+        message: "line {at + 1} is blank, so write - if it's a well, or else remove it",
+      }
+    }
+  }
+
+  from_rows(written)
+}
+
+fn from_rows(written: [List<Text>]) -> Grid {
   claim if succeeds { result.is_read_from(written) }
 
   rows = without_headings(written) else copy written

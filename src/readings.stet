@@ -7,7 +7,7 @@ pub data Reading { text: Text, value: F64? }
 
 const markers: List<Text> = ["", "-", "na", "n/a", "nan", "over", "overflow", "ovrflw", "#sat"]
 
-pub fn split(text: Str) -> Grid { grid.from_rows(written_rows(text)) }
+pub fn split(text: Str) -> Grid { grid.from_text(text, written_rows(text)) }
 
 // Unlike labels, numbers hold no spaces, so spaces may separate them too.
 pub fn written_rows(text: Str) -> List<List<Text>> {
