@@ -5,6 +5,11 @@ expect parse_label("high control") == :high_control
 expect parse_label("BSA std  1:2.5") == :dilution("BSA std", 2.5)
 expect parse_label(each("1:2", "std 1:", "std 1:x", "std 1:0", "std 1:-2")) is none
 
+test "a no-break space is a space" {
+  expect parse_label("BSA\u{a0}1:2") == :dilution("BSA", 2.0)
+  expect parse_label("high\u{202f}control") == :high_control
+}
+
 test "a name that hints at a result is an ordinary sample" {
   name = each("high", "low", "positive", "control", "treated")
   expect parse_label(name) == :sample(name)
