@@ -19,7 +19,7 @@
 6. When my controls can't tell two layouts apart, I'm told so.
 
 ## Other rules
-- Keywords in a plan ignore case. Sample names don't, and runs of spaces count as one.
+- Keywords in a plan ignore case. Sample names don't, and runs of any kind of space count as one.
 - A plan's labels may hold commas and semicolons. Tabs separate its cells if they can, and otherwise
   whichever of the two gives it the readings' size. If both do, it's refused.
 - A label whose last word starts with `1:` has to be a dilution of 1:1 or weaker, or it's refused.

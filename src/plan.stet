@@ -1,4 +1,5 @@
 // What the student meant to put in each well.
+import unicode
 import ./grid { BadInput }
 import ./plate { Shape }
 
@@ -42,7 +43,7 @@ pub fn from_grid(cells: grid.Grid) -> Plan {
 
 // Returns none for a mistyped dilution, which would otherwise drop out of its series unnoticed.
 fn parse_label(cell: Str) -> Label? {
-  name = cell.words().list().join(" ")
+  name = unicode.words(cell).join(" ")
   match name.lower_ascii() {
     "" | "-" | "empty" => :empty
     "blank" => :blank
