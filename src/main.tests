@@ -95,6 +95,14 @@ test "a suspected slip comes with its evidence, and the way to accept it" with s
   })
 }
 
+test "the way to accept a slip stays on one line" with scenarios {
+  name = "recombinant human IL-6 standard from lot 2026 B"
+  with_plate("1 2 4 3 3 0.1 0.1", () => {
+    write_file("plan", "{name} 1:1,{name} 1:2,{name} 1:4,a,a,blank,blank")
+    expect run_command("plan readings").stderr.contains("--accept 'backward-series:{name}'\n")
+  })
+}
+
 test "a correction is applied even against the evidence, with a warning" with scenarios {
   with_plate(as_planned, () => {
     outcome = run_command("plan readings --accept rotated")
