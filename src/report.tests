@@ -1,4 +1,5 @@
 import random
+import shlex
 import ./bench { Bench }
 import ./checks { Tolerance }
 import ./corrections
@@ -102,4 +103,16 @@ test "when every check passes, no slip that would fail one is named" (seed: u64)
   for slip in slips.catalog(sample.plan()) {
     if mentions(told, slip.name) { expect fit(sample, [slip]).failing == 0 }
   }
+}
+
+test "a shell reads the suggested option as the slip's name, whatever the series is called" (
+  seed: u64,
+) {
+  var rng = random.new(seed)
+  words: List<Str> = ["standard", "Ann's", "IL-6", "$2", "(µM)", "*"]
+  name = List.filled_by(1 + rng.below(30), _ => words[rng.below(words.size)]).join(" ")
+  labels: List<Text> = ["{name} 1:1", "{name} 1:2", "{name} 1:4", "a", "a", "blank", "blank"]
+  sample = SamplePlate { columns: 7, labels, values: [1.0, 2.0, 4.0, 3.0, 3.0, 0.1, 0.1] }
+  (_, some(advice)) = full_report(sample, []).cut_text(" add ") else panic("nothing is suggested")
+  expect shlex.split(advice.cut_text("\n\n").0) == ["--accept", "backward-series:{name}"]
 }
