@@ -120,7 +120,9 @@ fn Report.suspicion(self, suspicion: Suspicion) -> Text {
     text += paragraph("{@name(rival.slip)} {tally(rival.comparison)}", 4)
   }
 
-  text + paragraph("If that's what happened, add --accept {shlex.quote(@name(best.slip))}", 2)
+  // This is there to be pasted, so it isn't wrapped.
+  quoted = printf.replace_control_chars(shlex.quote(@name(best.slip)))
+  text + "  If that's what happened, add --accept {quoted}\n"
 }
 
 fn Report.evidence(self, candidate: Candidate) -> Text {
