@@ -170,11 +170,25 @@ test "a shuffled plate isn't blamed on a slip" (seed: u64) {
   expect examine(values.chunks(12).map(row => copy row)).verdict() == :unexplained
 }
 
-test "a well that's lone in every layout has no say in the diagnosis" (reading: i16) {
+test "a well that's lone in every layout that fits has no say in the diagnosis" (reading: i16) {
   labels = "high control,blank,blank,u,v,w,x,y,z"
   found = examine_written(labels, "0.04 0.5 1 1 {reading} 1 0.04 0.04 2")
   expect found.verdict() == :slip_suspected
   expect found == examine_written(labels, "0.04 0.5 1 1 1 1 0.04 0.04 2")
+}
+
+test "no lone sample's reading changes the checks, or the case for a slip that leaves it lone" (
+  seed: u64,
+  hundredths: i16,
+) {
+  var rows = signals(seed)
+  Mishap.series_backward.happen(edit rows)
+  hoped = examine(rows)
+  for edit row in rows { row[8] = F64(hundredths) / 100.0 }
+  feared = examine(rows)
+  expect hoped.checks == feared.checks
+  expect feared.suspects() == ["backward-series:std"]
+  expect hoped.suspicions[0].best == feared.suspicions[0].best
 }
 
 test "a slip among lone samples can't be ruled out" {

@@ -1,5 +1,5 @@
-// The proof that what the lone samples read doesn't affect the diagnosis. The rule is
-// `results_dont_decide`, and the lemmas after it follow `diagnose` a call at a time.
+// Proofs that a sample's reading has no say about a layout in which it's lone. The rules are the
+// three public proofs, and the lemmas after them follow `diagnose` a call at a time.
 part of diagnosis
 
 // One plate with two sets of readings. `candidates` are the slips that fit the first.
@@ -10,20 +10,56 @@ pub data TwoOutcomes {
   candidates: List<Candidate>,
 }
 
-// The readings differ only in wells that hold a lone sample in every layout that's weighed. A well
-// that some slip would fill with a control is evidence about that slip.
-pub spec fn TwoOutcomes.differ_only_in_results(self) -> Bool {
+pub spec fn TwoOutcomes.are_of_one_plate(self) -> Bool {
   identical(@hoped.design, @feared.design)
     and identical(@hoped.catalog, @feared.catalog)
     and identical(@hoped.tolerance, @feared.tolerance)
     and @hoped.measured.size == @feared.measured.size == @hoped.design.roles.size
-    and every chosen: List<SlipId> {
-      if @is_weighed(chosen) and @hoped.layout(chosen) returns layout {
-        evidence.differ_only_in_lone_samples(
-          @hoped.design, layout, @hoped.measured, @feared.measured,
-        )
-      }
+}
+
+pub spec fn TwoOutcomes.differ_only_where_lone(self, layout: Layout) -> Bool {
+  evidence.differ_only_in_lone_samples(@hoped.design, layout, @hoped.measured, @feared.measured)
+}
+
+// The table's lone samples don't affect its checks, and so not whether they all pass.
+pub proof fn TwoOutcomes.results_dont_decide_the_checks(self) {
+  require @are_of_one_plate()
+  require if @hoped.layout(@applied) returns layout { @differ_only_where_lone(layout) }
+
+  claim if diagnose(@hoped, @applied) returns one and diagnose(@feared, @applied) returns other {
+    identical(one.checks, other.checks)
+  }
+}
+
+// A well that's lone both with and without a slip counts neither for it nor against it.
+pub proof fn TwoOutcomes.results_dont_weigh_on(self, slip: SlipId) {
+  require @are_of_one_plate()
+  require if @hoped.layout(@applied) returns layout { @differ_only_where_lone(layout) }
+  require if @hoped.layout_with(@applied, slip) returns slipped { @differ_only_where_lone(slipped) }
+
+  claim if weigh(@hoped, Baseline.of(@hoped, @applied), slip) returns one
+      and weigh(@feared, Baseline.of(@feared, @applied), slip) returns other {
+    identical(one, other)
+  }
+
+  if @hoped.layout(@applied) returns present {
+    evidence.lone_samples_are_not_evidence(
+      @hoped.design, present, @hoped.measured, @feared.measured,
+    )
+  }
+
+  if @hoped.layout_with(@applied, slip) returns moved {
+    evidence.lone_samples_are_not_evidence(@hoped.design, moved, @hoped.measured, @feared.measured)
+  }
+}
+
+// The readings differ only in wells that hold a lone sample in every layout that's weighed.
+pub spec fn TwoOutcomes.differ_only_in_results(self) -> Bool {
+  @are_of_one_plate() and every chosen: List<SlipId> {
+    if @is_weighed(chosen) and @hoped.layout(chosen) returns layout {
+      @differ_only_where_lone(layout)
     }
+  }
 }
 
 // Beyond the accepted slips, the diagnosis tries any one, and combines only those with support.
@@ -39,6 +75,8 @@ pub spec fn TwoOutcomes.are_supported(self, chosen: [SlipId]) -> Bool {
   }
 }
 
+// No real plate has such a well, since some skip would leave it empty. But this holds for any
+// catalog, so it keeps the ranking from using a reading other than as evidence about a layout.
 pub proof fn TwoOutcomes.results_dont_decide(self) {
   require fitting_candidates(@hoped, @applied) returns _
   require identical(fitting_candidates(@hoped, @applied), @candidates)
