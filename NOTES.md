@@ -8,6 +8,17 @@
   They're taken to be off the plate. The report names them, and no reading gets their labels.
 - When either a slip or one bad well would explain a plate, which should be reported? Rule 5 wins,
   so the slip is shown with weak evidence, even if it really happened.
+- Should `--noise` be required where the plate can't show it? The default is a guess, which is wrong
+  in two cases. Repeats that read 40 or more times the controls fail the high controls and series of
+  a sound plate, and can hide a real slip. Blanks that scatter around zero fail if they're a plan's
+  only controls, and on a small plate that can even make a suspected slip.
+- Should a blank or empty well that reads OVRFLW fail? It's named and left out, like any well with
+  no number, so the plate can still exit with 0.
+- When corrections are combined, is a row or column named as in the plan, or as on the plate? They
+  apply in the fixed order below. So with `skipped-column:1`, `reversed-column:2` reverses the
+  plan's column 2, which is the plate's column 3.
+- Should `std1:8` or `std 1: 8` be refused as a mistyped dilution? Each is taken for a sample's
+  name, and so isn't checked with its series.
 
 ## Rules that must always hold
 1. Every well is in my table exactly once, with the value that the reader gave it.
@@ -33,8 +44,7 @@
 - Without blanks, empty wells are compared with the lowest group. If they are that group, they have
   to agree with each other.
 - High controls are compared with the low controls, or else the blanks, or else the empty wells.
-- The default noise is 2% of the second largest reading that the checks use. If blanks that scatter
-  around zero are a plan's only controls, they fail unless `--noise` is given.
+- The default noise is 2% of the second largest reading that the checks use.
 - A slip is suspected if it mends at least three checks for each that it breaks, or gives new
   readings and still fails, and no one well could explain them all. The suspected slips together
   also have to mend as many checks as they leave failing. Short of that, the evidence is weak.

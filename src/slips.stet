@@ -34,7 +34,8 @@ pub spec fn Moves.leaves_alone(self, well: Int) -> Bool {
 }
 
 // Every slip that this plan allows, in the order that they'd happen: the plate is loaded before
-// it's turned. So the rows and columns in a name are the ones that are printed on the plate.
+// it's turned. So a turn doesn't change the row or column in a name, though a skip or a mirror
+// moves a line that was reversed or swapped before it.
 pub fn catalog(planned: Plan) -> List<Slip> {
   shape = planned.shape
   rows = Lines {
