@@ -203,6 +203,32 @@ test "a well with no number stays in the table, and is named in the report" with
   })
 }
 
+test "a turned plate whose blanks overflow is suspected" with scenarios {
+  with_plate("OVRFLW,OVRFLW,0.5,0.6,0.04,0.04", () => {
+    write_file("plan", "blank,blank,a,b,high control,high control")
+    outcome = run_command("plan readings")
+    expect outcome.exit_code == 1 and outcome.stdout.contains("A1,OVRFLW,blank,,,blank\n")
+    expect outcome.stderr.contains("Suspected: rotated. ")
+    expect outcome.stderr.contains("now: A1 (blank) reads OVRFLW, too high to measure\n")
+    expect outcome.stderr.contains("corrected: A6 (blank) reads 0.04, within the reader's range\n")
+
+    corrected = run_command("plan readings --accept rotated")
+    expect corrected.exit_code == 0
+    expect corrected.stdout.contains("A1,OVRFLW,control,high control,,blank\n")
+    expect corrected.stderr.contains("leave them out: A1 (high control), A2 (high control).")
+  })
+}
+
+test "a low control that overflows fails, with nothing to compare it with" with scenarios {
+  with_plate("1.30,1.31,>4.0,0.10", () => {
+    write_file("plan", "a,a,low control,low control")
+    outcome = run_command("plan readings")
+    expect outcome.exit_code == 1 and outcome.stderr.contains("A3 (low control) reads >4.0")
+    expect not outcome.stderr.contains("leave them out")
+    expect not outcome.stderr.contains("Suspected")
+  })
+}
+
 test "a plan with nothing to check isn't said to fit" with scenarios {
   with_plate("1 5 3", () => {
     write_file("plan", "a,b,c")
