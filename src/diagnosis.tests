@@ -6,6 +6,7 @@ import ./grid
 import ./plan { Plan }
 import ./readings { Reading }
 import ./sample_plates { SamplePlate }
+import ./plate
 
 const assay = """
   std 1:1,std 1:1,a,a,a,b,b,b,u1,u2,high control,-
@@ -137,6 +138,22 @@ test "spoiling one well of a plate that barely passes never makes a suspected sl
   for _ in 0..30 {
     found = diagnose(Bench.of(sound.plan(), sound.spoiled(edit rng).readings(), tolerance), [])
     expect found.suspicions.all(each => not each.is_strong)
+  }
+}
+
+test "in every layout, a well that should be low and overflows fails exactly one check" (
+  seed: u64,
+) {
+  var rng = random.new(seed), unread = SamplePlate.draw(edit rng)
+  wells: List<plate.Well> = List.filled_by(unread.values.size, well => well)
+  overflows = wells.filter(_ => rng.below(4) == 0)
+  for well in overflows { unread.values[well] = none }
+  (planned, tolerance) = (unread.plan(), Tolerance { fraction: rng.float() })
+  without = Bench.of(planned, unread.readings(), tolerance)
+  bench = Bench.of(planned, SamplePlate { ..unread, overflows }.readings(), tolerance)
+  for layout in [bench.layout([])] + bench.slip_ids().map(slip => bench.layout([slip])) {
+    low = overflows.count(well => layout.label(planned, well) is :blank | :low_control | :empty)
+    expect bench.failing(layout) == without.failing(layout) + low
   }
 }
 

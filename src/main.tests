@@ -4,6 +4,7 @@ import random
 import server/scenarios { CommandResult, read_file, run_command, start_command, write_file }
 import ./by_hand
 import ./sample_plates { SamplePlate }
+import ./plate
 
 const small_plan = """
   blank,std 1:1,std 1:2,std 1:4,std 1:8,-
@@ -353,6 +354,41 @@ test "the table and the lost wells are those of a plate that's moved by hand" (s
     told = outcome.stderr.split_text("\n\n").list()[1].words().list().join(" ")
     listed = told.cut_text("have no reading: ").1
     if lost.is_empty() { expect listed is none } else { expect listed == "{lost.join(", ")}." }
+  })
+}
+
+const too_high: List<Text> = ["OVER", "Overflow", "ovrflw", "#SAT", "#sat", ">4.0", ">"]
+const not_read: List<Text> = ["", "-", "NA", "n/a", "NaN", "****", "<0.01"]
+
+test "a well that's too high fails if the table says it should be low, and is otherwise left out" (
+  contents: [Content; 12],
+  width: Width,
+  seed: u64,
+) with scenarios {
+  var rng = random.new(seed)
+  markers = too_high + not_read
+  values = contents.map(content => {
+    if rng.below(3) == 0 { markers[rng.below(markers.size)][..] } else { content.reading }
+  })
+
+  names = by_hand.names(plate.Shape { rows: 12 / width, columns: width })
+  accepts = names.filter(_ => rng.below(20) == 0).map(name => " --accept {name}").join("")
+  leeway = each("", " --tolerance 99 --noise 1e300")
+  with_plate("", () => {
+    write_grid("plan", contents.map(content => content.label), width)
+    write_grid("readings", values, width)
+    outcome = run_command("plan readings{accepts}{leeway}")
+    overview = outcome.stderr.cut_text("\n\n").0.words().list().join(" ")
+    for row in csv.rows(outcome.stdout, ',')[1..] {
+      (label, reading) = (label_in(row), row[1])
+      well = "{row[0]} ({label})"
+      should_fail = too_high.has(reading) and label is "blank" | "low control" | "empty"
+      expect outcome.stderr.contains("\n    {well} reads {reading}, too high") == should_fail
+      expect overview.contains(well) == (markers.has(reading) and not should_fail)
+      if should_fail {
+        expect outcome.exit_code == 1 and not outcome.stderr.contains("Every check passes")
+      }
+    }
   })
 }
 

@@ -5,10 +5,16 @@ import ./evidence { Design, Evidence }
 import ./grid
 import ./layout { Layout }
 import ./plan { Plan }
+import ./plate { Well }
 import ./readings { Reading }
 import ./slips { Slip }
 
-pub data SamplePlate { columns: Size, labels: List<Text>, values: List<F64?> }
+pub data SamplePlate {
+  columns: Size,
+  labels: List<Text>,
+  values: List<F64?>,
+  overflows: List<Well> = [],  // These read OVRFLW, whatever their values.
+}
 
 // Each label with what it should read. Every well that draws `lone` gets a sample of its own.
 const contents: List<(Text, F64)> = [
@@ -60,15 +66,16 @@ pub fn SamplePlate.scatter(edit self, tolerance: Tolerance, edit rng: Rng) {
   }
 }
 
-// The plate with one well unread, missed, a little off, wild, or reading like another.
+// The plate with one well overflowing, unread, missed, a little off, wild, or reading like another.
 pub fn SamplePlate.spoiled(self, edit rng: Rng) -> SamplePlate {
   well = rng.below(@values.size)
   var values = copy @values
-  values[well] = match rng.below(5) {
+  values[well] = match rng.below(6) {
     0 => none
     1 => 0.02
     2 => @values[well].map(value => value * (0.5 + rng.float()))
     3 => 200.0 * (rng.float() - 0.5)
+    4 => return SamplePlate { ..self, overflows: [well] }
     else => @values[rng.below(@values.size)]
   }
 
@@ -100,7 +107,10 @@ pub fn SamplePlate.evidence(self) -> Evidence {
 pub fn SamplePlate.plan(self) -> Plan { plan.from_grid(grid.from_csv(@plan_file())) }
 
 pub fn SamplePlate.readings(self) -> List<Reading> {
-  @values.map(value => Reading { text: value.map(number => "{number}") else "OVRFLW", value })
+  var measured =
+    @values.map(value => Reading { text: value.map(number => "{number}") else "NA", value })
+  for well in @overflows { measured[well] = Reading { text: "OVRFLW", value: none } }
+  measured
 }
 
 pub fn SamplePlate.plan_file(self) -> Text { @file(@labels) }

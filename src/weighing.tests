@@ -40,3 +40,18 @@ test "a contaminated blank makes only a weak case" {
 test "blanks that scatter around zero aren't mended by moving them onto samples" {
   expect rotation("blank,blank,blank,a,b,c", "0.001 -0.002 0.003 1.0 1.1 1.05").mended.is_empty()
 }
+
+test "wells that overflow count for a slip, and against one" {
+  labels = "{each("blank,blank", "low control,low control", "-,-")},a,b"
+  turned = rotation(labels, "OVER OVER 1 1")
+  expect (turned.mended.size, turned.broken.size, turned.support()) == (2, 0, :strong)
+  sound = rotation(labels, "1 1 OVER OVER")
+  expect (sound.mended.size, sound.broken.size, sound.support()) == (0, 2, :unsupported)
+  one_bad = rotation(labels, "OVER 1 1 1")
+  expect (one_bad.support(), one_bad.sole_culprit()) == (:weak, 0)
+}
+
+test "an overflow isn't mended by handing it to another blank, or by leaving the blank unread" {
+  expect rotation("blank,a,blank", "OVER 5 1").mended.is_empty()
+  expect rotation("blank,blank,a,b", "OVER OVER NA NA").mended.is_empty()
+}
