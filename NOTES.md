@@ -12,8 +12,6 @@
   in two cases. Repeats that read 40 or more times the controls fail the high controls and series of
   a sound plate, and can hide a real slip. Blanks that scatter around zero fail if they're a plan's
   only controls, and on a small plate that can even make a suspected slip.
-- Should a blank or empty well that reads OVRFLW fail? It's named and left out, like any well with
-  no number, so the plate can still exit with 0.
 - When corrections are combined, is a row or column named as in the plan, or as on the plate? They
   apply in the fixed order below. So with `skipped-column:1`, `reversed-column:2` reverses the
   plan's column 2, which is the plate's column 3.
@@ -26,8 +24,10 @@
 3. A correction never gives one planned sample to two wells, and never drops one without telling me.
 4. Only controls, repeats and dilution order decide between layouts. What I call a sample, and
    which sample I'd like to read higher, never do.
-5. One bad well is never reported as a suspected slip.
+5. One bad well is never reported as a suspected slip, even one that overflows.
 6. When my controls can't tell two layouts apart, I'm told so.
+7. I'm never told that every check passes while a well that my table calls a blank, low control or
+   empty reads too high.
 
 ## Other rules
 - Keywords in a plan ignore case. Sample names don't, and runs of any kind of space count as one.
@@ -44,6 +44,9 @@
 - Without blanks, empty wells are compared with the lowest group. If they are that group, they have
   to agree with each other.
 - High controls are compared with the low controls, or else the blanks, or else the empty wells.
+- Every well that fails by reading too high is listed, even without `--all`. A slip mends that
+  failure only if it gives the blank, low control or empty well a number. If a skip pushes it off
+  the plate, the well that was skipped stands in for it.
 - The default noise is 2% of the second largest reading that the checks use.
 - A slip is suspected if it mends at least three checks for each that it breaks, or gives new
   readings and still fails, and no one well could explain them all. The suspected slips together

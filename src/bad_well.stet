@@ -29,14 +29,15 @@ pub fn excuse(found: Evidence, tolerance: Tolerance, blamed: [Check]) -> Excuse?
 // Whether the check depends on this well, other than through the noise.
 fn can_sway(found: Evidence, place: Place, made: Check) -> Bool {
   match made.rule {
+    :in_range => place.well == made.subject.well
     :agrees => place.role == made.subject.role
 
     // A blank or low control with no number would have been the background if it had one. Any
     // lower group would be, for empty wells that are their own.
     :blank_is_low | :empty_is_low | :high_is_high => place.well == made.subject.well
-      or place.role == made.reference.role
+      or place.role == made.reference?.role
       or place.role is :blank | :low_control
-      or made.subject.role == made.reference.role
+      or made.subject.role == made.reference?.role
     :step_falls | :run_falls =>
       found.planned_runs.any(run => run.has(made.subject.origin) and run.has(place.origin))
   }
@@ -50,7 +51,7 @@ const wells_per_end = 3
 // first.
 fn worth_trying(found: Evidence) -> List<Place> {
   in_a_run = Set.of(found.planned_runs.flat_map(run => run))
-  var places = List<Place>()
+  var places = found.too_high.map(seen => seen.place())
   for _, unread in found.unread.group_by(place => place.role) {
     places += unread.filter(place => in_a_run.has(place.origin))
     places.extend(unread.filter(place => not in_a_run.has(place.origin)).first_items(1))
@@ -110,9 +111,13 @@ fn Retrial.search(self, place: Place, low: Attempt, high: Attempt) -> F64? {
 
 fn fail_alike(one: Check, other: Check) -> Bool {
   one.id() == other.id()
-    and one.reference.well == other.reference.well
+    and one.reference?.well == other.reference?.well
     and one.outcome == other.outcome
-    and (one.subject.value > one.reference.value) == (other.subject.value > other.reference.value)
+    and reads_above(one) == reads_above(other)
+}
+
+fn reads_above(made: Check) -> Bool {
+  made.reference is some(reference) and made.subject.value > reference.value
 }
 
 // Halves the count of floats between two that are on one side of zero, so a search is at most 63

@@ -3,6 +3,7 @@ import ./evidence { Evidence, Role, Witness }
 import ./plate { Well }
 
 pub table Rule | title: Str {
+  in_range     | "Wells that should be low don't overflow"
   agrees       | "Repeats agree"
   blank_is_low | "Blanks read lowest"
   empty_is_low | "Empty wells show nothing"
@@ -11,8 +12,8 @@ pub table Rule | title: Str {
   run_falls    | "Each series falls overall"
 }
 
-// One comparison of `subject` with `reference`.
-pub data Check { rule: Rule, subject: Witness, reference: Witness, outcome: Outcome }
+// One comparison of `subject` with `reference`. Only `in_range` has no reference.
+pub data Check { rule: Rule, subject: Witness, reference: Witness?, outcome: Outcome }
 
 // A fault in any one of the culprits, such as a bubble, could cause the failure by itself. These
 // are only the wells that are compared. The module bad_well finds those that act from further off.
@@ -89,7 +90,8 @@ fn Tolerance.margin_at(self, witnesses: [Witness], rank: Size) -> Margin {
 
 pub fn run_all(found: Evidence, margin: Margin) -> List<Check> {
   grouped = groups(found)
-  grouped.flat_map(group => agreement(group, margin))
+  found.too_high.map(seen => range_check(seen, is_too_high: true))
+    + grouped.flat_map(group => agreement(group, margin))
     + grouped.flat_map(group => control_level(group, grouped, margin))
     + found.runs.flat_map(run => dilution_order(run, margin))
 }
@@ -100,6 +102,17 @@ pub fn failing(found: Evidence, margin: Margin) -> List<Check> {
 
 fn outcome(has_failed: Bool, culprits: [Witness]) -> Outcome {
   if has_failed { :failed(culprits.map(seen => seen.well)) } else { :passed }
+}
+
+// These can show that a layout mends an overflow. They aren't in `run_all`, or a plate would be
+// said to pass just because its blank has a number.
+pub fn passed_range_checks(found: Evidence) -> List<Check> {
+  low = found.witnesses.filter(seen => seen.role.should_read_low())
+  low.map(seen => range_check(seen, is_too_high: false))
+}
+
+fn range_check(subject: Witness, is_too_high: Bool) -> Check {
+  Check { rule: :in_range, subject, reference: none, outcome: outcome(is_too_high, [subject]) }
 }
 
 fn agreement(group: Group, margin: Margin) -> List<Check> {

@@ -141,6 +141,18 @@ test "spoiling one well of a plate that barely passes never makes a suspected sl
   }
 }
 
+test "nor does an overflow, whichever well it's in" (seed: u64) {
+  var rng = random.new(seed), sound = SamplePlate.draw(edit rng)
+  tolerance = Tolerance { fraction: [0.0, 0.05, 0.2, 0.6][rng.below(4)] }
+  sound.scatter(tolerance, edit rng)
+  if not sound.passes(tolerance) { return }
+  for well in 0..sound.values.size {
+    spoiled = SamplePlate { ..sound, overflows: [well] }
+    found = diagnose(Bench.of(sound.plan(), spoiled.readings(), tolerance), [])
+    expect found.suspicions.all(each => not each.is_strong)
+  }
+}
+
 test "in every layout, a well that should be low and overflows fails exactly one check" (
   seed: u64,
 ) {

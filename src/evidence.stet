@@ -14,6 +14,8 @@ pub type Role =
   | grouped(first: Well)  // A repeat or a dilution, known only by the first well with its label.
   | lone                  // Any other sample. Nothing is known about what it should read.
 
+pub fn Role.should_read_low(self) -> Bool { self is :empty | :blank | :low_control }
+
 // A plan without its names. Both fields are in terms of planned wells.
 pub data Design { roles: List<Role>, runs: List<List<Well>> }
 
@@ -119,7 +121,9 @@ fn Place.reading(self, value: F64) -> Witness {
 pub type Evidence {
   pub readonly witnesses: List<Witness>,
   pub readonly runs: List<List<Witness>>,
-  pub readonly unread: List<Place>,  // These have no number.
+  pub readonly unread: List<Place>,  // These have no number, and are left out.
+  // These should be low, and overflow. Their value is infinity.
+  pub readonly too_high: List<Witness>,
   pub readonly planned_runs: List<List<Well>>,
 }
 
@@ -130,40 +134,47 @@ pub fn gather(design: Design, layout: Layout, measured: [Reading]) -> Evidence {
   sort_out(design, sightings(design, layout, measured))
 }
 
-type Sighting = measured(Witness) | unread(Place) | ignored
+type Sighting = measured(Witness) | unread(Place) | too_high(Witness) | ignored
 
 fn sightings(design: Design, layout: Layout, measured: [Reading]) -> List<Sighting> {
-  List.filled_by(measured.size, well => sighting(design, layout, well, measured[well].value))
+  List.filled_by(measured.size, well => sighting(design, layout, well, measured[well]))
 }
 
-fn sighting(design: Design, layout: Layout, well: Well, value: F64?) -> Sighting {
+fn sighting(design: Design, layout: Layout, well: Well, reading: Reading) -> Sighting {
   role = design.role(layout, well)
   if role is :lone { return :ignored }
   place = Place { well, origin: layout.origins[well], role }
-  if value is some(number) { :measured(place.reading(number)) } else { :unread(place) }
+  if role.should_read_low() and reading.is_too_high() {
+    return :too_high(place.reading(F64.infinity()))
+  }
+
+  if reading.value is some(number) { :measured(place.reading(number)) } else { :unread(place) }
 }
 
 fn sort_out(design: Design, by_well: [Sighting]) -> Evidence {
   witnesses = by_well.filter_map(each => if each is :measured(seen) { seen } else { none })
   unread = by_well.filter_map(each => if each is :unread(place) { place } else { none })
-  arrange(witnesses, unread, design.runs)
+  too_high = by_well.filter_map(each => if each is :too_high(seen) { seen } else { none })
+  arrange(witnesses, unread, too_high, design.runs)
 }
 
 fn arrange(
   take witnesses: List<Witness>,
   take unread: List<Place>,
+  take too_high: List<Witness>,
   planned_runs: [List<Well>],
 ) -> Evidence {
   by_origin = Map.of(witnesses, seen => (seen.origin, seen))
   runs = planned_runs.map(run => run.filter_map(origin => copy by_origin.get(origin)))
-  Evidence { witnesses, runs, unread, planned_runs }
+  Evidence { witnesses, runs, unread, too_high, planned_runs }
 }
 
 // The evidence as it would be if one well had read `value`.
 pub fn Evidence.with_reading(self, place: Place, value: F64) -> Evidence {
   var witnesses = @witnesses.filter(seen => seen.well != place.well)
   witnesses.insert(witnesses.partition_point(seen => seen.well < place.well), place.reading(value))
-  arrange(witnesses, @unread.filter(other => other != place), @planned_runs)
+  too_high = @too_high.filter(seen => seen.well != place.well)
+  arrange(witnesses, @unread.filter(other => other != place), too_high, @planned_runs)
 }
 
 pub spec fn differ_only_in_lone_samples(

@@ -197,9 +197,9 @@ test "nor is a result that dwarfs the controls" with scenarios {
 }
 
 test "a well with no number stays in the table, and is named in the report" with scenarios {
-  with_plate(as_planned.replace("0.040", "OVRFLW"), () => {
+  with_plate(as_planned.replace("0.040", "NA"), () => {
     outcome = run_command("plan readings")
-    expect outcome.stdout.contains("A1,OVRFLW,blank,")
+    expect outcome.stdout.contains("A1,NA,blank,")
     expect outcome.stderr.contains("so the checks leave them out: A1 (blank).")
   })
 }
@@ -357,7 +357,7 @@ test "the table and the lost wells are those of a plate that's moved by hand" (s
   })
 }
 
-const too_high: List<Text> = ["OVER", "Overflow", "ovrflw", "#SAT", "#sat", ">4.0", ">"]
+const too_high: List<Text> = ["OVER", "Overflow", "OVRFLW", "ovrflw", "#SAT", "#sat", ">4.0", ">"]
 const not_read: List<Text> = ["", "-", "NA", "n/a", "NaN", "****", "<0.01"]
 
 test "a well that's too high fails if the table says it should be low, and is otherwise left out" (

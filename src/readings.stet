@@ -5,7 +5,14 @@ import ./grid { BadInput, Grid }
 // checks, and is none for a well that wasn't read or was out of range.
 pub data Reading { text: Text, value: F64? }
 
-const markers: List<Text> = ["", "-", "na", "n/a", "nan", "over", "overflow", "ovrflw", "#sat"]
+const unread_markers: List<Text> = ["", "-", "na", "n/a", "nan"]
+const overflow_markers: List<Text> = ["over", "overflow", "ovrflw", "#sat"]
+
+pub fn Reading.is_too_high(self) -> Bool { @value is none and is_overflow(@text) }
+
+fn is_overflow(cell: Str) -> Bool {
+  overflow_markers.has(cell.lower_ascii()) or cell.starts_with(">")
+}
 
 pub fn split(text: Str) -> Grid { grid.from_text(text, written_rows(text)) }
 
@@ -70,8 +77,8 @@ const signs = ascii_set("+-<>")
 
 // Whether this is something that readers write in place of a number, such as OVRFLW, >4.0 or ****.
 fn is_marker(cell: Str) -> Bool {
-  markers.has(cell.lower_ascii())
-    or cell.starts_with(">")
+  unread_markers.has(cell.lower_ascii())
+    or is_overflow(cell)
     or cell.starts_with("<")
     or cell.bytes.all(byte => byte == '*')
 }

@@ -43,13 +43,17 @@ fn Report.overview(self) -> Text {
   ]
   kinds = counts.map(((count, kind)) => "{count} {kind}").join(", ")
   var text = paragraph("The plan has {roles.size.with_noun("well", "wells")}: {kinds}.")
-  unread = List.filled_by(roles.size, well => well).filter(well => @measured[well].value is none)
+  unread = List.filled_by(roles.size, well => well).filter(well => @is_left_out(well))
   if not unread.is_empty() {
     wells = unread.map(well => @well(@found.layout, well))
     text += paragraph("These have no number, so the checks leave them out: {@list(wells)}.")
   }
 
   text
+}
+
+fn Report.is_left_out(self, well: Well) -> Bool {
+  @measured[well].value is none and not @found.checks.any(made => made.subject.well == well)
 }
 
 fn Report.corrections(self) -> Text {
@@ -93,7 +97,10 @@ fn Report.checks(self) -> Text {
     if made.is_empty() { continue }
     failed = made.filter(each => each.has_failed())
     text += paragraph("{rule.title}: {made.size - failed.size} of {made.size}", 2)
-    text += @examples(failed, each => paragraph(@describe(@found.layout, each), 4))
+    lines = failed.map(each => paragraph(@describe(@found.layout, each), 4))
+
+    // The overview doesn't name the wells that overflow, so they're all given here.
+    text += if rule is :in_range { lines.join("") } else { @examples(lines, line => line) }
   }
 
   text
@@ -188,6 +195,8 @@ fn Report.examples<T>(self, items: [T], lines: fn(T) -> Text) -> Text {
 fn and_more(count: Int) -> Text { "and {count} more (--all lists them)" }
 
 table relation(rule: Rule, has_failed: Bool) -> Str {
+  :in_range                                     | true  => "too high to measure"
+  :in_range                                     | false => "within the reader's range"
   :agrees                                       | true  => "far from"
   :agrees                                       | false => "close to"
   :blank_is_low or :empty_is_low                | true  => "well above"
@@ -200,10 +209,11 @@ table relation(rule: Rule, has_failed: Bool) -> Str {
 
 fn Report.describe(self, layout: Layout, made: Check) -> Text {
   subject = "{@well(layout, made.subject.well)} reads {@measured[made.subject.well].text}"
-  reference = "{@well(layout, made.reference.well)} at {@measured[made.reference.well].text}"
+  other = made.reference else return "{subject}, {relation(made.rule, made.has_failed())}"
+  reference = "{@well(layout, other.well)} at {@measured[other.well].text}"
 
   // Wells with the same label, such as two empty ones, are only asked to be alike.
-  rule = if made.subject.role == made.reference.role { Rule.agrees } else { made.rule }
+  rule = if made.subject.role == other.role { Rule.agrees } else { made.rule }
   "{subject}, {relation(rule, made.has_failed())} {reference}"
 }
 
