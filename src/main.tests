@@ -464,6 +464,17 @@ test "inputs that can't be paired are refused, and no table is printed" with sce
   })
 }
 
+test "a dilution with a space missing or added is refused by its first well" with scenarios {
+  advice = `but a dilution is a name and a ratio, as in "std 1:8"`
+  with_plate("0.25,0.5,1.0,2.0,0.04,0.04", () => {
+    write_file("plan", "std1:1,std1:2,std1:4,std1:8,blank,blank")
+    expect run_command("plan readings") == refusal("plan: A1 has \"std1:1\", {advice}")
+    write_file("plan", "t 11:30,mix 2:1,std 1:4,std 1: 8,blank,blank")
+    write_file("readings", "1.0,0.7,0.5,1.9,0.04,0.04")
+    expect run_command("plan readings") == refusal("plan: A4 has \"std 1: 8\", {advice}")
+  })
+}
+
 test "a label may hold another file's separator" with scenarios {
   with_plate("1 1\n2 2", () => {
     write_file("plan", "WT, 1h\tWT, 1h\nKO, 1h\tKO, 1h")
