@@ -15,8 +15,6 @@
 - When corrections are combined, is a row or column named as in the plan, or as on the plate? They
   apply in the fixed order below. So with `skipped-column:1`, `reversed-column:2` reverses the
   plan's column 2, which is the plate's column 3.
-- Should `std1:8` or `std 1: 8` be refused as a mistyped dilution? Each is taken for a sample's
-  name, and so isn't checked with its series.
 
 ## Rules that must always hold
 1. Every well is in my table exactly once, with the value that the reader gave it.
@@ -34,6 +32,7 @@
 - A plan's labels may hold commas and semicolons. Tabs separate its cells if they can, and otherwise
   whichever of the two gives it the readings' size. If both do, it's refused.
 - A label whose last word starts with `1:` has to be a dilution of 1:1 or weaker, or it's refused.
+  The number of a wrongly spaced dilution may have a sign or commas, so `std1:1,000` is refused too.
 - A file's commas inside numbers mark thousands if all of them could, and decimals otherwise.
 - A reading may be empty, `-`, NA, N/A, NaN, OVER, OVERFLOW, OVRFLW, #SAT or asterisks, or start
   with `<` or `>`. Any other text that isn't a number is refused.

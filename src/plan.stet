@@ -2,6 +2,7 @@
 import unicode
 import ./grid { BadInput }
 import ./plate { Shape }
+import ./readings
 
 pub type Label =
   | empty
@@ -55,8 +56,20 @@ fn parse_label(cell: Str) -> Label? {
 
 fn parse_sample(name: Str) -> Label? {
   (series, last_word) = name.cut_last(' ')
-  digits = (last_word else name).strip_prefix("1:") else return :sample(name)
+  digits = (last_word else name).strip_prefix("1:") else {
+    return if ends_in_ratio(name) { none } else { :sample(name) }
+  }
+
   factor = try digits.to_float()
   if last_word is none or factor < 1.0 { return none }
   :dilution(series, factor)
+}
+
+// Whether it ends as a dilution does, however it's spaced. The 1 in a time such as 11:30 doesn't
+// count.
+fn ends_in_ratio(name: Str) -> Bool {
+  (before, some(after)) = name.cut_last(':') else return false
+  lead = before.trim_end().strip_suffix("1") else return false
+  follows_digit = lead.bytes.last() is some(byte) and byte.is_digit()
+  not follows_digit and readings.is_number(after.trim_start())
 }

@@ -65,6 +65,11 @@ pub fn from_grid(cells: Grid) -> List<Reading> {
   readings
 }
 
+// Whether this is a number, with any commas marking either thousands or decimals.
+pub fn is_number(text: Str) -> Bool {
+  text.replace(",", if has_thousands_commas(text) { "" } else { "." }).to_float() is not none
+}
+
 fn has_thousands_commas(cell: Str) -> Bool {
   (whole, _) = cell.trim_chars(signs).cut('.')
   (lead, some(rest)) = whole.cut(',') else return false
