@@ -196,6 +196,14 @@ test "nor is a result that dwarfs the controls" with scenarios {
   })
 }
 
+test "a strong result doesn't fail the controls" with scenarios {
+  with_plate("50,52,5000,5100,900000,910000", () => {
+    write_file("plan", "blank,blank,high control,high control,t,t")
+    outcome = run_command("plan readings")
+    expect outcome.exit_code == 0 and outcome.stdout.ends_with("A6,910000,sample,t,,t\n")
+  })
+}
+
 test "a well with no number stays in the table, and is named in the report" with scenarios {
   with_plate(as_planned.replace("0.040", "NA"), () => {
     outcome = run_command("plan readings")
