@@ -1,7 +1,9 @@
+import random
 import ./grid
 import ./layout { Layout }
 import ./plan
 import ./readings
+import ./sample_plates { SamplePlate }
 
 // The failed checks of a plate with one row.
 fn failures(labels: Str, values: Str) -> List<Text> {
@@ -74,4 +76,45 @@ test "a series may not rise, stall or stay flat" {
 test "it doesn't matter which of two samples reads higher" (treated: u16, control: u16) {
   values = "0 {treated} {treated} {control} {control}"
   expect failures("blank,treated,treated,control,control", values) == []
+}
+
+// The default noise as README.md gives it, from the planned labels and those of one layout.
+fn noise_by_hand(planned: [Text], labels: [Text], values: [F64?]) -> F64 {
+  var controls = List<F64>(), repeats = List<F64>(), high_wells = 0
+  for well, label in labels {
+    size = values[well]?.abs() else continue
+    name = label.cut(' ').0
+    if label is "blank" | "empty" | "low control" {
+      controls.push(size)
+    } else if label == "high control"
+        or planned.any(other => other != label and other.cut(' ').0 == name) {
+      controls.push(size)
+      high_wells += 1
+    } else if planned.count(other => other == label) > 1 {
+      repeats.push(size)
+    }
+  }
+
+  used = if high_wells >= 2 { controls } else { controls + repeats }
+  0.02 * (copy used.sorted_by(size => -size).get(1) else 0.0)
+}
+
+test "in any layout, repeated samples set the noise only for lack of high controls and steps" (
+  seed: u64,
+) {
+  var rng = random.new(seed)
+  for _ in 0..20 {
+    var sample = SamplePlate.draw(edit rng)
+    for edit value in sample.values {
+      value = if rng.below(4) == 0 { none } else { 1000.0 * (rng.float() - 0.3) }
+    }
+
+    planned = sample.plan()
+    happened = List.filled_by(rng.below(3), _ => sample.any_slip(edit rng).moves)
+    moved = Layout.after(sample.values.size, happened)
+    labels = List.filled_by(sample.values.size, well => moved.label(planned, well).text())
+    found = evidence.gather(evidence.Design.of(planned), moved, sample.readings())
+    expect Tolerance { fraction: 0.2 }.margin(found).noise
+      == noise_by_hand(sample.labels, labels, sample.values)
+  }
 }

@@ -185,6 +185,14 @@ test "however strongly a repeated sample responds, a sound plate shows no slip" 
   }
 }
 
+test "nor does it hide a real slip, where a series sets the noise" (response: u32) {
+  labels = "s 1:1,s 1:2,s 1:4,s 1:8,t,t,t,blank,blank"
+  level = Int(response) + 100
+  expect examine_written(labels, "800 400 200 100 {level} {level} {level} 5 6").verdict() == :fits
+  expect examine_written(labels, "100 200 400 800 {level} {level} {level} 5 6").verdict()
+    == :slip_suspected
+}
+
 test "one wild well doesn't make the other controls fail" {
   var rows = signals(0)
   rows[1][10] = -67.07
