@@ -1,6 +1,10 @@
 # Notes
 
 ## Open questions
+- Should several suspected slips have to explain more of a plate than one does? Together they need
+  only mend as many checks as they leave failing, and two or three lucky ones manage that on about 1
+  in 8,000 shuffled 96-well plates. `stet test --for` can find one for the test "a shuffled plate
+  isn't blamed on a slip", such as seed 12251409448433950839.
 - Does every assay read higher with more sample? SPEC.md says that a series falls, so blanks are
   taken to read lowest. An assay that runs the other way, such as a competitive ELISA, fails its
   checks.
@@ -8,10 +12,8 @@
   They're taken to be off the plate. The report names them, and no reading gets their labels.
 - When either a slip or one bad well would explain a plate, which should be reported? Rule 5 wins,
   so the slip is shown with weak evidence, even if it really happened.
-- Should `--noise` be required where the plate can't show it? The default is a guess, which is wrong
-  in two cases. Repeats that read 40 or more times the controls fail the high controls and series of
-  a sound plate, and can hide a real slip. Blanks that scatter around zero fail if they're a plan's
-  only controls, and on a small plate that can even make a suspected slip.
+- Should `--noise` be required where the plate can't show it? Blanks that scatter around zero fail
+  if they're a plan's only controls, and on a small plate that can even make a suspected slip.
 - When corrections are combined, is a row or column named as in the plan, or as on the plate? They
   apply in the fixed order below. So with `skipped-column:1`, `reversed-column:2` reverses the
   plan's column 2, which is the plate's column 3.
@@ -26,6 +28,7 @@
 6. When my controls can't tell two layouts apart, I'm told so.
 7. I'm never told that every check passes while a well that my table calls a blank, low control or
    empty reads too high.
+8. Where my high controls or series set the noise, no repeated sample's reading changes it.
 
 ## Other rules
 - Keywords in a plan ignore case. Sample names don't, and runs of any kind of space count as one.
@@ -46,7 +49,8 @@
 - Every well that fails by reading too high is listed, even without `--all`. A slip mends that
   failure only if it gives the blank, low control or empty well a number. If a skip pushes it off
   the plate, the well that was skipped stands in for it.
-- The default noise is 2% of the second largest reading that the checks use.
+- A dilution is a step of a series only if the plan has that name at another ratio too. Otherwise
+  it's a sample, so two wells of `serum 1:100` are repeats.
 - A slip is suspected if it mends at least three checks for each that it breaks, or gives new
   readings and still fails, and no one well could explain them all. The suspected slips together
   also have to mend as many checks as they leave failing. Short of that, the evidence is weak.

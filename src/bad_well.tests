@@ -23,6 +23,11 @@ test "a missed control is blamed for the blanks that fail without its share of t
   expect excuse_for_row(written, [2.0, 0.02, 0.01, 0.02, 0.04]) == :well(1)
 }
 
+test "there's an excuse when an unread high control leaves strong repeats to set the noise" {
+  written = "blank,blank,high control,high control,t,t"
+  expect excuse_for_row(written, [50.0, 52.0, 5000.0, none, 900000.0, 910000.0]) is not none
+}
+
 test "the well that empty wells were compared with is blamed when they're left to each other" {
   written = "s 1:1,s 1:2,s 1:4,-,-,-,-,-"
   expect excuse_for_row(written, [1.0, 0.5, none, 0.1, 0.1, 0.1, 0.02, 0.02]) == :well(2)

@@ -68,17 +68,32 @@ pub data Tolerance { fraction: F64, noise: F64? = none }
 // would then make every other well look alike.
 const noise_share = 0.02
 
-pub fn Tolerance.margin(self, found: Evidence) -> Margin { @margin_at(found.witnesses, rank: 1) }
+// With fewer high controls and steps than this, the second largest control would be a low one.
+const enough_signal_wells = 2
+
+fn signal_wells(found: Evidence) -> Size { found.witnesses.count(seen => seen.role.shows_signal()) }
+
+fn without_samples(found: Evidence) -> List<Witness> {
+  found.witnesses.filter(seen => seen.role is not :repeat(_))
+}
+
+fn noise_sources(found: Evidence) -> List<Witness> {
+  if signal_wells(found) >= enough_signal_wells { without_samples(found) } else { found.witnesses }
+}
+
+pub fn Tolerance.margin(self, found: Evidence) -> Margin {
+  @margin_at(noise_sources(found), rank: 1)
+}
 
 // The margin that the controls and series would set, whatever the repeated samples read.
 pub fn Tolerance.margin_without_samples(self, found: Evidence) -> Margin {
-  controls = found.witnesses.filter(seen => seen.role is not :grouped(_))
-  @margin_at(controls + found.runs.flat_map(run => run), rank: 1)
+  @margin_at(without_samples(found), rank: 1)
 }
 
-// The narrowest and the widest that the margin could be, if one well had read something else.
+// The narrowest and the widest that the margin could be, if one well's number had been another.
 pub fn Tolerance.extreme_margins(self, found: Evidence) -> (Margin, Margin) {
-  (@margin_at(found.witnesses, rank: 2), @margin_at(found.witnesses, rank: 0))
+  sources = noise_sources(found)
+  (@margin_at(sources, rank: 2), @margin_at(sources, rank: 0))
 }
 
 // Takes the signal from the reading of this rank, where the largest is 0.
@@ -156,7 +171,7 @@ fn control_level(group: Group, grouped: [Group], margin: Margin) -> List<Check> 
         else lowest(grouped, role => role is :blank)
         else lowest(grouped, role => role is :empty),
     )
-    :low_control | :grouped(_) | :lone => return []
+    :low_control | :step(_) | :repeat(_) | :lone => return []
   }
 
   background = found else return []

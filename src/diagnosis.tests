@@ -175,11 +175,7 @@ test "however strongly a repeated sample responds, a sound plate shows no slip" 
   for _ in 0..30 {
     var sample = SamplePlate.draw(edit rng)
     if not sample.passes(tolerance) { continue }
-    response = F64(2 << rng.below(16))
-    for well, label in sample.labels {
-      if label == "leaf" { sample.values[well] = response }
-    }
-
+    sample.respond_strongly(edit rng)
     found = diagnose(Bench.of(sample.plan(), sample.readings(), tolerance), [])
     expect found.suspicions.all(each => not each.is_strong)
   }
@@ -191,6 +187,18 @@ test "nor does it hide a real slip, where a series sets the noise" (response: u3
   expect examine_written(labels, "800 400 200 100 {level} {level} {level} 5 6").verdict() == :fits
   expect examine_written(labels, "100 200 400 800 {level} {level} {level} 5 6").verdict()
     == :slip_suspected
+}
+
+test "beside a strong response, one spoiled well still isn't a suspected slip" (seed: u64) {
+  tolerance = Tolerance { fraction: 0.2 }
+  var rng = random.new(seed), sound = SamplePlate.draw(edit rng)
+  sound.respond_strongly(edit rng)
+  sound.scatter(tolerance, edit rng)
+  if not sound.passes(tolerance) { return }
+  for _ in 0..30 {
+    found = diagnose(Bench.of(sound.plan(), sound.spoiled(edit rng).readings(), tolerance), [])
+    expect found.suspicions.all(each => not each.is_strong)
+  }
 }
 
 test "one wild well doesn't make the other controls fail" {

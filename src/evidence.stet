@@ -11,10 +11,14 @@ pub type Role =
   | blank
   | low_control
   | high_control
-  | grouped(first: Well)  // A repeat or a dilution, known only by the first well with its label.
-  | lone                  // Any other sample. Nothing is known about what it should read.
+  | step(first: Well)    // A step of a series, known only by the first well with its label.
+  | repeat(first: Well)  // A repeated sample, known in the same way.
+  | lone                 // Any other sample. Nothing is known about what it should read.
 
 pub fn Role.should_read_low(self) -> Bool { self is :empty | :blank | :low_control }
+
+// Whether its reading shows how large the assay's signal is, however the samples turn out.
+pub fn Role.shows_signal(self) -> Bool { self is :high_control | :step(_) }
 
 // A plan without its names. Both fields are in terms of planned wells.
 pub data Design { roles: List<Role>, runs: List<List<Well>> }
@@ -22,6 +26,13 @@ pub data Design { roles: List<Role>, runs: List<List<Well>> }
 pub spec fn is_repeated(planned: Plan, well: Int) -> Bool {
   0 <= well < planned.labels.size and any other in 0..planned.labels.size {
     other != well and planned.labels[other].text() == planned.labels[well].text()
+  }
+}
+
+// A spare copy of a step is in no run, but is still a step.
+pub spec fn is_step(planned: Plan, runs: [List<Well>], well: Int) -> Bool {
+  0 <= well < planned.labels.size and any other in 0..planned.labels.size {
+    runs.any(run => run.has(other)) and planned.labels[other].text() == planned.labels[well].text()
   }
 }
 
@@ -33,9 +44,11 @@ pub fn Design.of(planned: Plan) -> Design {
       :blank => role is :blank
       :low_control => role is :low_control
       :high_control => role is :high_control
-      :sample(_) => if is_repeated(planned, well) { role is :grouped(_) } else { role is :lone }
-      :dilution(_, _) => if is_repeated(planned, well) or result.runs.any(run => run.has(well)) {
-        role is :grouped(_)
+      :sample(_) => if is_repeated(planned, well) { role is :repeat(_) } else { role is :lone }
+      :dilution(_, _) => if is_step(planned, result.runs, well) {
+        role is :step(_)
+      } else if is_repeated(planned, well) {
+        role is :repeat(_)
       } else {
         role is :lone
       }
@@ -43,10 +56,11 @@ pub fn Design.of(planned: Plan) -> Design {
   }
 
   runs = series.all(planned).flat_map(found => found.runs)
-  in_a_run = Set.of(runs.flat_map(run => run))
-  tallies = tally(planned.labels.map(label => label.text()))
+  texts = planned.labels.map(label => label.text())
+  steps = Set.of(runs.flat_map(run => run).map(well => texts[well]))
+  tallies = tally(texts)
   roles = List.filled_by(planned.labels.size, well => {
-    role_of(planned.labels[well], tallies[well], in_a_run.has(well))
+    role_of(planned.labels[well], tallies[well], steps.has(texts[well]))
   })
 
   Design { roles, runs }
@@ -81,15 +95,14 @@ fn tally(labels: [Text]) -> List<Tally> {
   })
 }
 
-fn role_of(label: Label, alike: Tally, is_in_a_run: Bool) -> Role {
+fn role_of(label: Label, alike: Tally, is_in_a_series: Bool) -> Role {
   match label {
     :empty => :empty
     :blank => :blank
     :low_control => :low_control
     :high_control => :high_control
-    :sample(_) if alike.is_repeated => :grouped(alike.first)
-    :dilution(_, _) if alike.is_repeated or is_in_a_run => :grouped(alike.first)
-    :sample(_) | :dilution(_, _) => :lone
+    :dilution(_, _) if is_in_a_series => :step(alike.first)
+    :sample(_) | :dilution(_, _) => if alike.is_repeated { :repeat(alike.first) } else { :lone }
   }
 }
 

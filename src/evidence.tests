@@ -6,18 +6,23 @@ fn design(written: Str) -> Design { Design.of(plan.from_grid(grid.from_csv(writt
 
 test "a sample is evidence only if it's repeated or in a series" {
   expect design("a,b,a,s 1:1,s 1:2,t 1:5,blank,-").roles
-    == [:grouped(0), :lone, :grouped(0), :grouped(3), :grouped(4), :lone, :blank, :empty]
+    == [:repeat(0), :lone, :repeat(0), :step(3), :step(4), :lone, :blank, :empty]
+}
+
+test "a repeated dilution is a step only if its series has another" {
+  expect design("s 1:1,s 1:2,s 1:1,t 1:5,t 1:5").roles
+    == [:step(0), :step(1), :step(0), :repeat(3), :repeat(3)]
 }
 
 test "on any plan, a well is lone unless another shares its label or its series" (seed: u64) {
   var rng = random.new(seed)
   sample = SamplePlate.draw(edit rng)
   for well, role in Design.of(sample.plan()).roles {
-    if role is not :lone | :grouped(_) { continue }
+    if role is not :lone | :step(_) | :repeat(_) { continue }
     label = sample.labels[well]
     relatives = sample.labels.count(other => other.cut(' ').0 == label.cut(' ').0)
     expect (role is :lone) == (relatives == 1)
-    if role is :grouped(first) { expect sample.labels.find(label) == first }
+    if role is :step(first) | :repeat(first) { expect sample.labels.find(label) == first }
   }
 }
 

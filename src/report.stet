@@ -37,7 +37,7 @@ fn Report.overview(self) -> Text {
   counts: List<(Int, Text)> = [
     (roles.count(role => role is :blank), "blank"),
     (roles.count(role => role is :low_control | :high_control), "control"),
-    (roles.count(role => role is :grouped(_)), "repeated or in a series"),
+    (roles.count(role => role is :repeat(_) | :step(_)), "repeated or in a series"),
     (roles.count(role => role is :lone), "unrepeated"),
     (roles.count(role => role is :empty), "empty"),
   ]

@@ -56,6 +56,14 @@ fn SamplePlate.add_run(edit self, name: Str, edit rng: Rng) {
   }
 }
 
+// Makes one sample read anything from about as much as the controls to thousands of times that.
+pub fn SamplePlate.respond_strongly(edit self, edit rng: Rng) {
+  response = F64(2 << rng.below(16))
+  for well, label in @labels {
+    if label == "leaf" { @values[well] = response }
+  }
+}
+
 // Lets the readings wander as far as they can with every check still passing.
 pub fn SamplePlate.scatter(edit self, tolerance: Tolerance, edit rng: Rng) {
   for _ in 0..8 * @values.size {
