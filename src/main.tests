@@ -204,6 +204,19 @@ test "a strong result doesn't fail the controls" with scenarios {
   })
 }
 
+test "a plate that can't show its noise is refused until I give it" with scenarios {
+  with_plate("1.30,0.8,0.4,0.003,-0.002,-0.001", () => {
+    write_file("plan", "a,b,c,blank,blank,blank")
+    outcome = run_command("plan readings")
+    expect outcome.exit_code == 2 and outcome.stdout == "" and outcome.stderr.contains("--noise")
+    expect run_command("plan readings --noise 0.01").exit_code == 0
+
+    write_file("readings", "1.30,0.8,0.4,0.003,-0.002,NA")
+    given = run_command("plan readings --noise 0.01")
+    expect given.exit_code == 0 and given.stdout.ends_with("A6,NA,blank,,,blank\n")
+  })
+}
+
 test "a well with no number stays in the table, and is named in the report" with scenarios {
   with_plate(as_planned.replace("0.040", "NA"), () => {
     outcome = run_command("plan readings")
