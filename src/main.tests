@@ -217,6 +217,36 @@ test "a plate that can't show its noise is refused until I give it" with scenari
   })
 }
 
+test "that's asked just when only low wells are checked and a number is negative" with scenarios {
+  low = each("blank", "low control", "-", "u")
+  (others, are_lone) = each(
+    ("a,b", true),
+    ("s 1:2,t 1:4", true),
+    ("a,a", false),
+    ("s 1:2,s 1:2", false),
+    ("s 1:2,s 1:4", false),
+    ("a,high control", false),
+  )
+
+  plates: List<(Str, Bool)> = [("-0.01,1,2", true), ("0.01,1,-2E-9", true), ("-0.0,<-1,-", false)]
+  with_plate("", () => {
+    write_file("plan", "{low},{others}")
+    for (values, is_below_zero) in plates {
+      write_file("readings", values)
+      is_asked = low != "u" and are_lone and is_below_zero
+
+      // It's the plan that counts, though a skip adds an empty well and pushes another off.
+      for options in ["--tolerance 50", "--accept skipped-column:2"] {
+        outcome = run_command("plan readings {options}")
+        expect (outcome.exit_code == 2) == is_asked and outcome.stdout.is_empty() == is_asked
+        expect outcome.stderr.contains("--noise") == is_asked
+      }
+
+      expect run_command("plan readings --noise 0").exit_code <= 1
+    }
+  })
+}
+
 test "a well with no number stays in the table, and is named in the report" with scenarios {
   with_plate(as_planned.replace("0.040", "NA"), () => {
     outcome = run_command("plan readings")
