@@ -12,8 +12,6 @@
   They're taken to be off the plate. The report names them, and no reading gets their labels.
 - When either a slip or one bad well would explain a plate, which should be reported? Rule 5 wins,
   so the slip is shown with weak evidence, even if it really happened.
-- Should `--noise` be required where the plate can't show it? Blanks that scatter around zero fail
-  if they're a plan's only controls, and on a small plate that can even make a suspected slip.
 - When corrections are combined, is a row or column named as in the plan, or as on the plate? They
   apply in the fixed order below. So with `skipped-column:1`, `reversed-column:2` reverses the
   plan's column 2, which is the plate's column 3.
@@ -51,6 +49,7 @@
   the plate, the well that was skipped stands in for it.
 - A dilution is a step of a series only if the plan has that name at another ratio too. Otherwise
   it's a sample, so two wells of `serum 1:100` are repeats.
+- Whether `--noise` is asked for depends on the plan as written, whatever corrections are accepted.
 - A slip is suspected if it mends at least three checks for each that it breaks, or gives new
   readings and still fails, and no one well could explain them all. The suspected slips together
   also have to mend as many checks as they leave failing. Short of that, the evidence is weak.

@@ -19,6 +19,15 @@ pub fn Bench.of(planned: Plan, measured: [Reading], tolerance: Tolerance) -> Ben
   Bench { design: Design.of(planned), catalog, measured, tolerance }
 }
 
+// A number below zero shows that the background was subtracted. The low wells then scatter around
+// zero, and a share of their own readings says nothing about the noise.
+pub fn Bench.needs_noise(self) -> Bool {
+  @tolerance.noise is none
+    and @design.roles.any(role => role.should_read_low())
+    and @design.roles.all(role => role.should_read_low() or role is :lone)
+    and @measured.any(reading => reading.value is some(number) and number < 0.0)
+}
+
 // The layout after these slips, which happen in the catalog's order.
 pub fn Bench.layout(self, chosen: [SlipId]) -> Layout {
   in_order = @slip_ids().filter(slip => chosen.has(slip))

@@ -109,16 +109,19 @@ fn run(options: Options) -> u8 {
     fail Failure.refused("this plan has no correction called \"{e.name}\"")
   }
 
+  tolerance = Tolerance { fraction: options.tolerance / 100.0, noise: options.noise }
+  bench = Bench.of(planned, measured, tolerance)
+  if bench.needs_noise() {
+    problem = "a reading is below zero, and no high control, series or repeat shows the noise"
+    fail Failure.refused("{problem}, so give --noise, as how far apart your blanks may read")
+  }
+
   rows = measurements.pair(planned, measured, accepted)
   io.with_stdout(add => add(measurements.to_csv(planned.shape, rows))) catch e {
     fail Failure.output_lost("the table is incomplete: {e.text()}")
   }
 
-  tolerance = Tolerance { fraction: options.tolerance / 100.0, noise: options.noise }
-  found = diagnosis.diagnose(
-    Bench.of(planned, measured, tolerance),
-    corrections.ids(catalog, options.accept),
-  )
+  found = diagnosis.diagnose(bench, corrections.ids(catalog, options.accept))
   told = Report { planned, measured, catalog, found, shows_all: options.all }
   io.print_error(told.text().trim_end())
   if found.verdict() is :fits { 0 } else { 1 }

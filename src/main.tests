@@ -389,7 +389,7 @@ test "the table and the lost wells are those of a plate that's moved by hand" (s
   with_plate(sample.readings_file(), () => {
     write_file("plan", sample.plan_file())
     accepts = names.reversed().map(name => " --accept {name}").join("")
-    outcome = run_command("plan readings{accepts}")
+    outcome = run_command("plan readings --noise 0.01{accepts}")
     rows = csv.rows(outcome.stdout, ',')
     expect rows.size == sources.size + 1
     var lost = List<Text>()
