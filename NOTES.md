@@ -5,16 +5,6 @@
   only mend as many checks as they leave failing, and two or three lucky ones manage that on about 1
   in 8,000 shuffled 96-well plates. `stet test --for` can find one for the test "a shuffled plate
   isn't blamed on a slip", such as seed 12251409448433950839.
-- Does every assay read higher with more sample? SPEC.md says that a series falls, so blanks are
-  taken to read lowest. An assay that runs the other way, such as a competitive ELISA, fails its
-  checks.
-- When a column is skipped and the plan fills the last column, where did that column's samples go?
-  They're taken to be off the plate. The report names them, and no reading gets their labels.
-- When either a slip or one bad well would explain a plate, which should be reported? Rule 5 wins,
-  so the slip is shown with weak evidence, even if it really happened.
-- When corrections are combined, is a row or column named as in the plan, or as on the plate? They
-  apply in the fixed order below. So with `skipped-column:1`, `reversed-column:2` reverses the
-  plan's column 2, which is the plate's column 3.
 
 ## Rules that must always hold
 1. Every well is in my table exactly once, with the value that the reader gave it.
@@ -29,6 +19,9 @@
 8. Where my high controls or series set the noise, no repeated sample's reading changes it.
 
 ## Other rules
+- A series has to fall, and blanks read lowest. Assays that rise with dilution aren't supported.
+- A skip on a full plate pushes the last row or column off it.
+- Where either a slip or one bad well would explain a plate, no slip is suspected.
 - Keywords in a plan ignore case. Sample names don't, and runs of any kind of space count as one.
 - A plan's labels may hold commas and semicolons. Tabs separate its cells if they can, and otherwise
   whichever of the two gives it the readings' size. If both do, it's refused.
@@ -62,4 +55,5 @@
   much and trails by at most two checks. One that gains more than a second suspected slip, and
   leaves no more failing, is listed as not ruled out.
 - Corrections apply in a fixed order: backward series, reversed lines, swapped lines, skipped lines,
-  mirrors, turns. An accepted one is applied even if the evidence is against it, with a warning.
+  mirrors, turns. So beside `skipped-column:1`, `reversed-column:2` means the plan's column 2.
+- An accepted correction is applied even if the evidence is against it, with a warning.
