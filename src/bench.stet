@@ -1,11 +1,12 @@
 // What layouts are weighed with. A Bench has no name of a sample, a series or a slip, so nothing
 // that's worked out from one can depend on what the student calls them.
 import ./checks { Tolerance }
+import ./corrections
 import ./evidence { Design, Evidence }
 import ./layout { Layout }
 import ./plan { Plan }
 import ./readings { Reading }
-import ./slips { Moves, SlipId }
+import ./slips { Moves, Slip, SlipId }
 
 pub data Bench {
   design: Design,
@@ -48,4 +49,41 @@ pub fn Bench.evidence(self, layout: Layout) -> Evidence {
 pub fn Bench.failing(self, layout: Layout) -> Size {
   found = @evidence(layout)
   checks.failing(found, @tolerance.margin(found)).size
+}
+
+// The table is made from the named slips, and the checks from their ids.
+pub proof fn Bench.has_the_tables_layout(self, catalog: [Slip], names: [Text]) {
+  require @catalog == catalog.map(slip => slip.moves)
+
+  claim if corrections.ids(catalog, names) returns ids
+      and corrections.named(catalog, names) returns named
+      and @layout(ids) returns checked
+      and Layout.after(@design.roles.size, named.map(slip => slip.moves)) returns printed {
+    identical(checked, printed)
+  }
+
+  if corrections.ids(catalog, names) returns ids and @slip_ids() returns every_id {
+    @same_moves(catalog, names, ids, every_id, catalog.size)
+  }
+}
+
+proof fn Bench.same_moves(
+  self,
+  catalog: [Slip],
+  names: [Text],
+  ids: [SlipId],
+  every_id: [SlipId],
+  count: Int,
+) {
+  require @catalog == catalog.map(slip => slip.moves)
+  require 0 <= count <= catalog.size, every_id.size == catalog.size
+  require every id, slip in catalog { every_id[id] == id and ids.has(id) == names.has(slip.name) }
+  decreases count
+
+  claim identical(
+    every_id[..count].filter(id => ids.has(id)).map(id => @catalog[id]),
+    catalog[..count].filter(slip => names.has(slip.name)).map(slip => slip.moves),
+  )
+
+  if count > 0 { @same_moves(catalog, names, ids, every_id, count - 1) }
 }

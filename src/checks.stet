@@ -1,6 +1,8 @@
 // Tests one layout's evidence. No check expects one sample to read higher than another.
-import ./evidence { Evidence, Role, Witness }
+import ./evidence { Design, Evidence, Role, Witness }
+import ./layout { Layout }
 import ./plate { Well }
+import ./readings { Reading }
 
 pub table Rule | title: Str {
   in_range     | "Wells that should be low don't overflow"
@@ -71,14 +73,10 @@ const noise_share = 0.02
 // With fewer high controls and steps than this, the second largest control would be a low one.
 const enough_signal_wells = 2
 
-fn signal_wells(found: Evidence) -> Size { found.witnesses.count(seen => seen.role.shows_signal()) }
-
-fn without_samples(found: Evidence) -> List<Witness> {
-  found.witnesses.filter(seen => seen.role is not :repeat(_))
-}
-
 fn noise_sources(found: Evidence) -> List<Witness> {
-  if signal_wells(found) >= enough_signal_wells { without_samples(found) } else { found.witnesses }
+  controls = found.controls_and_steps()
+  signal_wells = controls.count(seen => seen.role.shows_signal())
+  if signal_wells >= enough_signal_wells { controls } else { found.witnesses }
 }
 
 pub fn Tolerance.margin(self, found: Evidence) -> Margin {
@@ -87,7 +85,7 @@ pub fn Tolerance.margin(self, found: Evidence) -> Margin {
 
 // The margin that the controls and series would set, whatever the repeated samples read.
 pub fn Tolerance.margin_without_samples(self, found: Evidence) -> Margin {
-  @margin_at(without_samples(found), rank: 1)
+  @margin_at(found.controls_and_steps(), rank: 1)
 }
 
 // The narrowest and the widest that the margin could be, if one well's number had been another.
@@ -104,6 +102,10 @@ fn Tolerance.margin_at(self, witnesses: [Witness], rank: Size) -> Margin {
 }
 
 pub fn run_all(found: Evidence, margin: Margin) -> List<Check> {
+  claim every seen in found.too_high {
+    any made in result { made.subject.well == seen.well and made.has_failed() }
+  }
+
   grouped = groups(found)
   found.too_high.map(seen => range_check(seen, is_too_high: true))
     + grouped.flat_map(group => agreement(group, margin))
@@ -258,4 +260,25 @@ fn stalls(steps: [Witness], margin: Margin) -> Bool {
   margin.is_above(steps[0], steps[1])
     and margin.is_above(steps[2], steps[3])
     and steps[1].value - steps[2].value < smaller_fall / 10.0
+}
+
+// With numbers in two high controls or steps, no repeated sample's reading changes the noise.
+pub proof fn Tolerance.repeats_dont_set_the_noise(
+  self,
+  design: Design,
+  layout: Layout,
+  hoped: [Reading],
+  feared: [Reading],
+) {
+  require hoped.size == design.roles.size == layout.origins.size
+  require evidence.differ_only_in_repeats(design, layout, hoped, feared)
+
+  claim if evidence.gather(design, layout, hoped) returns one
+      and evidence.gather(design, layout, feared) returns other
+      and one.witnesses.count(seen => seen.role is :high_control | :step(_)) >= 2 {
+    identical(@margin(one), @margin(other))
+      and identical(@extreme_margins(one), @extreme_margins(other))
+  }
+
+  evidence.repeats_are_not_controls(design, layout, hoped, feared)
 }

@@ -61,6 +61,14 @@ pub spec fn is_named(suspicions: [Suspicion], not_ruled_out: [SlipId], slip: Int
 pub fn diagnose(bench: Bench, applied: [SlipId]) -> Diagnosis {
   claim identical(result.layout, bench.layout(applied))
 
+  // A blank, low control or empty well that's too high fails a check.
+  claim every well in 0..bench.measured.size {
+    if bench.design.role(result.layout, well) is :blank | :low_control | :empty
+        and bench.measured[well].is_too_high() {
+      any made in result.checks { made.subject.well == well and made.has_failed() }
+    }
+  }
+
   // Any further slip that fits as well as the table's layout is named, unless a slip is suspected
   // and this one fits worse than every suspected one.
   claim every slip in 0..bench.catalog.size {

@@ -144,6 +144,12 @@ pub type Evidence {
 pub fn gather(design: Design, layout: Layout, measured: [Reading]) -> Evidence {
   require measured.size == design.roles.size == layout.origins.size
 
+  claim every well in 0..measured.size {
+    if design.role(layout, well).should_read_low() and measured[well].is_too_high() {
+      any seen in result.too_high { seen.well == well }
+    }
+  }
+
   sort_out(design, sightings(design, layout, measured))
 }
 
@@ -182,6 +188,10 @@ fn arrange(
   Evidence { witnesses, runs, unread, too_high, planned_runs }
 }
 
+pub fn Evidence.controls_and_steps(self) -> List<Witness> {
+  @witnesses.filter(seen => seen.role is not :repeat(_))
+}
+
 // The evidence as it would be if one well had read `value`.
 pub fn Evidence.with_reading(self, place: Place, value: F64) -> Evidence {
   var witnesses = @witnesses.filter(seen => seen.well != place.well)
@@ -215,4 +225,58 @@ pub proof fn lone_samples_are_not_evidence(
       and gather(design, layout, feared) returns other {
     identical(one, other)
   }
+}
+
+pub spec fn differ_only_in_repeats(
+  design: Design,
+  layout: Layout,
+  one: [Reading],
+  other: [Reading],
+) -> Bool {
+  one.size == other.size and every well in 0..one.size {
+    design.role(layout, well) is :repeat(_) or identical(one[well], other[well])
+  }
+}
+
+pub proof fn repeats_are_not_controls(
+  design: Design,
+  layout: Layout,
+  hoped: [Reading],
+  feared: [Reading],
+) {
+  require hoped.size == design.roles.size == layout.origins.size
+  require differ_only_in_repeats(design, layout, hoped, feared)
+
+  claim if gather(design, layout, hoped) returns one
+      and gather(design, layout, feared) returns other {
+    identical(one.controls_and_steps(), other.controls_and_steps())
+  }
+
+  if sightings(design, layout, hoped) returns one
+      and sightings(design, layout, feared) returns other {
+    same_controls(one, other)
+  }
+}
+
+spec fn controls_among(by_well: [Sighting]) -> [Witness] {
+  by_well
+    .filter_map(each => if each is :measured(seen) { seen } else { none })
+    .filter(seen => seen.role is not :repeat(_))
+}
+
+spec fn Sighting.is_control(self) -> Bool {
+  self is :measured(seen) and seen.role is not :repeat(_)
+}
+
+proof fn same_controls(one: [Sighting], other: [Sighting]) {
+  require one.size == other.size
+  require every at in 0..one.size {
+    if one[at].is_control() or other[at].is_control() { identical(one[at], other[at]) }
+  }
+
+  decreases one.size
+
+  claim identical(controls_among(one), controls_among(other))
+
+  if one.size > 0 { same_controls(one[..one.size - 1], other[..one.size - 1]) }
 }

@@ -103,6 +103,15 @@ fn run(options: Options) -> u8 {
     }
   }
 
+  // No plate passes while a well that the table calls a blank, low control or empty is too high.
+  claim if succeeds and result == 0 {
+    any measurements.pair(_, measured, _) returned rows {
+      every well, row in rows {
+        if row.label is :blank | :low_control | :empty { not measured[well].is_too_high() }
+      }
+    }
+  }
+
   (planned, measured) = read_inputs(options)
   catalog = slips.catalog(planned)
   accepted = corrections.accepted(catalog, options.accept) catch e {
@@ -122,6 +131,7 @@ fn run(options: Options) -> u8 {
   }
 
   found = diagnosis.diagnose(bench, corrections.ids(catalog, options.accept))
+  proof bench.has_the_tables_layout(catalog, options.accept)
   told = Report { planned, measured, catalog, found, shows_all: options.all }
   io.print_error(told.text().trim_end())
   if found.verdict() is :fits { 0 } else { 1 }
