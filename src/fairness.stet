@@ -42,6 +42,7 @@ pub proof fn TwoOutcomes.results_dont_weigh_on(self, slip: SlipId) {
     identical(one, other)
   }
 
+  // A slip is weighed on the evidence of two layouts, and neither changes.
   if @hoped.layout(@applied) returns present {
     evidence.lone_samples_are_not_evidence(
       @hoped.design, present, @hoped.measured, @feared.measured,
