@@ -27,3 +27,10 @@ grep -qx 'AF48,2.0400,series,s0_0,1,u31_47' table
 test "$(tail -n +2 table | cut -d, -f1 | sort -u | wc -l)" -eq 1536
 tr ' ' '\n' < readings > expected
 tail -n +2 table | cut -d, -f2 | diff expected -
+
+# If the whole plate overflows, each of its 32 blanks fails and is named.
+sed 's/[0-9.][0-9.]*/OVRFLW/g' readings > overflowing
+code=0
+"$PROGRAM" plan overflowing > table 2> report || code=$?
+test "$code" = 1
+test "$(grep -c '^    [A-Z]*43 (blank) reads OVRFLW' report)" -eq 32
