@@ -160,6 +160,13 @@ test "a skipped column is found even though it pushed the blanks off the plate" 
   })
 }
 
+test "it's found too if those blanks' wells overflow, and nothing else fails" with scenarios {
+  with_plate("0.1 0.1 OVER\n0.1 0.1 OVER", () => {
+    write_file("plan", "a,high control,blank\nb,high control,blank")
+    expect run_command("plan readings").stderr.contains("Suspected: skipped-column:2 or ")
+  })
+}
+
 test "empty wells that are half full don't pass for lack of other controls" with scenarios {
   with_plate("0.04 0.04 0.04 1.0 1.1\n0.04 0.04 0.04 1.0 1.1", () => {
     write_file("plan", "a,b,-,-,-\nc,d,-,-,-")
