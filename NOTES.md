@@ -1,10 +1,7 @@
 # Notes
 
 ## Open questions
-- Should several suspected slips have to explain more of a plate than one does? Together they need
-  only mend as many checks as they leave failing, and two or three lucky ones manage that on about 1
-  in 8,000 shuffled 96-well plates. `stet test --for` can find one for the test "a shuffled plate
-  isn't blamed on a slip", such as seed 12251409448433950839.
+None.
 
 ## Rules that must always hold
 1. Every well is in my table exactly once, with the value that the reader gave it.
@@ -17,6 +14,10 @@
 7. I'm never told that every check passes while a well that my table calls a blank, low control or
    empty reads too high.
 8. Where my high controls or series set the noise, no repeated sample's reading changes it.
+9. No concentration is extrapolated, and at one dilution a higher reading never gets a lower
+   concentration.
+10. A well's concentration depends only on itself and the wells that my table calls standards.
+11. Concentrations never decide between layouts.
 
 ## Other rules
 - A series has to fall, and blanks read lowest. Assays that rise with dilution aren't supported.
@@ -57,3 +58,13 @@
 - Corrections apply in a fixed order: backward series, reversed lines, swapped lines, skipped lines,
   mirrors, turns. So beside `skipped-column:1`, `reversed-column:2` means the plan's column 2.
 - An accepted correction is applied even if the evidence is against it, with a warning.
+- The NAME of `--standard` is matched as a sample's name is, and may be several words. Units heed
+  case too, so `mM` isn't `mm`.
+- An amount's point may come first or last, as in `.5` and `5.`. A ratio isn't a unit, so
+  `std 5 1:2` is refused.
+- `std 5` and `std 5.0` are repeats of one step, and each keeps its own spelling in the table.
+- An amount whose wells all run off the plate is reported as left off the curve.
+- A reading such as `<0.01` has no number, so its note is `no reading`.
+- Concentrations are exact for numbers of up to 15 significant digits. A longer reading, amount or
+  dilution is first rounded as it is for the checks, to a 64-bit float. In printing, a half rounds up.
+- The report lists every point and every amount that's left off, even without `--all`.
