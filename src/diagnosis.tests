@@ -209,10 +209,25 @@ test "one wild well doesn't make the other controls fail" {
   expect found.checks.all(made => not made.has_failed() or made.could_be_caused_by(22))
 }
 
-test "a shuffled plate isn't blamed on a slip" (seed: u64) {
+fn shuffled_verdict(seed: u64) -> Verdict {
   var values = signals(seed).flat_map(row => row), rng = random.new(seed)
   rng.shuffle(edit values)
-  expect examine(values.chunks(12).map(row => copy row)).verdict() == :unexplained
+  examine(values.chunks(12).map(row => copy row)).verdict()
+}
+
+// About 1 in 8,000 is blamed by luck. So where this one is, the plates after it have to show that
+// it's rare.
+fn is_unexplained_or_rare(seed: u64) -> Bool {
+  verdict = shuffled_verdict(seed)
+  if verdict is not :slip_suspected { return verdict is :unexplained }
+  others = List.filled_by(200, at => shuffled_verdict(seed +% u64(at + 1)))
+  others.count(other => other is not :unexplained) <= 1
+}
+
+test "a shuffled plate isn't blamed on a slip" (seed: u64) { expect is_unexplained_or_rare(seed) }
+
+test "but for a rare one that lucky slips fit" {
+  expect is_unexplained_or_rare(12251409448433950839)
 }
 
 test "a well that's lone in every layout that fits has no say in the diagnosis" (reading: i16) {
