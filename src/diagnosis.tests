@@ -30,6 +30,7 @@ fn signals(seed: u64) -> List<List<F64>> {
       :low_control => 0.1
       :high_control => 1.8
       :dilution(_, factor) => 2.0 / factor
+      :standard(_) => panic("the assay has no standards")
       :sample(name) => levels.get_or_insert(name, 0.2 + 1.5 * rng.float())
     }
 
@@ -254,4 +255,22 @@ test "no lone sample's reading changes the checks, or the case for a slip that l
 test "a slip among lone samples can't be ruled out" {
   expect assay_names(examine(signals(1)).not_ruled_out).has("swapped-columns:9-10")
   expect not assay_names(examine(signals(1)).not_ruled_out).has("rotated")
+}
+
+test "standards are weighed just as the same steps of a dilution series are" (seed: u64) {
+  var rng = random.new(seed), diluted = SamplePlate.draw(edit rng)
+  while not diluted.labels.has("std 1:1") or not diluted.labels.has("std 1:2") {
+    diluted = SamplePlate.draw(edit rng)
+  }
+
+  // The weakest step, 1:32, becomes an amount of zero.
+  labels = diluted.plan().labels.map(label => match label {
+    :dilution("std", factor) => "std {32.0 / factor - 1.0}{["", ".0"][rng.below(2)]} nM"
+    else => label.text()
+  })
+
+  by_amount = plan.from_grid(grid.from_csv(SamplePlate { ..diluted, labels }.plan_file()), "std")
+  (measured, tolerance) = (diluted.readings(), Tolerance { fraction: 0.2 })
+  expect slips.catalog(by_amount) == slips.catalog(diluted.plan())
+  expect Bench.of(by_amount, measured, tolerance) == Bench.of(diluted.plan(), measured, tolerance)
 }

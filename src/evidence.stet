@@ -25,14 +25,14 @@ pub data Design { roles: List<Role>, runs: List<List<Well>> }
 
 pub spec fn is_repeated(planned: Plan, well: Int) -> Bool {
   0 <= well < planned.labels.size and any other in 0..planned.labels.size {
-    other != well and planned.labels[other].text() == planned.labels[well].text()
+    other != well and planned.labels[other].key() == planned.labels[well].key()
   }
 }
 
 // A spare copy of a step is in no run, but is still a step.
 pub spec fn is_step(planned: Plan, runs: [List<Well>], well: Int) -> Bool {
   0 <= well < planned.labels.size and any other in 0..planned.labels.size {
-    runs.any(run => run.has(other)) and planned.labels[other].text() == planned.labels[well].text()
+    runs.any(run => run.has(other)) and planned.labels[other].key() == planned.labels[well].key()
   }
 }
 
@@ -45,6 +45,7 @@ pub fn Design.of(planned: Plan) -> Design {
       :low_control => role is :low_control
       :high_control => role is :high_control
       :sample(_) => if is_repeated(planned, well) { role is :repeat(_) } else { role is :lone }
+      :standard(_) => role is :step(_)
       :dilution(_, _) => if is_step(planned, result.runs, well) {
         role is :step(_)
       } else if is_repeated(planned, well) {
@@ -56,11 +57,11 @@ pub fn Design.of(planned: Plan) -> Design {
   }
 
   runs = series.all(planned).flat_map(found => found.runs)
-  texts = planned.labels.map(label => label.text())
-  steps = Set.of(runs.flat_map(run => run).map(well => texts[well]))
-  tallies = tally(texts)
+  keys = planned.labels.map(label => label.key())
+  steps = Set.of(runs.flat_map(run => run).map(well => keys[well]))
+  tallies = tally(keys)
   roles = List.filled_by(planned.labels.size, well => {
-    role_of(planned.labels[well], tallies[well], steps.has(texts[well]))
+    role_of(planned.labels[well], tallies[well], steps.has(keys[well]))
   })
 
   Design { roles, runs }
@@ -101,6 +102,7 @@ fn role_of(label: Label, alike: Tally, is_in_a_series: Bool) -> Role {
     :blank => :blank
     :low_control => :low_control
     :high_control => :high_control
+    :standard(_) => :step(alike.first)
     :dilution(_, _) if is_in_a_series => :step(alike.first)
     :sample(_) | :dilution(_, _) => if alike.is_repeated { :repeat(alike.first) } else { :lone }
   }

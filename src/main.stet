@@ -1,4 +1,4 @@
-// platemap PLAN READINGS [--accept NAME]...
+// platemap PLAN READINGS [--standard NAME] [--accept NAME]...
 //
 // Only this module reads files or prints.
 import cli
@@ -23,6 +23,7 @@ import ./slips
 data Options {
   plan: cli.File,             // a CSV grid of what you meant to put in each well
   readings: cli.File,         // the reader's grid of numbers
+  standard: Text?,            // read concentrations off the standards, such as "NAME 500 pg/mL"
   accept: List<Text>,         // relabel by this correction, such as rotated or reversed-row:C
   tolerance: Percent = 20.0,  // how far apart two readings may be and still count as alike
   noise: Amount?,             // more to allow, in the reader's units (default: 2% of the signal)
@@ -32,6 +33,7 @@ data Options {
 Options is cli.Cli {
   plan as "PLAN",
   readings as "READINGS",
+  standard as "--standard NAME",
   accept as "--accept NAME",
   tolerance as "--tolerance PERCENT",
   noise as "--noise AMOUNT"
@@ -67,7 +69,7 @@ fn read_inputs(options: Options) -> (Plan, List<Reading>) {
 
   (planned, plan_cells) = parse_file(options.plan, text => {
     cells = grid.from_csv(text, expected: reading_cells.shape)
-    (plan.from_grid(cells), cells)
+    (plan.from_grid(cells, options.standard), cells)
   })
 
   grid.require_aligned(plan_cells, reading_cells) catch e { fail Failure.refused(e.message) }

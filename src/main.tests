@@ -633,3 +633,35 @@ test "a reader that goes away ends the tool with 141" with scenarios {
     expect process.wait_for_exit(1m) == 141
   })
 }
+
+test "standards that are loaded backward only fail once they're named" with scenarios {
+  with_plate("0.25,0.5,1.0,2.0,0.70,0.75,0.04,0.04", () => {
+    write_file("plan", "BSA 80,BSA 40,BSA 20,BSA 10,a,a,blank,blank")
+    unnamed = run_command("plan readings")
+    expect unnamed.exit_code == 0 and unnamed.stdout.contains("A1,0.25,sample,BSA 80,,BSA 80\n")
+    named = run_command("plan readings --standard BSA")
+    expect named.exit_code == 1 and named.stdout.contains("A1,0.25,standard,BSA 80,,BSA 80")
+    expect named.stderr.contains("Suspected: backward-series:BSA")
+  })
+}
+
+test "two spellings of an amount are repeats" with scenarios {
+  with_plate("2.0,1.0,0.5", () => {
+    write_file("plan", "std 10,std 5,std 5.0")
+    expect run_command("plan readings --standard std").stderr
+      .contains("A2 (std 5) reads 1.0, far from A3 (std 5.0) at 0.5\n")
+  })
+}
+
+test "standards that can't make a curve are refused, and no table is printed" with scenarios {
+  (labels, values, named) = each(
+    ("std 1000 pg/mL,std 250 ng/mL,std 500pg/mL,a", "2.0,0.5,1.0,0.7", "A3"),
+    ("std 5,std 5.0,a,blank", "1.0,1.0,0.7,0.04", "--standard"),
+  )
+
+  with_plate(values, () => {
+    write_file("plan", labels)
+    outcome = run_command("plan readings --standard std")
+    expect outcome.exit_code == 2 and outcome.stdout == "" and outcome.stderr.contains(named)
+  })
+}

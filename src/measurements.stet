@@ -108,5 +108,6 @@ fn label_cells(label: Label) -> [Text; 3] {
     :low_control | :high_control => ["control", label.text(), ""]
     :sample(name) => ["sample", name, ""]
     :dilution(series, factor) => ["series", series, "{factor}"]
+    :standard(standard) => ["standard", standard.text, ""]
   }
 }

@@ -1,7 +1,7 @@
 // What the student meant to put in each well.
 import unicode
 import ./grid { BadInput }
-import ./plate { Shape }
+import ./plate { Shape, Well }
 import ./readings
 
 pub type Label =
@@ -11,10 +11,24 @@ pub type Label =
   | high_control
   | sample(name: Text)
   | dilution(series: Text, factor: F64)  // One part in `factor`, so a larger factor is weaker.
+  | standard(Standard)
+
+// A known amount, such as "std 500 pg/mL". `text` is the whole label, as the plan spells it.
+pub data Standard { series: Text, amount: F64, unit: Text?, text: Text }
 
 pub data Plan { shape: Shape, labels: List<Label> }
 
-// Wells with the same text are repeats.
+pub fn Plan.standards(self) -> List<Standard> {
+  @labels.filter_map(label => if label is :standard(standard) { standard } else { none })
+}
+
+// Each of the standards' amounts once, from the smallest to the largest.
+pub fn Plan.amounts(self) -> List<F64> {
+  var amounts = @standards().map(standard => standard.amount).sorted_by(amount => amount)
+  amounts.dedup()
+  amounts
+}
+
 pub fn Label.text(self) -> Text {
   match self {
     :empty => "empty"
@@ -23,28 +37,83 @@ pub fn Label.text(self) -> Text {
     :high_control => "high control"
     :sample(name) => name
     :dilution(series, factor) => "{series} 1:{factor}"
+    :standard(standard) => standard.text
   }
 }
 
-pub fn from_grid(cells: grid.Grid) -> Plan {
+// Wells with the same key are repeats. It's their text, but with one spelling for each amount.
+pub fn Label.key(self) -> Text {
+  if self is :standard(standard) { "{standard.series} {standard.amount}" } else { @text() }
+}
+
+pub fn from_grid(cells: grid.Grid, standard_name: Text? = none) -> Plan {
+  series = standard_name.map(name => single_spaced(name))
   var labels = List<Label>()
   for well, cell in cells.cells {
-    label = parse_label(cell) else {
-      problem = "{cells.shape.well_name(well)} has \"{cell}\""
-      fail BadInput {
-        message: "{problem}, but a dilution is a name and a ratio, as in \"std 1:8\"",
+    if series is some(name) and starts_as_standard(cell, name) {
+      standard = parse_standard(cell, name) else {
+        form = "a name, an amount and perhaps a unit, as in \"{name} 500 pg/mL\""
+        fail bad_label(cells, well, "a standard is {form}")
       }
-    }
 
-    labels.push(label)
+      labels.push(:standard(standard))
+    } else {
+      label = parse_label(cell)
+        else fail bad_label(cells, well, `a dilution is a name and a ratio, as in "std 1:8"`)
+
+      labels.push(label)
+    }
   }
 
-  Plan { shape: cells.shape, labels }
+  planned = Plan { shape: cells.shape, labels }
+  if series is some(name) {
+    require_one_unit(planned, cells)
+    if planned.amounts().size < 2 {
+      fail BadInput {
+        message: "--standard needs two or more amounts, as in \"{name} 10\" and \"{name} 5\"",
+      }
+    }
+  }
+
+  planned
+}
+
+fn bad_label(cells: grid.Grid, well: Well, rule: Str) -> BadInput {
+  BadInput { message: "{cells.shape.well_name(well)} has \"{cells.cells[well]}\", but {rule}" }
+}
+
+fn require_one_unit(planned: Plan, cells: grid.Grid) {
+  standards = planned.standards()
+  first = standards.first() else return
+  for well, label in planned.labels {
+    if label is :standard(standard) and standard.unit != first.unit {
+      expected: Text = if first.unit is some(unit) { "is in {unit}" } else { "has no unit" }
+      fail bad_label(cells, well, "the first standard {expected}")
+    }
+  }
+}
+
+fn single_spaced(text: Str) -> Text { unicode.words(text).join(" ") }
+
+// Such a label has to be a standard, or a mistyped one would drop off the curve unnoticed.
+fn starts_as_standard(cell: Str, series: Str) -> Bool {
+  text = single_spaced(cell)
+  rest = text.strip_prefix("{series} ") else return false
+  rest.char_list() is ['0'..='9' | '.' | '+' | '-' | '−', ..]
+}
+
+fn parse_standard(cell: Str, series: Str) -> Standard? {
+  // A label that ends in a ratio isn't a sample, so the ratio is never taken for a unit.
+  some(:sample(text)) = parse_label(cell) else return none
+  (digits, unit) = (try text.strip_prefix("{series} ")).cut(' ')
+  if not digits.bytes.all(byte => byte.is_digit() or byte == '.') { return none }
+  if unit is some(words) and words.has(' ') { return none }
+  Standard { series, amount: try digits.to_float(), unit, text }
 }
 
 // Returns none for a mistyped dilution, which would otherwise drop out of its series unnoticed.
 fn parse_label(cell: Str) -> Label? {
-  name = unicode.words(cell).join(" ")
+  name = single_spaced(cell)
   match name.lower_ascii() {
     "" | "-" | "empty" => :empty
     "blank" => :blank

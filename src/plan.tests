@@ -46,3 +46,59 @@ test "other names with a colon are samples" {
 test "a label's text reads back as that label" (cell: Text) {
   if parse_label(cell) is some(label) { expect parse_label(label.text()) == label }
 }
+
+fn with_standards(written: Str, name: Text = "std") -> Plan {
+  from_grid(grid.from_csv(written), name)
+}
+
+test "a standard has an amount and perhaps a unit, and keeps its spelling" {
+  (digits, amount) = each(("500", 500.0), ("05.0", 5.0), ("5.", 5.0), (".5", 0.5), ("0", 0.0))
+  expect with_standards("std {digits},std 7").labels[0]
+    == :standard(Standard { series: "std", amount, unit: none, text: "std {digits}" })
+  expect with_standards("IL 6\u{a0}{digits}  µM,IL 6 7 µM", " IL  6").labels[0]
+    == :standard(Standard { series: "IL 6", amount, unit: "µM", text: "IL 6 {digits} µM" })
+}
+
+test "a label that doesn't start as a standard means what it always did" {
+  cell = each("std", "std mix", "std5", "Std 5", "std2 5", "old std 5", "std b 1:2", "blank", "-")
+  expect with_standards("{cell},std 2,std 1").labels[0] == parse_label(cell)
+}
+
+test "any other that starts as one is refused by its first well, before the units are compared" {
+  rest = each(
+    "500pg/mL",
+    "1:8",
+    "1: 8",
+    "1 :8",
+    "5 1:2",
+    "-5",
+    "+5",
+    "−5",
+    ".",
+    "1.2.3",
+    "1e3",
+    "1,000",
+    "5 pg mL",
+  )
+  form = `a name, an amount and perhaps a unit, as in "std 500 pg/mL"`
+  expect with_standards("std 2 nM,std 1 uM,\"std {rest}\",std 1:x") fails BadInput {
+    message: "A3 has \"std {rest}\", but a standard is {form}",
+  }
+}
+
+test "a unit that differs from the first is refused, before the amounts are counted" {
+  other = each("std 5", "std 5 uM", "std 5 nm")
+  expect with_standards("a,std 5 nM,{other},{other}") fails BadInput {
+    message: "A3 has \"{other}\", but the first standard is in nM",
+  }
+
+  expect with_standards("std 5,std 2 nM") fails BadInput {
+    message: `A2 has "std 2 nM", but the first standard has no unit`,
+  }
+}
+
+test "a plan with fewer than two amounts is refused" {
+  expect with_standards(each("a,b", "STD 5,STD 2", "std 5,a", "std 5,std 5.0")) fails BadInput {
+    message: `--standard needs two or more amounts, as in "std 10" and "std 5"`,
+  }
+}

@@ -1,4 +1,4 @@
-// Finds the dilution series in a plan.
+// Finds the series in a plan, of dilutions or of standards.
 import ./plan { Plan }
 import ./plate { Shape, Well }
 
@@ -6,14 +6,19 @@ import ./plate { Shape, Well }
 // in duplicate has two runs.
 pub data Series { name: Text, runs: List<List<Well>> }
 
-type Step { well: Well, factor: F64 }
+// `weakness` only orders the steps of one series, and is equal for repeats.
+type Step { well: Well, weakness: F64 }
 
 pub fn all(planned: Plan) -> List<Series> {
   var steps_by_name = Map<Text, List<Step>>()
   for well, label in planned.labels {
-    if label is :dilution(name, factor) {
-      steps_by_name.get_or_insert(name, []).push(Step { well, factor })
+    (name, weakness) = match label {
+      :dilution(series, factor) => (series, factor)
+      :standard(standard) => (standard.series, -standard.amount)
+      :empty | :blank | :low_control | :high_control | :sample(_) => continue
     }
+
+    steps_by_name.get_or_insert(name, []).push(Step { well, weakness })
   }
 
   var found = List<Series>()
@@ -28,7 +33,7 @@ pub fn all(planned: Plan) -> List<Series> {
 }
 
 fn strongest_first(run: [Step]) -> List<Well> {
-  run.sorted_by(step => step.factor).map(step => step.well)
+  run.sorted_by(step => step.weakness).map(step => step.well)
 }
 
 // Uses as few runs as possible, and makes each a row or a column where that can be done.
@@ -43,11 +48,11 @@ fn split_runs(shape: Shape, steps: [Step]) -> List<List<Step>> {
   dealt
 }
 
-// Puts the first well of each dilution in the first run, the second in the second, and so on.
+// Puts the first well of each step in the first run, the second in the second, and so on.
 fn deal(steps: [Step]) -> List<List<Step>> {
   var runs = List<List<Step>>(), seen = Map<u64, Int>()
   for step in steps {
-    edit earlier = seen.get_or_insert(step.factor.bits(), 0)
+    edit earlier = seen.get_or_insert(step.weakness.bits(), 0)
     if earlier == runs.size { runs.push([]) }
     runs[earlier].push(step)
     earlier += 1
