@@ -85,14 +85,13 @@ fn run(options: Options) -> u8 {
   // What's printed is that table, for what the two files hold, and nothing else.
   claim if succeeds {
     any read_inputs(_) returned inputs {
+      named = corrections.named(slips.catalog(inputs.0), options.accept)
+      paired = measurements.pair(inputs.0, inputs.1, named)
       io.printed()
         == measurements.to_csv(
           inputs.0.shape,
-          measurements.pair(
-            inputs.0,
-            inputs.1,
-            corrections.named(slips.catalog(inputs.0), options.accept),
-          ),
+          paired,
+          measurements.quantify(paired, inputs.1),
         ).bytes
     }
   }
@@ -128,7 +127,8 @@ fn run(options: Options) -> u8 {
   }
 
   rows = measurements.pair(planned, measured, accepted)
-  io.with_stdout(add => add(measurements.to_csv(planned.shape, rows))) catch e {
+  quantified = measurements.quantify(rows, measured)
+  io.with_stdout(add => add(measurements.to_csv(planned.shape, rows, quantified))) catch e {
     fail Failure.output_lost("the table is incomplete: {e.text()}")
   }
 

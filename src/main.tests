@@ -665,3 +665,159 @@ test "standards that can't make a curve are refused, and no table is printed" wi
     expect outcome.exit_code == 2 and outcome.stdout == "" and outcome.stderr.contains(named)
   })
 }
+
+// Returns the exit code and the table.
+fn quantify(labels: Str, values: Str, options: Str) -> (Int, Text) {
+  write_file("plan", labels)
+  write_file("readings", values)
+  outcome = run_command("plan readings {options}")
+  (outcome.exit_code, outcome.stdout)
+}
+
+test "samples, dilutions and controls get concentrations" with scenarios {
+  with_plate("", () => {
+    labels = """
+      std 400 pg/mL,std 200 pg/mL,std 100 pg/mL,std 0 pg/mL,a,serum 1:100,high control,blank
+      std 400 pg/mL,std 200 pg/mL,std 100 pg/mL,std 0 pg/mL,a,b,drug 5 uM,-
+      """
+    values = """
+      1.78,1.08,0.59,0.100,0.85,1.5,1.45,0.09
+      1.82,1.12,0.61,0.104,0.90,0.102,0.35,0.04
+      """
+    printed = """
+      well,reading,kind,sample,dilution,planned,concentration,mean,cv,note
+      A1,1.78,standard,std 400 pg/mL,,std 400 pg/mL,,,,
+      A2,1.08,standard,std 200 pg/mL,,std 200 pg/mL,,,,
+      A3,0.59,standard,std 100 pg/mL,,std 100 pg/mL,,,,
+      A4,0.100,standard,std 0 pg/mL,,std 0 pg/mL,,,,
+      A5,0.85,sample,a,,a,150,155,4.6,
+      A6,1.5,series,serum,100,serum 1:100,31430,31430,,
+      A7,1.45,control,high control,,high control,300,300,,
+      A8,0.09,blank,,,blank,,,,
+      B1,1.82,standard,std 400 pg/mL,,std 400 pg/mL,,,,
+      B2,1.12,standard,std 200 pg/mL,,std 200 pg/mL,,,,
+      B3,0.61,standard,std 100 pg/mL,,std 100 pg/mL,,,,
+      B4,0.104,standard,std 0 pg/mL,,std 0 pg/mL,,,,
+      B5,0.90,sample,a,,a,160,155,4.6,
+      B6,0.102,sample,b,,b,0,0,,
+      B7,0.35,sample,drug 5 uM,,drug 5 uM,49.8,49.8,,
+      B8,0.04,empty,,,empty,,,,
+
+      """
+    expect quantify(labels, values, "--standard std") == (0, printed)
+  })
+}
+
+test "a backward curve gives no concentrations" with scenarios {
+  with_plate("", () => {
+    labels = "BSA 80,BSA 40,BSA 20,BSA 10,a,a,blank,blank"
+    values = "0.25,0.5,1.0,2.0,0.70,0.75,0.04,0.04"
+    printed = """
+      well,reading,kind,sample,dilution,planned,concentration,mean,cv,note
+      A1,0.25,standard,BSA 80,,BSA 80,,,,
+      A2,0.5,standard,BSA 40,,BSA 40,,,,
+      A3,1.0,standard,BSA 20,,BSA 20,,,,
+      A4,2.0,standard,BSA 10,,BSA 10,,,,
+      A5,0.70,sample,a,,a,,,,unclear
+      A6,0.75,sample,a,,a,,,,unclear
+      A7,0.04,blank,,,blank,,,,
+      A8,0.04,blank,,,blank,,,,
+
+      """
+    expect quantify(labels, values, "--standard BSA") == (1, printed)
+  })
+}
+
+test "the curve goes by the corrected labels" with scenarios {
+  with_plate("", () => {
+    labels = "BSA 80,BSA 40,BSA 20,BSA 10,a,a,blank,blank"
+    values = "0.25,0.5,1.0,2.0,0.70,0.75,0.04,0.04"
+    printed = """
+      well,reading,kind,sample,dilution,planned,concentration,mean,cv,note
+      A1,0.25,standard,BSA 10,,BSA 80,,,,
+      A2,0.5,standard,BSA 20,,BSA 40,,,,
+      A3,1.0,standard,BSA 40,,BSA 20,,,,
+      A4,2.0,standard,BSA 80,,BSA 10,,,,
+      A5,0.70,sample,a,,a,28,29,4.9,
+      A6,0.75,sample,a,,a,30,29,4.9,
+      A7,0.04,blank,,,blank,,,,
+      A8,0.04,blank,,,blank,,,,
+
+      """
+    expect quantify(labels, values, "--standard BSA --accept backward-series:BSA") == (0, printed)
+  })
+}
+
+test "a well that's off the curve takes away its label's mean, and an unread one doesn't"
+    with scenarios {
+  with_plate("", () => {
+    labels = """
+      std 8 nM,std 4 nM,std 2 nM,std 0.5 nM,a,b,c,d
+      std 8 nM,std 4 nM,std 2 nM,std 0.5 nM,a,b,c,e
+      """
+    values = """
+      3.9,2.0,1.0,0.25,1.9,NA,0.26,OVRFLW
+      OVRFLW,2.0,NA,0.25,2.1,0.5,0.24,2.0
+      """
+    printed = """
+      well,reading,kind,sample,dilution,planned,concentration,mean,cv,note
+      A1,3.9,standard,std 8 nM,,std 8 nM,,,,
+      A2,2.0,standard,std 4 nM,,std 4 nM,,,,
+      A3,1.0,standard,std 2 nM,,std 2 nM,,,,
+      A4,0.25,standard,std 0.5 nM,,std 0.5 nM,,,,
+      A5,1.9,sample,a,,a,3.8,,,
+      A6,NA,sample,b,,b,,1,,no reading
+      A7,0.26,sample,c,,c,0.52,,,
+      A8,OVRFLW,sample,d,,d,,,,above curve
+      B1,OVRFLW,standard,std 8 nM,,std 8 nM,,,,
+      B2,2.0,standard,std 4 nM,,std 4 nM,,,,
+      B3,NA,standard,std 2 nM,,std 2 nM,,,,
+      B4,0.25,standard,std 0.5 nM,,std 0.5 nM,,,,
+      B5,2.1,sample,a,,a,,,,above curve
+      B6,0.5,sample,b,,b,1,1,,
+      B7,0.24,sample,c,,c,,,,below curve
+      B8,2.0,sample,e,,e,4,4,,
+
+      """
+    expect quantify(labels, values, "--standard std") == (0, printed)
+  })
+}
+
+test "a dip in the curve is unclear only where it is" with scenarios {
+  with_plate("", () => {
+    labels = "std 100,std 50,std 10,std 5,std 0,a,b,x 1:2,x 1:8"
+    values = "2.0,1.0,0.20,0.09,0.11,0.10,0.15,1.5,0.4"
+    printed = """
+      well,reading,kind,sample,dilution,planned,concentration,mean,cv,note
+      A1,2.0,standard,std 100,,std 100,,,,
+      A2,1.0,standard,std 50,,std 50,,,,
+      A3,0.20,standard,std 10,,std 10,,,,
+      A4,0.09,standard,std 5,,std 5,,,,
+      A5,0.11,standard,std 0,,std 0,,,,
+      A6,0.10,sample,a,,a,,,,unclear
+      A7,0.15,sample,b,,b,7.727,7.727,,
+      A8,1.5,series,x,2,x 1:2,150,150,,
+      A9,0.4,series,x,8,x 1:8,160,160,,
+
+      """
+    expect quantify(labels, values, "--standard std") == (0, printed)
+  })
+}
+
+test "a curve of one point gives notes, which don't change the exit code" with scenarios {
+  with_plate("", () => {
+    labels = "std 10,std 5,a,a,b,c"
+    values = "OVER,1.0,1.0,1.1,NA,>4"
+    printed = """
+      well,reading,kind,sample,dilution,planned,concentration,mean,cv,note
+      A1,OVER,standard,std 10,,std 10,,,,
+      A2,1.0,standard,std 5,,std 5,,,,
+      A3,1.0,sample,a,,a,,,,no curve
+      A4,1.1,sample,a,,a,,,,no curve
+      A5,NA,sample,b,,b,,,,no reading
+      A6,>4,sample,c,,c,,,,no curve
+
+      """
+    expect quantify(labels, values, "--standard std") == (0, printed)
+  })
+}

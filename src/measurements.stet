@@ -1,6 +1,7 @@
 // The labeled table, which has one row for each well.
 import csv
 import system
+import ./concentrations { Concentrations }
 import ./layout { Layout }
 import ./plan { Label, Plan }
 import ./plate { Shape, Well }
@@ -44,46 +45,71 @@ pub fn pair(planned: Plan, measured: [Reading], accepted: [Slip]) -> List<Measur
   })
 }
 
-pub fn to_csv(shape: Shape, rows: [Measurement]) -> Text {
+// Goes by the table's labels. Returns none if the plan has no standards.
+pub fn quantify(rows: [Measurement], measured: [Reading]) -> Concentrations? {
+  if rows.all(row => row.planned is not :standard(_)) { return none }
+  Concentrations.of(rows.map(row => row.label), measured)
+}
+
+pub fn to_csv(shape: Shape, rows: [Measurement], quantified: Concentrations?) -> Text {
   // A CSV reader finds the headings and then one line for each row, whatever is in the cells.
   claim csv.is_table(result, ',', system.no_limit)
   claim csv.table_of(result, ',').size == rows.size + 1
-  claim every at, row in rows { is_line_for(csv.table_of(result, ',')[at + 1], shape, row) }
+  claim every at, row in rows {
+    is_line_for(csv.table_of(result, ',')[at + 1], shape, row, quantified)
+  }
 
-  write_table(table_cells(shape, rows))
+  write_table(table_cells(shape, rows, quantified))
 }
 
-pub spec fn is_line_for(line: [List<u8>], shape: Shape, row: Measurement) -> Bool {
-  line.size == 6
+pub spec fn is_line_for(
+  line: [List<u8>],
+  shape: Shape,
+  row: Measurement,
+  quantified: Concentrations?,
+) -> Bool {
+  line.size == (if quantified is none { 6 } else { 10 })
     and line[0] == shape.well_name(row.well)
     and line[1] == row.reading
     and (every at in 0..3 { line[at + 2] == label_cells(row.label)[at] })
     and line[5] == row.planned.text()
+    and if quantified is some(found) {
+      every at in 0..4 { line[at + 6] == found.cells(row.well)[at] }
+    }
 }
 
 const headings: List<Text> = ["well", "reading", "kind", "sample", "dilution", "planned"]
+const concentration_headings: List<Text> = ["concentration", "mean", "cv", "note"]
 
-fn table_cells(shape: Shape, rows: [Measurement]) -> List<List<Text>> {
+fn table_cells(shape: Shape, rows: [Measurement], quantified: Concentrations?) -> List<List<Text>> {
   List.filled_by(rows.size + 1, at => if at == 0 {
-    headings
+    if quantified is none { headings } else { headings + concentration_headings }
   } else {
-    row_cells(shape, rows[at - 1])
+    row_cells(shape, rows[at - 1], quantified)
   })
 }
 
-fn row_cells(shape: Shape, row: Measurement) -> List<Text> {
+fn row_cells(shape: Shape, row: Measurement, quantified: Concentrations?) -> List<Text> {
   [kind, sample, dilution] = label_cells(row.label)
-  [shape.well_name(row.well), row.reading, kind, sample, dilution, row.planned.text()]
+  cells: List<Text> = [
+    shape.well_name(row.well),
+    row.reading,
+    kind,
+    sample,
+    dilution,
+    row.planned.text(),
+  ]
+  if quantified is some(found) { cells + found.cells(row.well) } else { cells }
 }
 
 fn write_table(lines: [List<Text>]) -> Text {
-  proved require every line in lines { line.size == 6 }
+  proved require every line in lines { line.size >= 6 }
 
   claim csv.is_table(result, ',', system.no_limit)
   claim csv.table_of(result, ',').size == lines.size
   claim every at, line in lines {
-    csv.table_of(result, ',')[at].size == 6
-      and every column in 0..6 { csv.table_of(result, ',')[at][column] == line[column] }
+    csv.table_of(result, ',')[at].size == line.size
+      and every column in 0..line.size { csv.table_of(result, ',')[at][column] == line[column] }
   }
 
   // A writer for people would put a ' before some readings, and so change them.

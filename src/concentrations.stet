@@ -1,0 +1,80 @@
+// Each well's concentration, with the mean and cv of its repeats.
+import ./curve { Curve, Estimate }
+import ./fraction { Fraction }
+import ./plan { Label }
+import ./plate { Well }
+import ./readings { Reading }
+
+pub type Concentrations {
+  pub readonly curve: Curve,
+  pub readonly estimates: List<Estimate?>,  // A standard, a blank or an empty well has none.
+  summaries: List<Summary>,
+}
+
+pub fn Concentrations.of(labels: [Label], measured: [Reading]) -> Concentrations {
+  require labels.size == measured.size
+
+  curve = Curve.of(labels, measured)
+  estimates = List.filled_by(labels.size, well => estimate(curve, labels[well], measured[well]))
+  Concentrations { curve, estimates, summaries: summarize(labels, estimates) }
+}
+
+fn estimate(curve: Curve, label: Label, reading: Reading) -> Estimate? {
+  match label {
+    :empty | :blank | :standard(_) => none
+    :low_control | :high_control | :sample(_) => curve.estimate(reading, dilution: 1.0)
+    :dilution(_, factor) => curve.estimate(reading, dilution: factor)
+  }
+}
+
+// The concentration, mean, cv and note columns.
+pub fn Concentrations.cells(self, well: Well) -> [Text; 4] {
+  summary = @summaries[well]
+  match @estimates[well] {
+    none => ["", "", "", ""]
+    some(:concentration(amount)) => [amount.rounded_text(), summary.mean, summary.cv, ""]
+    some(:note(note)) => ["", summary.mean, summary.cv, note.text]
+  }
+}
+
+// As they're printed. They're worked out from the exact concentrations.
+type Summary { mean: Text = "", cv: Text = "" }
+
+// Gives each well the summary of all the wells with its label.
+fn summarize(labels: [Label], estimates: [Estimate?]) -> List<Summary> {
+  wells: List<Well> = List.filled_by(labels.size, well => well)
+  var summaries = List.filled(labels.size, Summary {})
+  for _, repeats in wells.group_by(well => labels[well].key()) {
+    summary = Summary.of(repeats.filter_map(well => estimates[well]))
+    for well in repeats { summaries[well] = summary }
+  }
+
+  summaries
+}
+
+fn Summary.of(repeats: [Estimate]) -> Summary {
+  var amounts = List<Fraction>()
+  for repeat in repeats {
+    match repeat {
+      :concentration(amount) => amounts.push(amount)
+      :note(:no_reading) => {}
+      :note(_) => return Summary {}  // The rest would mislead.
+    }
+  }
+
+  if amounts.is_empty() { return Summary {} }
+  mean = fraction.mean(amounts)
+  Summary { mean: mean.rounded_text(), cv: cv_text(amounts, mean) }
+}
+
+fn cv_text(amounts: [Fraction], mean: Fraction) -> Text {
+  if amounts.size < 2 or not mean.is_positive() { return "" }
+  squared_mean = mean.times(mean)
+  spread = fraction.mean(amounts.map(amount => amount.times(amount))).minus(squared_mean)
+  variance = spread.times(Fraction.whole(amounts.size)).over(Fraction.whole(amounts.size - 1))
+
+  // A tenth of a percent is a thousandth, which is squared under the root.
+  tenths = variance.over(squared_mean).times(Fraction.whole(1000 * 1000)).rounded_root()
+  digits = tenths.decimal().pad_start(2, '0')
+  "{digits[..digits.size - 1]}.{digits[digits.size - 1..]}"
+}
