@@ -134,7 +134,7 @@ fn run(options: Options) -> u8 {
 
   found = diagnosis.diagnose(bench, corrections.ids(catalog, options.accept))
   proof bench.has_the_tables_layout(catalog, options.accept)
-  told = Report { planned, measured, catalog, found, shows_all: options.all }
+  told = Report { planned, measured, catalog, found, quantified, shows_all: options.all }
   io.print_error(told.text().trim_end())
   if found.verdict() is :fits { 0 } else { 1 }
 }

@@ -642,6 +642,7 @@ test "standards that are loaded backward only fail once they're named" with scen
     named = run_command("plan readings --standard BSA")
     expect named.exit_code == 1 and named.stdout.contains("A1,0.25,standard,BSA 80,,BSA 80")
     expect named.stderr.contains("Suspected: backward-series:BSA")
+    expect named.stderr.contains("may be wrong")
   })
 }
 
@@ -819,5 +820,41 @@ test "a curve of one point gives notes, which don't change the exit code" with s
 
       """
     expect quantify(labels, values, "--standard std") == (0, printed)
+  })
+}
+
+test "the report gives the curve and counts the notes, before the verdict" with scenarios {
+  with_plate("OVER,2.0,0.25,0.26,NA,3.0,>4,1.0", () => {
+    write_file("plan", "std 8 pg/mL,std 3.90625 pg/mL,std .5 pg/mL,std 0.50 pg/mL,a,b,c,d")
+    expect run_command("plan readings --standard std").stderr.ends_with("""
+
+      The curve of std, in pg/mL:
+        3.90625 reads 2
+        0.5 reads 0.255
+        Left off, as too high or with no number: 8.
+      Wells with notes: 1 no reading, 0 no curve, 2 above curve, 0 below curve, 0 unclear.
+
+      Every check passes. The table's labels are as planned.
+
+      """)
+  })
+}
+
+test "any failed check puts the concentrations in doubt, but they're still given" with scenarios {
+  with_plate("2.0,1.0,1.1,1.9", () => {
+    write_file("plan", "std 20,std 10,a,a")
+    outcome = run_command("plan readings --standard std")
+    expect outcome.exit_code == 1 and outcome.stdout.ends_with("A4,1.9,sample,a,,a,19,15,37.7,\n")
+    expect outcome.stderr.contains("may be wrong")
+    expect not run_command("plan readings").stderr.contains("may be wrong")
+  })
+}
+
+test "standards that a skip pushes off the plate are left off the curve" with scenarios {
+  with_plate("0.04,1.5\n0.04,1.5", () => {
+    write_file("plan", "a,std 20\na,std 10")
+    outcome = run_command("plan readings --standard std --accept skipped-column:1")
+    expect outcome.stdout.ends_with("B1,0.04,empty,,,a,,,,\nB2,1.5,sample,a,,std 10,,,,no curve\n")
+    expect outcome.stderr.contains("no unit:\n  Left off, as too high or with no number: 20, 10.\n")
   })
 }

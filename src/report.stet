@@ -3,6 +3,8 @@ import printf
 import shlex
 import unicode/wrapping
 import ./checks { Check, Rule }
+import ./concentrations { Concentrations }
+import ./curve { Curve, Note }
 import ./diagnosis { Candidate, Diagnosis, Suspicion }
 import ./layout { Layout }
 import ./plan { Plan }
@@ -20,6 +22,7 @@ pub data Report {
   measured: [Reading],
   catalog: [Slip],
   found: read Diagnosis,
+  quantified: Concentrations? = none,
   shows_all: Bool,
 }
 
@@ -27,7 +30,7 @@ pub data Report {
 pub fn Report.text(self) -> Text {
   var sections: List<Text> = [@overview(), @corrections(), @checks()]
   sections += @found.suspicions.map(suspicion => @suspicion(suspicion))
-  sections += [@blind_spots(), paragraph(@verdict())]
+  sections += [@blind_spots(), @concentrations(), paragraph(@verdict())]
   sections.filter(section => not section.is_empty()).join("\n")
 }
 
@@ -159,6 +162,36 @@ fn Report.blind_spots(self) -> Text {
   names = @names(@found.not_ruled_out)
   if names.is_empty() or @found.verdict() is :unchecked { return "" }
   paragraph("Your controls can't rule out: {@list(names)}.")
+}
+
+fn Report.concentrations(self) -> Text {
+  quantified = @quantified else return ""
+  counts = Note.all.map(note => {
+    "{quantified.estimates.count(each => each is some(:note(given)) and given == note)} {note.text}"
+  })
+
+  var text = @curve(quantified.curve) + paragraph("Wells with notes: {counts.join(", ")}.")
+  if @found.checks.any(made => made.has_failed()) {
+    text += paragraph("The concentrations may be wrong, since a check fails.")
+  }
+
+  text
+}
+
+fn Report.curve(self, drawn: Curve) -> Text {
+  standard = @planned.standards()[0]
+  unit: Text = if standard.unit is some(name) { "in {name}" } else { "with no unit" }
+  var text = paragraph("The curve of {standard.series}, {unit}:"), left_off = List<Text>()
+  for amount in @planned.amounts().reversed() {
+    if drawn.point(amount) is some(point) {
+      text += paragraph("{amount.without_exponent()} reads {point.reading.rounded_text()}", 2)
+    } else {
+      left_off.push(amount.without_exponent())
+    }
+  }
+
+  if left_off.is_empty() { return text }
+  text + paragraph("Left off, as too high or with no number: {left_off.join(", ")}.", 2)
 }
 
 fn Report.list(self, items: [Text]) -> Text {
