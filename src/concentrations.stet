@@ -22,8 +22,8 @@ pub fn Concentrations.of(labels: [Label], measured: [Reading]) -> Concentrations
 fn estimate(curve: Curve, label: Label, reading: Reading) -> Estimate? {
   match label {
     :empty | :blank | :standard(_) => none
-    :low_control | :high_control | :sample(_) => curve.estimate(reading, dilution: 1.0)
-    :dilution(_, factor) => curve.estimate(reading, dilution: factor)
+    :low_control | :high_control | :sample(_) => curve.estimate(reading, Fraction.whole(1))
+    :dilution(_, factor) => curve.estimate(reading, Fraction.decimal(factor))
   }
 }
 

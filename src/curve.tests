@@ -8,7 +8,7 @@ fn curve_of(amounts: Str, values: Str) -> Curve {
 }
 
 fn Curve.read_off(self, values: Str, dilution: F64 = 1.0) -> List<Text> {
-  measure(values).map(reading => match @estimate(reading, dilution) {
+  measure(values).map(reading => match @estimate(reading, Fraction.decimal(dilution)) {
     :concentration(amount) => amount.rounded_text()
     :note(note) => "{note.text}"
   })
@@ -58,7 +58,8 @@ test "on any curve, concentrations stay within its ends and rise with the readin
   var least = Fraction.whole(1)
   for quarters in -12..=40 {
     value = F64(quarters) / 4.0
-    :concentration(amount) = drawn.estimate(Reading { text: "{value}", value }, 1.0) else continue
+    :concentration(amount) =
+      drawn.estimate(Reading { text: "{value}", value }, Fraction.whole(1)) else continue
     expect 4 * levels[0] <= quarters <= 4 * levels[3]
     expect not amount.is_below(least) and not Fraction.whole(50).is_below(amount)
     least = amount

@@ -1,9 +1,16 @@
 // Exact arithmetic. In floats, 0.102 isn't the mean of 0.100 and 0.104, so a reading that equals
 // the end of a curve could fall off it.
 import big { Integer }
+import ./rational { Rational }
 
 // This isn't kept in lowest terms, so compare by `is_below` and `equals`, and not by `==`.
 pub type Fraction { numerator: Integer, denominator: Integer } where denominator.sign() > 0
+
+pub spec fn Fraction.exact(self) -> Rational {
+  claim result.is_valid()
+
+  Rational { top: @numerator.value(), bottom: @denominator.value() }
+}
 
 pub fn Fraction.whole(number: Int) -> Fraction {
   Fraction { numerator: Integer.from_int(number), denominator: Integer.from_int(1) }
@@ -23,6 +30,8 @@ fn power_of_ten(exponent: Int) -> Fraction {
 pub fn Fraction.is_positive(self) -> Bool { @numerator.sign() > 0 }
 
 pub fn Fraction.is_below(self, other: Fraction) -> Bool {
+  claim result == @exact().is_below(other.exact())
+
   @numerator.mul(other.denominator).compare(other.numerator.mul(@denominator)) < 0
 }
 
@@ -31,6 +40,8 @@ pub fn Fraction.equals(self, other: Fraction) -> Bool {
 }
 
 pub fn Fraction.plus(self, other: Fraction) -> Fraction {
+  claim result.exact() == @exact().plus(other.exact())
+
   Fraction {
     numerator: @numerator.mul(other.denominator).add(other.numerator.mul(@denominator)),
     denominator: @denominator.mul(other.denominator),
@@ -38,10 +49,14 @@ pub fn Fraction.plus(self, other: Fraction) -> Fraction {
 }
 
 pub fn Fraction.minus(self, other: Fraction) -> Fraction {
+  claim result.exact() == @exact().minus(other.exact())
+
   @plus(Fraction { ..other, numerator: other.numerator.neg() })
 }
 
 pub fn Fraction.times(self, other: Fraction) -> Fraction {
+  claim result.exact() == @exact().times(other.exact())
+
   Fraction {
     numerator: @numerator.mul(other.numerator),
     denominator: @denominator.mul(other.denominator),
@@ -50,6 +65,8 @@ pub fn Fraction.times(self, other: Fraction) -> Fraction {
 
 pub fn Fraction.over(self, divisor: Fraction) -> Fraction {
   require divisor.is_positive()
+
+  claim result.exact() == @exact().times(divisor.exact().inverse())
 
   @times(Fraction { numerator: divisor.denominator, denominator: divisor.numerator })
 }
