@@ -14,6 +14,17 @@ pub type Concentrations {
 pub fn Concentrations.of(labels: [Label], measured: [Reading]) -> Concentrations {
   require labels.size == measured.size
 
+  // Every estimate is read off the one curve, so the curve's rules hold for them all.
+  claim result.estimates.size == labels.size
+  claim every well, found in result.estimates {
+    match labels[well] {
+      :empty | :blank | :standard(_) => found is none
+      :dilution(_, factor) =>
+        found == result.curve.estimate(measured[well], Fraction.decimal(factor))
+      else => found == result.curve.estimate(measured[well], Fraction.whole(1))
+    }
+  }
+
   curve = Curve.of(labels, measured)
   estimates = List.filled_by(labels.size, well => estimate(curve, labels[well], measured[well]))
   Concentrations { curve, estimates, summaries: summarize(labels, estimates) }
@@ -77,4 +88,26 @@ fn cv_text(amounts: [Fraction], mean: Fraction) -> Text {
   tenths = variance.over(squared_mean).times(Fraction.whole(1000 * 1000)).rounded_root()
   digits = tenths.decimal().pad_start(2, '0')
   "{digits[..digits.size - 1]}.{digits[digits.size - 1..]}"
+}
+
+// A well's concentration or note is the same on any plate that has that well and those standards.
+pub proof fn only_standards_affect(
+  well: Well,
+  labels: [Label],
+  measured: [Reading],
+  other_labels: [Label],
+  other_measured: [Reading],
+) {
+  require well < labels.size
+  require labels.size == measured.size == other_labels.size == other_measured.size
+  require every at in 0..labels.size {
+    if at == well or labels[at] is :standard(_) or other_labels[at] is :standard(_) {
+      identical(labels[at], other_labels[at]) and identical(measured[at], other_measured[at])
+    }
+  }
+
+  claim if Concentrations.of(labels, measured) returns one
+      and Concentrations.of(other_labels, other_measured) returns other {
+    identical(one.estimates[well], other.estimates[well])
+  }
 }

@@ -104,6 +104,13 @@ fn run(options: Options) -> u8 {
     }
   }
 
+  // That diagnosis alone sets the exit code, so no concentration or note can.
+  claim if succeeds {
+    any diagnosis.diagnose(_, _) returned found {
+      result == if found.verdict() is :fits { 0 } else { 1 }
+    }
+  }
+
   // No plate passes while a well that the table calls a blank, low control or empty is too high.
   claim if succeeds and result == 0 {
     any measurements.pair(_, measured, _) returned rows {

@@ -47,6 +47,11 @@ pub fn pair(planned: Plan, measured: [Reading], accepted: [Slip]) -> List<Measur
 
 // Goes by the table's labels. Returns none if the plan has no standards.
 pub fn quantify(rows: [Measurement], measured: [Reading]) -> Concentrations? {
+  claim (result is none) == every row in rows { row.planned is not :standard(_) }
+  claim if result is some(found) {
+    identical(found, Concentrations.of(rows.map(row => row.label), measured))
+  }
+
   if rows.all(row => row.planned is not :standard(_)) { return none }
   Concentrations.of(rows.map(row => row.label), measured)
 }
