@@ -34,3 +34,19 @@ code=0
 "$PROGRAM" plan overflowing > table 2> report || code=$?
 test "$code" = 1
 test "$(grep -c '^    [A-Z]*43 (blank) reads OVRFLW' report)" -eq 32
+
+# Half of the plate is a curve of 768 points, and the rest are repeats that lie all along it.
+awk 'BEGIN {
+  for (well = 0; well < 1536; well++) {
+    end = (well % 48 == 47 ? "\n" : ",")
+    printf "%s%s", (well < 768 ? "std " well " nM" : "a"), end > "plan"
+    printf "%.4f%s", (well < 768 ? well : (well - 768) % 767 + 0.5) / 1000, end > "readings"
+  }
+}'
+
+code=0
+"$PROGRAM" plan readings --standard std > table 2> report || code=$?
+test "$code" = 1
+grep -qx 'AF47,0.7665,sample,a,,a,766.5,383,57.9,' table
+test "$(grep -c '^  [0-9]* reads ' report)" -eq 768
+grep -q 'may be wrong' report
