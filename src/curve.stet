@@ -56,12 +56,6 @@ fn Curve.add(edit self, take point: Point) {
   at = @points.find_where(other => point.amount.is_below(other.amount)) else @points.size
   prove every later in at..@points.size {
     point.amount.exact().is_at_most(@points[later].amount.exact())
-  } by {
-    rational.order_is_transitive(
-      point.amount.exact(),
-      @points[at].amount.exact(),
-      @points[later].amount.exact(),
-    )
   }
 
   @points.insert(at, point)

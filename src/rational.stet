@@ -50,17 +50,12 @@ pub proof fn times_keeps_order(low: Rational, high: Rational, factor: Rational) 
   require low.is_at_most(high), factor.is_valid(), factor.top >= 0
 
   claim low.times(factor).is_at_most(high.times(factor))
-
-  mul_monotonic(low.top * high.bottom, high.top * low.bottom, factor.top * factor.bottom)
 }
 
-proof fn shifts_keep_order(low: Rational, high: Rational, shift: Rational) {
+proof fn plus_keeps_order(low: Rational, high: Rational, shift: Rational) {
   require low.is_at_most(high)
 
   claim shift.plus(low).is_at_most(shift.plus(high))
-  claim low.minus(shift).is_at_most(high.minus(shift))
-
-  mul_monotonic(low.top * high.bottom, high.top * low.bottom, shift.bottom * shift.bottom)
 }
 
 pub proof fn share_is_bounded(level: Rational, low: Rational, high: Rational) {
@@ -68,8 +63,6 @@ pub proof fn share_is_bounded(level: Rational, low: Rational, high: Rational) {
   require low.is_below(high), level.is_within(low, high)
 
   claim level.share_of(low, high).is_share()
-
-  shifts_keep_order(level, high, low)
 }
 
 pub proof fn share_rises(one: Rational, other: Rational, low: Rational, high: Rational) {
@@ -77,7 +70,6 @@ pub proof fn share_rises(one: Rational, other: Rational, low: Rational, high: Ra
 
   claim one.share_of(low, high).is_at_most(other.share_of(low, high))
 
-  shifts_keep_order(one, other, low)
   times_keeps_order(one.minus(low), other.minus(low), high.minus(low).inverse())
 }
 
@@ -96,5 +88,5 @@ pub proof fn along_rises(one: Rational, other: Rational, low: Rational, high: Ra
   claim one.along(low, high).is_at_most(other.along(low, high))
 
   times_keeps_order(one, other, high.minus(low))
-  shifts_keep_order(one.times(high.minus(low)), other.times(high.minus(low)), low)
+  plus_keeps_order(one.times(high.minus(low)), other.times(high.minus(low)), low)
 }

@@ -63,7 +63,6 @@ proof fn Curve.stays_between_neighbors(self, level: Fraction, amount: Fraction) 
   at = @reached_at(level)
   if level.exact().is_below(@points[at].reading.exact()) {
     (low, high) = (@points[at - 1].reading.exact(), @points[at].reading.exact())
-    rational.order_is_transitive(level.exact(), high, low)
     rational.share_is_bounded(level.exact(), low, high)
     rational.along_is_bounded(
       level.exact().share_of(low, high),
@@ -79,18 +78,7 @@ proof fn Curve.stays_between_the_ends(self, level: Fraction, amount: Fraction) {
   claim amount.exact()
     .is_within(@points[0].amount.exact(), @points[@points.size - 1].amount.exact())
 
-  at = @reached_at(level)
   @stays_between_neighbors(level, amount)
-  rational.order_is_transitive(
-    @points[0].amount.exact(),
-    @points[max(at - 1, 0)].amount.exact(),
-    amount.exact(),
-  )
-  rational.order_is_transitive(
-    amount.exact(),
-    @points[at].amount.exact(),
-    @points[@points.size - 1].amount.exact(),
-  )
 }
 
 proof fn Curve.amounts_rise(self, low: Fraction, high: Fraction, less: Fraction, more: Fraction) {
@@ -103,13 +91,11 @@ proof fn Curve.amounts_rise(self, low: Fraction, high: Fraction, less: Fraction,
   end = @points[second]
   @stays_between_neighbors(low, less)
   @stays_between_neighbors(high, more)
-  rational.order_is_transitive(low.exact(), high.exact(), end.reading.exact())
   prove first <= second
   if first < second {
     // A point's amount lies between the two.
     between = @points[second - 1].amount.exact()
     rational.order_is_transitive(less.exact(), @points[first].amount.exact(), between)
-    rational.order_is_transitive(less.exact(), between, more.exact())
   } else if high.exact().is_below(end.reading.exact()) {
     // They're on the same straight line.
     start = @points[second - 1]
