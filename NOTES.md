@@ -1,7 +1,9 @@
 # Notes
 
 ## Open questions
-None.
+- Should `--ignore` excuse a blank, low control or empty well that reads too high? An ignored well is
+  meant to be like `NA`, but rule 7 says that such a plate never passes. For now rule 7 wins, and
+  the well still fails its one check.
 
 ## Rules that must always hold
 1. Every well is in my table exactly once, with the value that the reader gave it.
@@ -18,6 +20,9 @@ None.
    concentration.
 10. A well's concentration depends only on itself and the wells that my table calls standards.
 11. Concentrations never decide between layouts.
+12. No well is ignored unless I name it, and the report names each one that is.
+13. Which number an ignored well reads never changes another well's row, the suspected slips or the
+    exit code.
 
 ## Other rules
 - A series has to fall, and blanks read lowest. Assays that rise with dilution aren't supported.
@@ -29,11 +34,13 @@ None.
 - A label whose last word starts with `1:` has to be a dilution of 1:1 or weaker, or it's refused.
   The number of a wrongly spaced dilution may have a sign or commas, so `std1:1,000` is refused too.
 - A file's commas inside numbers mark thousands if all of them could, and decimals otherwise.
+  Ignored wells have no say in that.
 - A reading may be empty, `-`, NA, N/A, NaN, OVER, OVERFLOW, OVRFLW, #SAT or asterisks, or start
-  with `<` or `>`. Any other text that isn't a number is refused.
+  with `<` or `>`. Any other text that isn't a number is refused, even in an ignored well.
 - Blank lines are skipped, and never stand for a row. In a bare plate of one column, one that comes
   before the last well is refused, so an empty or unread well there has to be `-`.
-- If both files have column numbers and no row letters, they're refused.
+- If both files have column numbers and no row letters, they're refused. In the readings, that goes
+  by the wells of the first row that aren't ignored, and needs at least one.
 - A pair of repeats is one check. Each well of a larger group is compared with the group's median.
 - Without blanks, empty wells are compared with the lowest group. If they are that group, they have
   to agree with each other.
@@ -41,6 +48,9 @@ None.
 - Every well that fails by reading too high is listed, even without `--all`. A slip mends that
   failure only if it gives the blank, low control or empty well a number. If a skip pushes it off
   the plate, the well that was skipped stands in for it.
+- An ignored well that's too high fails only where the table calls it a blank, low control or empty.
+  When layouts are weighed it's like `NA`, so it isn't among the checks that a slip or a correction
+  mends, breaks or leaves failing.
 - A dilution is a step of a series only if the plan has that name at another ratio too. Otherwise
   it's a sample, so two wells of `serum 1:100` are repeats.
 - Whether `--noise` is asked for depends on the plan as written, whatever corrections are accepted.
@@ -50,8 +60,9 @@ None.
 - A slip gets no credit for mending a check that would pass with the noise taken from the controls
   and series alone.
 - One well explains some failures if it's compared in them all, or if some other reading of it would
-  mend them and break nothing. That may be a well with no number. No slip is suspected if each
-  failure would pass with the noise taken from the largest reading, or from the third largest.
+  mend them and break nothing. That may be an ignored well, or one with no number. No slip is
+  suspected if each failure would pass with the noise taken from the largest reading, or from the
+  third largest.
 - Another slip is named beside it if that leaves no more checks failing, or if it gains over half as
   much and trails by at most two checks. One that gains more than a second suspected slip, and
   leaves no more failing, is listed as not ruled out.
@@ -68,3 +79,4 @@ None.
 - Concentrations are exact for numbers of up to 15 significant digits. A longer reading, amount or
   dilution is first rounded as it is for the checks, to a 64-bit float. In printing, a half rounds up.
 - The report lists every point and every amount that's left off, even without `--all`.
+- The report counts the note `ignored` only if some well has it.
