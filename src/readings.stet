@@ -1,9 +1,11 @@
 // What the plate reader measured.
 import ./grid { BadInput, Grid }
+import ./plate { Well }
 
 // `text` is what the reader wrote, and the only form that's ever printed. `value` is for the
-// checks, and is none for a well that wasn't read or was out of range.
-pub data Reading { text: Text, value: F64? }
+// checks, and is none for a well that wasn't read, was out of range or is ignored.
+pub data Reading { text: Text, value: F64?, is_ignored: Bool = false }
+  where value is none or not is_ignored
 
 const unread_markers: List<Text> = ["", "-", "na", "n/a", "nan"]
 const overflow_markers: List<Text> = ["over", "overflow", "ovrflw", "#sat"]
@@ -41,28 +43,38 @@ fn is_spaced(line: Str) -> Bool {
   }
 }
 
-pub fn from_grid(cells: Grid) -> List<Reading> {
+pub fn from_grid(cells: Grid, ignored: Set<Well> = Set()) -> List<Reading> {
   claim if succeeds { result.size == cells.cells.size }
   claim if succeeds {
     every well in 0..result.size { result[well].text == cells.cells[well] }
   }
 
-  // One file has one convention, so a single 0,25 makes 1,234 a decimal too.
-  groups_thousands = cells.cells.all(cell => not cell.has(',') or has_thousands_commas(cell))
-  comma = if groups_thousands { "" } else { "." }
+  comma = if groups_thousands(cells, ignored) { "" } else { "." }
   var readings = List<Reading>()
   for well, text in cells.cells {
-    value = text.replace(",", comma).to_float()
-    if value is none and not is_marker(text) {
-      fail BadInput {
-        message: "{cells.shape.well_name(well)} has \"{text}\", which isn't a number",
-      }
+    reading = parse(text, comma, ignored.has(well)) else fail BadInput {
+      message: "{cells.shape.well_name(well)} has \"{text}\", which isn't a number",
     }
 
-    readings.push(Reading { text, value })
+    readings.push(reading)
   }
 
   readings
+}
+
+// One file has one convention, so a single 0,25 makes 1,234 a decimal too. An ignored well has no
+// say in it, or its number could change the others'.
+fn groups_thousands(cells: Grid, ignored: Set<Well>) -> Bool {
+  every well, cell in cells.cells {
+    ignored.has(well) or not cell.has(',') or has_thousands_commas(cell)
+  }
+}
+
+// `comma` is what the file's commas stand for. An ignored well may follow either convention.
+fn parse(text: Str, comma: Str, is_ignored: Bool) -> Reading? {
+  value = if is_ignored { none } else { text.replace(",", comma).to_float() }
+  has_number = if is_ignored { is_number(text) } else { value is not none }
+  if has_number or is_marker(text) { Reading { text, value, is_ignored } } else { none }
 }
 
 // Whether this is a number, with any commas marking either thousands or decimals.

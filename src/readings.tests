@@ -32,6 +32,21 @@ test "a mistyped number is refused by its well" {
   expect values(each("1e999", "inf")) fails BadInput { .. }
 }
 
+fn ignoring_first(text: Str) -> List<Reading> { from_grid(split(text), Set.of([0])) }
+
+test "an ignored well keeps its text, and has no value" {
+  text = each("0.213", "-5", "OVER", "NA", "")
+  expect ignoring_first("{text};2")
+    == [Reading { text, value: none, is_ignored: true }, Reading { text: "2", value: 2.0 }]
+  expect ignoring_first("bubble;2") fails BadInput { .. }
+}
+
+test "an ignored well's commas neither decide the others' nor have to match them" {
+  spoiled = each("7", "0,25", "1,000", "1,000,000.5")
+  expect ignoring_first("{spoiled};1,234")[1].value == 1234.0
+  expect ignoring_first("{spoiled};1,234;0,5")[1].value == 1.234
+}
+
 type Side = Int where 2 <= it <= 26
 
 table Separator | text: Str {
