@@ -1,7 +1,7 @@
 // Splits a file into one cell for each well. The plan and the readings are both written this way.
 import csv
 import unicode
-import ./plate { Shape, row_name }
+import ./plate { Shape, Well, row_name }
 
 // The cells are in reading order, without any headings or the spaces around them.
 pub data Grid { shape: Shape, cells: List<Text> }
@@ -152,7 +152,7 @@ fn counts_from_one(cells: [Text]) -> Bool {
 }
 
 // Fails unless each cell of one grid is the same well as that cell of the other.
-pub fn require_aligned(plan: Grid, readings: Grid) {
+pub fn require_aligned(plan: Grid, readings: Grid, ignored: Set<Well> = Set()) {
   if plan.shape != readings.shape {
     planned = plan.shape.describe()
     fail BadInput {
@@ -161,9 +161,13 @@ pub fn require_aligned(plan: Grid, readings: Grid) {
   }
 
   // Read as wells, these would put every other row one letter too low.
-  if plan.starts_with_numbering() and readings.starts_with_numbering() {
+  if plan.starts_with_numbering() and readings.starts_with_numbering(ignored) {
     fail BadInput { message: "both files have column numbers, so they need row letters too" }
   }
 }
 
-fn Grid.starts_with_numbering(self) -> Bool { counts_from_one(@cells[..@shape.columns]) }
+// Goes by the other wells, since an ignored one's number mustn't decide whether a plate is refused.
+fn Grid.starts_with_numbering(self, ignored: Set<Well> = Set()) -> Bool {
+  heeded = @shape.all_rows()[0].filter(well => not ignored.has(well))
+  not heeded.is_empty() and heeded.all(well => @cells[well].to_int() == well + 1)
+}

@@ -1,4 +1,4 @@
-// platemap PLAN READINGS [--standard NAME] [--accept NAME]...
+// platemap PLAN READINGS [--standard NAME] [--accept NAME]... [--ignore WELL]...
 //
 // Only this module reads files or prints.
 import cli
@@ -9,6 +9,7 @@ import ./checks { Tolerance }
 import ./corrections
 import ./diagnosis
 import ./grid { BadInput }
+import ./ignoring
 import ./measurements
 import ./plan { Plan }
 import ./readings { Reading }
@@ -25,6 +26,7 @@ data Options {
   readings: cli.File,         // the reader's grid of numbers
   standard: Text?,            // read concentrations off the standards, such as "NAME 500 pg/mL"
   accept: List<Text>,         // relabel by this correction, such as rotated or reversed-row:C
+  ignore: List<Text>,         // set this spoiled well aside, such as C2 on the plate as it was read
   tolerance: Percent = 20.0,  // how far apart two readings may be and still count as alike
   noise: Amount?,             // more to allow, in the reader's units (default: 2% of the signal)
   all: Bool,                  // list all the evidence, and not just a few examples
@@ -35,6 +37,7 @@ Options is cli.Cli {
   readings as "READINGS",
   standard as "--standard NAME",
   accept as "--accept NAME",
+  ignore as "--ignore WELL",
   tolerance as "--tolerance PERCENT",
   noise as "--noise AMOUNT"
 }
@@ -62,9 +65,13 @@ fn read_inputs(options: Options) -> (Plan, List<Reading>) {
     }
   }
 
-  (measured, reading_cells) = parse_file(options.readings, text => {
+  (measured, reading_cells, ignored) = parse_file(options.readings, text => {
     cells = readings.split(text)
-    (readings.from_grid(cells), cells)
+    named = ignoring.wells(cells.shape, options.ignore) catch e {
+      fail BadInput { message: "there's no well called \"{e.name}\" to ignore" }
+    }
+
+    (readings.from_grid(cells, named), cells, named)
   })
 
   (planned, plan_cells) = parse_file(options.plan, text => {
@@ -72,7 +79,10 @@ fn read_inputs(options: Options) -> (Plan, List<Reading>) {
     (plan.from_grid(cells, options.standard), cells)
   })
 
-  grid.require_aligned(plan_cells, reading_cells) catch e { fail Failure.refused(e.message) }
+  grid.require_aligned(plan_cells, reading_cells, ignored) catch e {
+    fail Failure.refused(e.message)
+  }
+
   (planned, measured)
 }
 

@@ -858,3 +858,93 @@ test "standards that a skip pushes off the plate are left off the curve" with sc
     expect outcome.stderr.contains("no unit:\n  Left off, as too high or with no number: 20, 10.\n")
   })
 }
+
+test "an ignored well isn't checked, but keeps its row" with scenarios {
+  with_plate("1.600,0.800,0.400,0.050\n0.700,0.213,0.720,0.052\n", () => {
+    write_file("plan", "BSA 1:1,BSA 1:2,BSA 1:4,blank\na,a,a,blank\n")
+    expect run_command("plan readings").exit_code == 1
+    outcome = run_command("plan readings --ignore B2")
+    expect outcome.exit_code == 0
+    expect outcome.stderr.contains("\nIgnored, as you asked:\n  B2 (a) reads 0.213\n\n")
+    expect outcome.stdout == """
+      well,reading,kind,sample,dilution,planned
+      A1,1.600,series,BSA,1,BSA 1:1
+      A2,0.800,series,BSA,2,BSA 1:2
+      A3,0.400,series,BSA,4,BSA 1:4
+      A4,0.050,blank,,,blank
+      B1,0.700,sample,a,,a
+      B2,0.213,sample,a,,a
+      B3,0.720,sample,a,,a
+      B4,0.052,blank,,,blank
+
+      """
+    expect run_command("plan readings --ignore b2 --ignore B2") == outcome
+  })
+}
+
+test "the first value of --ignore that isn't a well is refused" with scenarios {
+  name = each("C1", "b02", "B2,B3", "")
+  with_plate("1.600,0.800,0.400,0.050\n0.700,0.213,0.720,0.052\n", () => {
+    write_file("plan", "BSA 1:1,BSA 1:2,BSA 1:4,blank\na,a,a,blank\n")
+    expect run_command("plan readings --ignore B2 --ignore '{name}' --ignore Z9")
+      == refusal("readings: there's no well called \"{name}\" to ignore")
+  })
+}
+
+test "a plate doesn't pass if ignoring a well leaves nothing to check" with scenarios {
+  with_plate("0.7,0.2", () => {
+    write_file("plan", "a,a")
+    outcome = run_command("plan readings --ignore A2")
+    expect outcome.exit_code == 1 and outcome.stderr.contains("Nothing could be checked")
+  })
+}
+
+test "an ignored number below zero doesn't call for --noise" with scenarios {
+  with_plate("0.04,0.04,-0.5", () => {
+    write_file("plan", "blank,blank,blank")
+    expect run_command("plan readings --ignore A3").exit_code == 0
+  })
+}
+
+test "an ignored number doesn't decide whether the first row is column numbers" with scenarios {
+  spoiled = each("2", "7")
+  with_plate("1,{spoiled},3\n1,2,3\n1,2,3", () => {
+    write_file("plan", "1,2,3\n1,2,3\n1,2,3")
+    expect run_command("plan readings --ignore A2")
+      == refusal("both files have column numbers, so they need row letters too")
+    expect run_command("plan readings --ignore A1 --ignore A2 --ignore A3").exit_code == 0
+  })
+}
+
+test "the report lists just the wells that I name, as the table has them" (
+  contents: [Content; 24],
+  width: Width,
+  seed: u64,
+) with scenarios {
+  var rng = random.new(seed)
+  markers = too_high + not_read
+  values = contents.map(content => {
+    if rng.below(4) == 0 { markers[rng.below(markers.size)][..] } else { content.reading }
+  })
+
+  shape = plate.Shape { rows: 24 / width, columns: width }
+  accepts = repeated("--accept", by_hand.names(shape).filter(_ => rng.below(20) == 0))
+  named = List.filled_by(1 + rng.below(40), _ => shape.well_name(rng.below(24)))
+  with_plate("", () => {
+    write_grid("plan", contents.map(content => content.label), width)
+    write_grid("readings", values, width)
+    outcome = run_command("plan readings{accepts}{repeated("--ignore", named)}")
+    expect outcome.stdout == run_command("plan readings{accepts}").stdout
+    lines = csv.rows(outcome.stdout, ',').filter(row => named.has(row[0])).map(row => {
+      "\n  {row[0]} ({label_in(row)}) reads {if row[1] == "" { "nothing" } else { row[1][..] }}"
+    })
+
+    sections = outcome.stderr.split_text("\n\n")
+    expect sections[1] == "Ignored, as you asked:{lines.join("")}"
+    expect not sections[0].words().any(word => named.has(word))
+  })
+}
+
+fn repeated(option: Str, values: [Text]) -> Text {
+  values.map(value => " {option} {value}").join("")
+}

@@ -28,7 +28,7 @@ pub data Report {
 
 // The verdict comes last, where it stays on the screen.
 pub fn Report.text(self) -> Text {
-  var sections: List<Text> = [@overview(), @corrections(), @checks()]
+  var sections: List<Text> = [@overview(), @ignored(), @corrections(), @checks()]
   sections += @found.suspicions.map(suspicion => @suspicion(suspicion))
   sections += [@blind_spots(), @concentrations(), paragraph(@verdict())]
   sections.filter(section => not section.is_empty()).join("\n")
@@ -56,7 +56,21 @@ fn Report.overview(self) -> Text {
 }
 
 fn Report.is_left_out(self, well: Well) -> Bool {
-  @measured[well].value is none and not @found.checks.any(made => made.subject.well == well)
+  @measured[well].value is none
+    and not @measured[well].is_ignored
+    and not @found.checks.any(made => made.subject.well == well)
+}
+
+fn Report.ignored(self) -> Text {
+  var lines = ""
+  for well, reading in @measured {
+    if not reading.is_ignored { continue }
+    shown: Str = if reading.text.is_empty() { "nothing" } else { reading.text }
+    lines += paragraph("{@well(@found.layout, well)} reads {shown}", 2)
+  }
+
+  if lines.is_empty() { return "" }
+  paragraph("Ignored, as you asked:") + lines
 }
 
 fn Report.corrections(self) -> Text {
