@@ -128,6 +128,12 @@ pub fn passed_range_checks(found: Evidence) -> List<Check> {
   low.map(seen => range_check(seen, is_too_high: false))
 }
 
+// No plate passes while a well that should be low overflows, even an ignored one. These are asked
+// only of the table's layout. They aren't in `run_all`, or an ignored well would weigh on slips.
+pub fn ignored_overflows(found: Evidence) -> List<Check> {
+  found.ignored_too_high.map(seen => range_check(seen, is_too_high: true))
+}
+
 fn range_check(subject: Witness, is_too_high: Bool) -> Check {
   Check { rule: :in_range, subject, reference: none, outcome: outcome(is_too_high, [subject]) }
 }

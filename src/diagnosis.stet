@@ -93,7 +93,8 @@ pub fn diagnose(bench: Bench, applied: [SlipId]) -> Diagnosis {
   layout = bench.layout(applied)
   accepted = applied.map(slip => review(bench, applied, slip))
   present = bench.evidence(layout)
-  made = checks.run_all(present, bench.tolerance.margin(present))
+  made =
+    checks.run_all(present, bench.tolerance.margin(present)) + checks.ignored_overflows(present)
   candidates = fitting_candidates(bench, applied)
   (suspicions, not_ruled_out) =
     sort_out(bench.design, candidates, leaders(bench, applied, candidates))

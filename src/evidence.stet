@@ -139,6 +139,8 @@ pub type Evidence {
   pub readonly unread: List<Place>,  // These have no number, and are left out.
   // These should be low, and overflow. Their value is infinity.
   pub readonly too_high: List<Witness>,
+  // So do these, but they're ignored, and so are among the unread as well.
+  pub readonly ignored_too_high: List<Witness>,
   pub readonly planned_runs: List<List<Well>>,
 }
 
@@ -148,14 +150,20 @@ pub fn gather(design: Design, layout: Layout, measured: [Reading]) -> Evidence {
 
   claim every well in 0..measured.size {
     if design.role(layout, well).should_read_low() and measured[well].is_too_high() {
-      any seen in result.too_high { seen.well == well }
+      (any seen in result.too_high { seen.well == well })
+        or (any seen in result.ignored_too_high { seen.well == well })
     }
   }
 
   sort_out(design, sightings(design, layout, measured))
 }
 
-type Sighting = measured(Witness) | unread(Place) | too_high(Witness) | ignored
+type Sighting =
+  | measured(Witness)
+  | unread(Place)
+  | too_high(Witness)
+  | ignored_too_high(Witness)
+  | lone
 
 fn sightings(design: Design, layout: Layout, measured: [Reading]) -> List<Sighting> {
   List.filled_by(measured.size, well => sighting(design, layout, well, measured[well]))
@@ -163,10 +171,11 @@ fn sightings(design: Design, layout: Layout, measured: [Reading]) -> List<Sighti
 
 fn sighting(design: Design, layout: Layout, well: Well, reading: Reading) -> Sighting {
   role = design.role(layout, well)
-  if role is :lone { return :ignored }
+  if role is :lone { return :lone }
   place = Place { well, origin: layout.origins[well], role }
   if role.should_read_low() and reading.is_too_high() {
-    return :too_high(place.reading(F64.infinity()))
+    seen = place.reading(F64.infinity())
+    return if reading.is_ignored { :ignored_too_high(seen) } else { :too_high(seen) }
   }
 
   if reading.value is some(number) { :measured(place.reading(number)) } else { :unread(place) }
@@ -174,20 +183,28 @@ fn sighting(design: Design, layout: Layout, well: Well, reading: Reading) -> Sig
 
 fn sort_out(design: Design, by_well: [Sighting]) -> Evidence {
   witnesses = by_well.filter_map(each => if each is :measured(seen) { seen } else { none })
-  unread = by_well.filter_map(each => if each is :unread(place) { place } else { none })
+  unread = by_well.filter_map(each => match each {
+    :unread(place) => place
+    :ignored_too_high(seen) => seen.place()
+    else => none
+  })
+
   too_high = by_well.filter_map(each => if each is :too_high(seen) { seen } else { none })
-  arrange(witnesses, unread, too_high, design.runs)
+  ignored_too_high =
+    by_well.filter_map(each => if each is :ignored_too_high(seen) { seen } else { none })
+  arrange(witnesses, unread, too_high, ignored_too_high, design.runs)
 }
 
 fn arrange(
   take witnesses: List<Witness>,
   take unread: List<Place>,
   take too_high: List<Witness>,
+  take ignored_too_high: List<Witness>,
   planned_runs: [List<Well>],
 ) -> Evidence {
   by_origin = Map.of(witnesses, seen => (seen.origin, seen))
   runs = planned_runs.map(run => run.filter_map(origin => copy by_origin.get(origin)))
-  Evidence { witnesses, runs, unread, too_high, planned_runs }
+  Evidence { witnesses, runs, unread, too_high, ignored_too_high, planned_runs }
 }
 
 pub fn Evidence.controls_and_steps(self) -> List<Witness> {
@@ -199,7 +216,8 @@ pub fn Evidence.with_reading(self, place: Place, value: F64) -> Evidence {
   var witnesses = @witnesses.filter(seen => seen.well != place.well)
   witnesses.insert(witnesses.partition_point(seen => seen.well < place.well), place.reading(value))
   too_high = @too_high.filter(seen => seen.well != place.well)
-  arrange(witnesses, @unread.filter(other => other != place), too_high, @planned_runs)
+  unread = @unread.filter(other => other != place)
+  arrange(witnesses, unread, too_high, @ignored_too_high, @planned_runs)
 }
 
 pub spec fn differ_only_in_lone_samples(

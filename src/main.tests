@@ -940,11 +940,79 @@ test "the report lists just the wells that I name, as the table has them" (
     })
 
     sections = outcome.stderr.split_text("\n\n")
-    expect sections[1] == "Ignored, as you asked:{lines.join("")}"
+    expect sections[1].cut_text("\n  A blank, ").0 == "Ignored, as you asked:{lines.join("")}"
     expect not sections[0].words().any(word => named.has(word))
   })
 }
 
 fn repeated(option: Str, values: [Text]) -> Text {
   values.map(value => " {option} {value}").join("")
+}
+
+test "a well that should be low and is too high fails even if it's ignored" with scenarios {
+  (label, exit_code) = each(("blank", 1), ("low control", 1), ("empty", 1), ("high control", 0))
+  with_plate("0.7,0.7,OVER", () => {
+    write_file("plan", "a,a,{label}")
+    outcome = run_command("plan readings --ignore A3")
+    expect outcome.exit_code == exit_code
+    expect outcome.stderr.contains("\n    A3 ({label}) reads OVER, too high") == (exit_code == 1)
+    expect outcome.stderr.contains("fails even if it's ignored") == (exit_code == 1)
+  })
+}
+
+test "that goes by the table's labels" with scenarios {
+  with_plate("0.04,0.7,0.7,OVER", () => {
+    write_file("plan", "b,a,a,blank")
+    expect run_command("plan readings --ignore A4 --accept rotated").exit_code == 0
+    write_file("plan", "blank,a,a,b")
+    expect run_command("plan readings --ignore A4 --accept rotated").exit_code == 1
+  })
+}
+
+// The parts of a report that are about corrections and slips.
+fn about_slips(told: Str) -> List<Text> {
+  openings: List<Str> = ["Accepted", "Suspected slip", "Weak evidence", "Your controls"]
+  told.split_text("\n\n")
+    .filter(section => openings.any(opening => section.starts_with(opening)))
+    .map(section => "{section}")
+}
+
+test "whatever ignored wells read, layouts are weighed as if they read NA" (seed: u64)
+    with scenarios {
+  var rng = random.new(seed), unread = SamplePlate.draw(edit rng)
+  slip = unread.any_slip(edit rng)
+  if rng.below(4) > 0 { unread.suffer(slip) }
+  command = "plan readings --all{if rng.below(3) == 0 { " --accept {slip.name}" } else { "" }}"
+  wells: List<plate.Well> = List.filled_by(1 + rng.below(3), _ => rng.below(unread.values.size))
+  ignores = repeated("--ignore", wells.map(well => unread.plan().shape.well_name(well)))
+  var wild = copy unread
+  for well in wells {
+    unread.values[well] = none
+    wild.values[well] = 200.0 * (rng.float() - 0.5)
+  }
+
+  with_plate(unread.readings_file(), () => {
+    write_file("plan", unread.plan_file())
+    expected = run_command(command)
+    write_file("readings", wild.readings_file())
+    outcome = run_command(command + ignores)
+    expect outcome.exit_code == expected.exit_code
+    expect outcome.stderr.split_text("\n\n")[2..] == expected.stderr.split_text("\n\n")[1..]
+
+    write_file("readings", SamplePlate { ..unread, overflows: wells }.readings_file())
+    overflowed = run_command(command + ignores)
+    is_low = csv.rows(overflowed.stdout, ',').any(row => {
+      row[1] == "OVRFLW" and label_in(row) is "blank" | "low control" | "empty"
+    })
+
+    expect overflowed.exit_code == if is_low { 1 } else { expected.exit_code }
+
+    // With nothing to check, a report doesn't list the slips that it can't rule out.
+    if is_low and expected.stderr.contains("Nothing could be checked") {
+      expect about_slips(overflowed.stderr).filter(section => not section.starts_with("Your"))
+        == about_slips(expected.stderr)
+    } else {
+      expect about_slips(overflowed.stderr) == about_slips(expected.stderr)
+    }
+  })
 }

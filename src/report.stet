@@ -70,6 +70,11 @@ fn Report.ignored(self) -> Text {
   }
 
   if lines.is_empty() { return "" }
+  if @found.checks.any(made => @measured[made.subject.well].is_ignored) {
+    rule = "A blank, low control or empty well that's too high fails even if it's ignored"
+    lines += paragraph("{rule}, but then it doesn't count for or against any slip.", 2)
+  }
+
   paragraph("Ignored, as you asked:") + lines
 }
 
