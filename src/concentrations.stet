@@ -7,7 +7,8 @@ import ./readings { Reading }
 
 pub type Concentrations {
   pub readonly curve: Curve,
-  pub readonly estimates: List<Estimate?>,  // A standard, a blank or an empty well has none.
+  // A standard, a blank or an empty well has none, unless it's ignored.
+  pub readonly estimates: List<Estimate?>,
   summaries: List<Summary>,
 }
 
@@ -18,6 +19,7 @@ pub fn Concentrations.of(labels: [Label], measured: [Reading]) -> Concentrations
   claim result.estimates.size == labels.size
   claim every well, found in result.estimates {
     match labels[well] {
+      _ if measured[well].is_ignored => found is some(:note(:ignored))
       :empty | :blank | :standard(_) => found is none
       :dilution(_, factor) =>
         found == result.curve.estimate(measured[well], Fraction.decimal(factor))
@@ -31,6 +33,7 @@ pub fn Concentrations.of(labels: [Label], measured: [Reading]) -> Concentrations
 }
 
 fn estimate(curve: Curve, label: Label, reading: Reading) -> Estimate? {
+  if reading.is_ignored { return :note(:ignored) }
   match label {
     :empty | :blank | :standard(_) => none
     :low_control | :high_control | :sample(_) => curve.estimate(reading, Fraction.whole(1))
@@ -68,7 +71,7 @@ fn Summary.of(repeats: [Estimate]) -> Summary {
   for repeat in repeats {
     match repeat {
       :concentration(amount) => amounts.push(amount)
-      :note(:no_reading) => {}
+      :note(:ignored | :no_reading) => {}
       :note(_) => return Summary {}  // The rest would mislead.
     }
   }

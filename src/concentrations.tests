@@ -32,7 +32,7 @@ test "nothing is rounded before it's printed" {
 
 // A plain model of the four columns, in floats. It's written from README.md, and mustn't share any
 // code with curve.stet. Its readings are whole numbers, so that equality is exact.
-data Model { labels: List<Label>, measured: List<Reading> }
+data Model { labels: List<Label>, measured: List<Reading>, ignored: List<Well> }
 
 const model_amounts: List<F64> = [0.0, 0.5, 4.0, 30.0, 1000.0]
 
@@ -42,6 +42,7 @@ fn Model.points(self) -> List<(F64, F64)> {
     var numbers = List<F64>()
     for well, label in @labels {
       if label is :standard(standard) and standard.amount == amount {
+        if @ignored.has(well) { continue }
         if @measured[well].text == "OVER" { return none }
         if @measured[well].value is some(number) { numbers.push(number) }
       }
@@ -52,8 +53,9 @@ fn Model.points(self) -> List<(F64, F64)> {
 }
 
 // The concentration and the note.
-fn Model.answer(self, well: Int) -> (F64?, Text) {
+fn Model.answer(self, well: Well) -> (F64?, Text) {
   (label, reading, points) = (@labels[well], @measured[well], @points())
+  if @ignored.has(well) { return (none, "ignored") }
   if label is :standard(_) | :blank | :empty { return (none, "") }
   if reading.text == "NA" { return (none, "no reading") }
   if points.size < 2 { return (none, "no curve") }
@@ -76,7 +78,7 @@ fn Model.answer(self, well: Int) -> (F64?, Text) {
 fn Model.mean_and_cv(self, well: Int) -> (F64?, F64?) {
   var values = List<F64>()
   for other, label in @labels {
-    if label != @labels[well] or @answer(other).1 == "no reading" { continue }
+    if label != @labels[well] or @answer(other).1 is "no reading" | "ignored" { continue }
     values.push(@answer(other).0 else return (none, none))
   }
 
@@ -118,16 +120,20 @@ fn draw_well(edit rng: Rng) -> (Text, Text) {
 }
 
 test "the four columns agree with the model, after any corrections" (seed: u64) {
+  ignored_count = each(0, 5)
   var rng = random.new(seed)
   for _ in 0..10 {
     wells = List.filled_by(22, _ => draw_well(edit rng)) + [("std 0.5", "4"), ("std 30", "11")]
     lines = wells.chunks(6).map(row => row.map(well => well.0).join(","))
     planned = plan.from_grid(grid.from_csv(lines.join("\n")), "std")
-    measured = wells.map(well => Reading { text: well.1, value: well.1.to_float() })
+    as_read = wells.map(well => Reading { text: well.1, value: well.1.to_float() })
+    ignored: List<Well> = List.filled_by(ignored_count, _ => rng.below(wells.size))
+    written = grid.Grid { shape: planned.shape, cells: wells.map(well => well.1) }
+    measured = readings.from_grid(written, Set.of(ignored))
     accepted = slips.catalog(planned).filter(_ => rng.below(60) == 0)
     rows = measurements.pair(planned, measured, accepted)
     found = measurements.quantify(rows, measured) else panic("the plan has standards")
-    model = Model { labels: rows.map(row => row.label), measured }
+    model = Model { labels: rows.map(row => row.label), measured: as_read, ignored }
     for well in 0..rows.size {
       (cells, answer, (mean, cv)) = (found.cells(well), model.answer(well), model.mean_and_cv(well))
       expect shows(cells[0], answer.0, fourth_digit) and cells[3] == answer.1

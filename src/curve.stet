@@ -8,6 +8,7 @@ import ./readings { Reading }
 
 // Why a well has no concentration.
 pub table Note | text: Str {
+  ignored      | "ignored"
   no_reading   | "no reading"
   no_curve     | "no curve"
   above_curve  | "above curve"
@@ -35,13 +36,14 @@ pub fn Curve.of(labels: [Label], measured: [Reading]) -> Curve {
 
 type StandardWell { amount: F64, reading: Reading }
 
-// Has none for each well that isn't a standard, so the curve can't depend on what those read.
+// Has none for a well that's ignored or isn't a standard, so the curve can't depend on those.
 fn standard_wells(labels: [Label], measured: [Reading]) -> List<StandardWell?> {
   List.filled_by(labels.size, well => standard_well(labels[well], measured[well]))
 }
 
 fn standard_well(label: Label, reading: Reading) -> StandardWell? {
   :standard(standard) = label else return none
+  if reading.is_ignored { return none }
   StandardWell { amount: standard.amount, reading }
 }
 

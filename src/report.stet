@@ -185,8 +185,9 @@ fn Report.blind_spots(self) -> Text {
 
 fn Report.concentrations(self) -> Text {
   quantified = @quantified else return ""
-  counts = Note.all.map(note => {
-    "{quantified.estimates.count(each => each is some(:note(given)) and given == note)} {note.text}"
+  counts: List<Text> = Note.all.filter_map(note => {
+    count = quantified.estimates.count(each => each is some(:note(given)) and given == note)
+    if note is :ignored and count == 0 { none } else { "{count} {note.text}" }
   })
 
   var text = @curve(quantified.curve) + paragraph("Wells with notes: {counts.join(", ")}.")
@@ -210,7 +211,13 @@ fn Report.curve(self, drawn: Curve) -> Text {
   }
 
   if left_off.is_empty() { return text }
-  text + paragraph("Left off, as too high or with no number: {left_off.join(", ")}.", 2)
+  reasons = if @measured.any(reading => reading.is_ignored) {
+    "ignored, too high"
+  } else {
+    "too high"
+  }
+
+  text + paragraph("Left off, as {reasons} or with no number: {left_off.join(", ")}.", 2)
 }
 
 fn Report.list(self, items: [Text]) -> Text {
