@@ -29,6 +29,10 @@ pub proof fn TwoOutcomes.results_dont_decide_the_checks(self) {
   claim if diagnose(@hoped, @applied) returns one and diagnose(@feared, @applied) returns other {
     identical(one.checks, other.checks)
   }
+
+  if @hoped.layout(@applied) returns layout {
+    evidence.lone_samples_are_not_evidence(@hoped.design, layout, @hoped.measured, @feared.measured)
+  }
 }
 
 // A well that's lone both with and without a slip counts neither for it nor against it.

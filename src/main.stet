@@ -65,6 +65,24 @@ fn read_inputs(options: Options) -> (Plan, List<Reading>) {
     }
   }
 
+  // No well is ignored unless the command line names it.
+  claim if succeeds {
+    every well, reading in result.1 {
+      if reading.is_ignored {
+        any name in options.ignore { name.upper_ascii() == result.0.shape.well_name(well) }
+      }
+    }
+  }
+
+  // Each name is that of an ignored well.
+  claim if succeeds {
+    every name in options.ignore {
+      any well, reading in result.1 {
+        reading.is_ignored and name.upper_ascii() == result.0.shape.well_name(well)
+      }
+    }
+  }
+
   (measured, reading_cells, ignored) = parse_file(options.readings, text => {
     cells = readings.split(text)
     named = ignoring.wells(cells.shape, options.ignore) catch e {

@@ -49,6 +49,10 @@ pub fn from_grid(cells: Grid, ignored: Set<Well> = Set()) -> List<Reading> {
     every well in 0..result.size { result[well].text == cells.cells[well] }
   }
 
+  claim if succeeds {
+    every well, reading in result { reading.is_ignored == ignored.has(well) }
+  }
+
   comma = if groups_thousands(cells, ignored) { "" } else { "." }
   var readings = List<Reading>()
   for well, text in cells.cells {
