@@ -114,3 +114,14 @@ pub proof fn only_standards_affect(
     identical(one.estimates[well], other.estimates[well])
   }
 }
+
+// The curve and every well's four columns are the same, whichever numbers are ignored.
+pub proof fn ignored_numbers_dont_affect(labels: [Label], hoped: [Reading], feared: [Reading]) {
+  require labels.size == hoped.size
+  require readings.differ_only_where_ignored(hoped, feared)
+
+  claim if Concentrations.of(labels, hoped) returns one
+      and Concentrations.of(labels, feared) returns other {
+    identical(one, other)
+  }
+}

@@ -5,6 +5,7 @@ import ./bench { Bench }
 import ./checks { Check }
 import ./evidence { Design, Evidence }
 import ./layout { Layout }
+import ./readings
 import ./slips { SlipId }
 import ./weighing { Comparison, Support }
 

@@ -227,7 +227,7 @@ pub spec fn differ_only_in_lone_samples(
   other: [Reading],
 ) -> Bool {
   one.size == other.size and every well in 0..one.size {
-    design.role(layout, well) is :lone or identical(one[well], other[well])
+    design.role(layout, well) is :lone or one[well].counts_as(other[well])
   }
 }
 

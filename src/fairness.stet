@@ -1,5 +1,6 @@
-// Proofs that a sample's reading has no say about a layout in which it's lone. The rules are the
-// three public proofs, and the lemmas after them follow `diagnose` a call at a time.
+// Proofs that a sample's reading has no say about a layout in which it's lone, and that an ignored
+// number has none at all. The rules are the four public proofs, and the lemmas after them follow
+// `diagnose` a call at a time.
 part of diagnosis
 
 // One plate with two sets of readings. `candidates` are the slips that fit the first.
@@ -102,6 +103,20 @@ pub proof fn TwoOutcomes.results_dont_decide(self) {
   } by {
     @same_review(slip)
   }
+}
+
+// The checks, the suspected slips and so the verdict are the same, whichever numbers are ignored.
+pub proof fn TwoOutcomes.ignored_numbers_dont_decide(self) {
+  require fitting_candidates(@hoped, @applied) returns _
+  require identical(fitting_candidates(@hoped, @applied), @candidates)
+  require @are_of_one_plate()
+  require readings.differ_only_where_ignored(@hoped.measured, @feared.measured)
+
+  claim if diagnose(@hoped, @applied) returns one and diagnose(@feared, @applied) returns other {
+    identical(one, other)
+  }
+
+  @results_dont_decide()
 }
 
 proof fn TwoOutcomes.same_evidence(self, chosen: [SlipId]) {

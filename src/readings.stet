@@ -53,10 +53,17 @@ pub fn from_grid(cells: Grid, ignored: Set<Well> = Set()) -> List<Reading> {
     every well, reading in result { reading.is_ignored == ignored.has(well) }
   }
 
-  comma = if groups_thousands(cells, ignored) { "" } else { "." }
+  claim if succeeds {
+    every well, reading in result {
+      parse(cells.cells[well], groups_thousands(cells, ignored), ignored.has(well)) is some(parsed)
+        and identical(reading, parsed)
+    }
+  }
+
+  has_thousands = groups_thousands(cells, ignored)
   var readings = List<Reading>()
   for well, text in cells.cells {
-    reading = parse(text, comma, ignored.has(well)) else fail BadInput {
+    reading = parse(text, has_thousands, ignored.has(well)) else fail BadInput {
       message: "{cells.shape.well_name(well)} has \"{text}\", which isn't a number",
     }
 
@@ -74,8 +81,9 @@ fn groups_thousands(cells: Grid, ignored: Set<Well>) -> Bool {
   }
 }
 
-// `comma` is what the file's commas stand for. An ignored well may follow either convention.
-fn parse(text: Str, comma: Str, is_ignored: Bool) -> Reading? {
+// An ignored well's commas needn't follow the file's convention.
+fn parse(text: Str, has_thousands: Bool, is_ignored: Bool) -> Reading? {
+  comma = if has_thousands { "" } else { "." }
   value = if is_ignored { none } else { text.replace(",", comma).to_float() }
   has_number = if is_ignored { is_number(text) } else { value is not none }
   if has_number or is_marker(text) { Reading { text, value, is_ignored } } else { none }
@@ -102,4 +110,24 @@ fn is_marker(cell: Str) -> Bool {
     or is_overflow(cell)
     or cell.starts_with("<")
     or cell.bytes.all(byte => byte == '*')
+}
+
+// They're the same, or both are ignored and either both or neither are too high.
+pub spec fn Reading.counts_as(self, other: Reading) -> Bool {
+  identical(self, other)
+    or (@is_ignored and other.is_ignored and @is_too_high() == other.is_too_high())
+}
+
+pub spec fn differ_only_where_ignored(one: [Reading], other: [Reading]) -> Bool {
+  one.size == other.size and every well in 0..one.size { one[well].counts_as(other[well]) }
+}
+
+// What's written in the ignored wells never changes how another well is read.
+pub proof fn ignored_cells_change_no_other(hoped: Grid, feared: Grid, ignored: Set<Well>) {
+  require hoped.cells.size == feared.cells.size
+  require every well, cell in hoped.cells { ignored.has(well) or cell == feared.cells[well] }
+
+  claim if from_grid(hoped, ignored) returns one and from_grid(feared, ignored) returns other {
+    every well in 0..one.size { ignored.has(well) or identical(one[well], other[well]) }
+  }
 }
