@@ -50,3 +50,10 @@ test "$code" = 1
 grep -qx 'AF47,0.7665,sample,a,,a,766.5,383,57.9,' table
 test "$(grep -c '^  [0-9]* reads ' report)" -eq 768
 grep -q 'may be wrong' report
+
+# With every well ignored but the ends of the curve and one repeat, it passes, and all are listed.
+ignores=$(tail -n +2 table | cut -d, -f1 | grep -vxE 'A1|P48|AF47' | sed 's/^/--ignore /')
+"$PROGRAM" plan readings --standard std $ignores > table 2> report
+grep -qx 'AF47,0.7665,sample,a,,a,766.5,766.5,,' table
+test "$(grep -c ',ignored$' table)" -eq 1533
+test "$(grep -c '^  [A-Z]*[0-9]* (.*) reads ' report)" -eq 1533
