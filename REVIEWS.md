@@ -87,3 +87,108 @@ These follow README.md or NOTES.md, but could hurt a user.
 - Extreme and malformed numbers, quotes, a byte order mark, rows of empty cells, bad option values, a
   link, a pipe, a folder, a full disk, a doubled file, and the table fed back in. A file that's cut
   short inside its last number is taken as it stands.
+
+## 2027-01-08, at 5ddad1b
+
+A second look at the same code, mostly at the shapes of series, headings and combined slips. The
+bugs above are still there, and aren't repeated.
+
+### Bugs, worst first
+
+**1. A series that's flat in the middle passes, if it's flat for three wells or more.**
+
+    std 16,std 8,std 4,std 2,std 1,a,blank
+    2.0,1.0,1.0,1.0,0.125,0.5,0.04
+    --standard std
+
+- Right: exit 1, with "may be wrong". README.md says that a series "may level off only at its ends".
+  The milder fault, with 0.25 in A4, does fail.
+- Seen: exit 0 and "Every check passes". `a` gets 1.429 with no note, where a sound curve gives 4.
+  A middle that rises, `1.0,1.1,1.2`, passes too.
+- On generated 96-well plates with eight standards in duplicate, all 200 failed where two middle
+  amounts read alike, and all 400 passed where three or four did.
+
+**2. A backward correction relabels wells that aren't part of what was loaded backward.** Here both
+copies of the curve are backward, and there are two spare zero standards.
+
+    a,a,b,std 0,std 0
+    std 8,std 4,std 2,std 1,std 0
+    std 8,std 4,std 2,std 1,std 0
+
+    0.7,0.7,1.5,0.04,0.04
+    0.04,0.29,0.54,1.04,2.04
+    0.04,0.29,0.54,1.04,2.04
+    --standard std --accept backward-series:std
+
+- Right: rows B and C are reversed, `a` is 2.64, and the exit code is 0. That's what happens if row A
+  is moved to the bottom of both files.
+- Seen: A4 and A5, which read 0.04, become `std 8`. B5 and C5, which read 2.04, stay `std 0`. No
+  sample gets a concentration, and it exits with 1. Without `--accept`, no slip is suspected.
+- The correction failed on all 400 generated 96-well plates with backward curves in columns 1 and 2
+  and two spare zeros in column 12, and on none of 200 without the spares.
+- `backward-run` errs too if one copy is a row and the other a column. With `s 1:1` to `s 1:4` in
+  A1 to C1 and in A2 to A4, `--accept backward-run:A2` exchanges A2 with C1, and not with A4.
+
+**3. A reading of `> 100,000` turns every thousands comma into a decimal point.** The readings are
+separated by tabs.
+
+    std 100,std 10,std 1,a,b,c
+    90,000	9,000	1,000	45,000	60	> 100,000
+    --standard std
+
+- Right: `b` is `below curve`, as it is with `>100,000`. NOTES.md says that commas "mark thousands if
+  all of them could", and here all could.
+- Seen: `b`, which reads 60, gets 66.67, while `a`, which reads 45,000, gets 50. It exits with 0 and
+  "Every check passes". On a like plate, sound blanks fail: "reads 450, well above A2 (std 10) at
+  9,000". `> 99,000` does no harm.
+
+**4. Column numbers become wells if both files number their rows too.**
+
+    ,1,2,3
+    1,a,a,blank
+    2,b,b,blank
+
+    ,1,2,3
+    1,1.0,1.1,0.04
+    2,0.5,0.5,0.04
+
+- Right: exit 2. NOTES.md says "If both files have column numbers and no row letters, they're
+  refused."
+- Seen: exit 0 and "Every check passes", with 12 wells in the table for 6. The headings are samples,
+  and each real well is one row and one column off, so A1 is called B2. The example plate, written
+  this way, passes with 117 wells that end at I13. Empty row headings also give exit 0.
+
+### Gaps for the owner to decide
+
+No rule plainly forbids these, but they could hurt a user.
+
+- **Two slipped repeats outvote the sound third.** Reverse columns 3 and 4 of
+  examples/as-planned.txt, and `reversed-column:5` is suspected. Accepting it exits with 0, and all
+  24 WT wells have the wrong time. README.md leaves out layouts that are two changes away, but the
+  report gives no hint of that.
+- **On a wide curve, the default noise hides swapped wells.** Take two rows of
+  `std 1000,std 10,std 0,a,blank`, reading `1000000,10000,50,15000,50` and
+  `1000000,10000,50,50,15000`. With `--standard std` every check passes, though one blank reads above
+  `std 10`. The mean of `a` is halved.
+- **A negative sample at two dilutions fails the plate.** `std 100,std 10,x 1:10,x 1:100,blank`
+  reading `2,0.24,0.04,0.04,0.04` exits with 1, and offers a swap that would make `x` positive.
+- **Ignoring a series' first well can leave just its flat end, which fails.** The plan
+  `s 1:1,s 1:10,s 1:100,s 1:1000,high control,high control,blank` passes with
+  `0.50,0.085,0.045,0.04,2,2,0.04`. If A1 was missed and is ignored, it exits with 1.
+- **A second `--standard` silently replaces the first.** The first curve's wells become samples, and
+  they and all the others are read off the second curve.
+- **A comma at the end of every line of two bare files adds a column.** The turned example then has
+  only weak evidence for `rotated`, which would put every label one column off.
+- **`s 1:10.000` is taken for 1:10,** though `s 1:1,000` is refused.
+
+### What else was tried, and held
+
+- 23,747 passing plates with irregular or scattered layouts, other tolerances and noises, unread and
+  ignored wells, and sometimes an accepted turn. Each had one well spoiled, six times over. No slip
+  was suspected, and nothing crashed.
+- 4,000 plates with scattered standards, an accepted skip and turn, and ignored and overflowing wells
+  all at once. Their four concentration columns matched a separate model in exact fractions.
+- 1,225 pairs of slips on the example plate, accepting the first suspect each time. 756 passed with
+  the right labels, and 197 still failed. 244 passed with wrong labels, but named a slip that gives
+  the right ones. The other 28 passed without naming one, as in the first gap.
+- Many corrections at once, on 384 and 1,536 wells. The slowest, with 192 of them, took 56 s.
