@@ -1214,3 +1214,37 @@ test "which number an ignored well reads changes nothing else that's printed" (s
     for outcome in outcomes { expect outcome == outcomes[0] and outcome.0 <= 1 }
   })
 }
+
+test "with standards, a dilution that would be dropped is refused by its first well"
+    with scenarios {
+  label = each("x 1/100", "x (1:100)", "x 1:10 000", "1:100 x")
+  advice = `but a dilution is a name and a ratio, as in "serum 1:100"`
+  with_plate("2,0.2,1,1,1\n", () => {
+    write_file("plan", "std 100,std 10,ERK1/2,{label},y (1:100)\n")
+    expect run_command("plan readings --standard std")
+      == refusal("plan: A4 has \"{label}\", {advice}")
+    expect run_command("plan readings").stdout.contains("A4,1,sample,{label},,{label}\n")
+  })
+}
+
+test "other names with a colon or a slash get concentrations" with scenarios {
+  with_plate("", () => {
+    labels = "std 32,std 16,std 8,std 4,std 2,std 1,std 0,ERK1/2,t 11:30,x 1:100"
+    values = "OVER,OVER,2.0,1.0,0.06,0.05,0.04,1.5,1.25,1.0"
+    printed = """
+      well,reading,kind,sample,dilution,planned,concentration,mean,cv,note
+      A1,OVER,standard,std 32,,std 32,,,,
+      A2,OVER,standard,std 16,,std 16,,,,
+      A3,2.0,standard,std 8,,std 8,,,,
+      A4,1.0,standard,std 4,,std 4,,,,
+      A5,0.06,standard,std 2,,std 2,,,,
+      A6,0.05,standard,std 1,,std 1,,,,
+      A7,0.04,standard,std 0,,std 0,,,,
+      A8,1.5,sample,ERK1/2,,ERK1/2,6,6,,
+      A9,1.25,sample,t 11:30,,t 11:30,5,5,,
+      A10,1.0,series,x,100,x 1:100,400,400,,
+
+      """
+    expect quantify(labels, values, "--standard std") == (0, printed)
+  })
+}
