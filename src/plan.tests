@@ -102,3 +102,34 @@ test "a plan with fewer than two amounts is refused" {
     message: `--standard needs two or more amounts, as in "std 10" and "std 5"`,
   }
 }
+
+test "with standards, a ratio anywhere in a label is its dilution, or the label is refused" {
+  (lead, joins_the_one) = each(
+    ("", false),
+    ("x ", false),
+    ("x (", false),
+    ("x-", false),
+    ("ERK1/2 x_", false),
+    ("1:x ", false),
+    ("x\u{a0}", false),
+    ("ERK", true),
+    ("TGFβ", true),
+    ("t 1", true),
+    ("x 0.", true),
+  )
+
+  (before, mark, after) = (each("", " "), each(":", "/"), each("", "\u{a0} "))
+  (rest, has_digit) = each(("100", true), ("10 000", true), ("5) b", true), ("b 5", false))
+  cell = "{lead}1{before}{mark}{after}{rest}"
+  plain = parse_label(cell)
+  if plain is none or (plain is some(:sample(_)) and has_digit and not joins_the_one) {
+    expect with_standards("std 2,std 1,{cell}") fails BadInput { .. }
+  } else {
+    expect with_standards("std 2,std 1,{cell}").labels[2] == plain
+  }
+}
+
+test "a standard or a proper dilution may hold another ratio" {
+  expect with_standards("mix 1/2 5,mix 1/2 2,mix 1/3 1:8", "mix 1/2").labels[2]
+    == :dilution("mix 1/3", 8.0)
+}
