@@ -61,6 +61,11 @@ pub fn from_grid(cells: grid.Grid, standard_name: Text? = none) -> Plan {
       label = parse_label(cell)
         else fail bad_label(cells, well, `a dilution is a name and a ratio, as in "std 1:8"`)
 
+      // A sample's concentration isn't multiplied by anything, so its dilution would be dropped.
+      if series is not none and label is :sample(name) and holds_ratio(name) {
+        fail bad_label(cells, well, `a dilution is a name and a ratio, as in "serum 1:100"`)
+      }
+
       labels.push(label)
     }
   }
@@ -141,4 +146,21 @@ fn ends_in_ratio(name: Str) -> Bool {
   lead = before.trim_end().strip_suffix("1") else return false
   follows_digit = lead.bytes.last() is some(byte) and byte.is_digit()
   not follows_digit and readings.is_number(after.trim_start())
+}
+
+// Whether a single-spaced name has something like 1:100 or 1 / 100 anywhere. The 1 in ERK1/2 or
+// 11:30 doesn't count.
+fn holds_ratio(name: Str) -> Bool {
+  chars = name.char_list()
+  for at, char in chars {
+    if char != '1' or (at > 0 and joins_a_digit(chars[at - 1])) { continue }
+    following = chars[at + 1..].first_items(" : 9".size).filter(next => next != ' ')
+    if following is [':' | '/', '0'..='9', ..] { return true }
+  }
+
+  false
+}
+
+fn joins_a_digit(char: Char) -> Bool {
+  unicode.is_letter(char) or unicode.is_digit(char) or char == '.'
 }
