@@ -1248,3 +1248,25 @@ test "other names with a colon or a slash get concentrations" with scenarios {
     expect quantify(labels, values, "--standard std") == (0, printed)
   })
 }
+
+test "a curve that's flat in the middle fails" with scenarios {
+  with_plate("", () => {
+    labels = "std 16,std 8,std 4,std 2,std 1,a,blank"
+    printed = """
+      well,reading,kind,sample,dilution,planned,concentration,mean,cv,note
+      A1,2.0,standard,std 16,,std 16,,,,
+      A2,1.0,standard,std 8,,std 8,,,,
+      A3,1.0,standard,std 4,,std 4,,,,
+      A4,1.0,standard,std 2,,std 2,,,,
+      A5,0.125,standard,std 1,,std 1,,,,
+      A6,0.5,sample,a,,a,1.429,1.429,,
+      A7,0.04,blank,,,blank,,,,
+
+      """
+    expect quantify(labels, "2.0,1.0,1.0,1.0,0.125,0.5,0.04", "--standard std") == (1, printed)
+    told = run_command("plan readings --standard std").stderr
+    expect told.contains("A3 (std 4) reads 1.0, no real fall from A2 (std 8) at 1.0\n")
+    expect told.contains("may be wrong")
+    expect quantify(labels, "2.0,1.0,1.1,1.2,0.125,0.5,0.04", "--standard std").0 == 1
+  })
+}
