@@ -73,6 +73,51 @@ test "a series may not rise, stall or stay flat" {
     == ["step_falls A4", "step_falls A5", "run_falls A5"]
 }
 
+fn series_failures(values: [F64]) -> List<Text> {
+  labels = List.filled_by(values.size, at => "s 1:{at + 1}")
+  failures(labels.join(","), values.map(value => "{value}").join(" "))
+}
+
+// Adds steps that fall by more than a third in all, at once or a little at a time.
+fn fall_clearly(edit values: List<F64>, edit rng: random.Rng) {
+  (count, ratio) = [(1, 0.3), (1, 0.6), (2, 0.5), (3, 0.85), (9, 0.95)][rng.below(5)]
+  for _ in 0..count { values.push(ratio * values[values.size - 1]) }
+}
+
+// Adds steps that stay within 8% of the last one.
+fn level_off(edit values: List<F64>, count: Int, edit rng: random.Rng) {
+  level = values[values.size - 1]
+  for _ in 0..count { values.push(level * (0.92 + 0.04 * F64(rng.below(5)))) }
+}
+
+test "a series fails if it stays level or rises between two clear falls, for however long" (
+  seed: u64,
+) {
+  var rng = random.new(seed), values: List<F64> = [100000.0]
+  level_off(edit values, rng.below(4), edit rng)
+  fall_clearly(edit values, edit rng)
+  level = values[values.size - 1]
+  level_off(edit values, rng.below(6), edit rng)
+  rise = [1.0, 1.01, 1.1][rng.below(3)]
+  for step in 0..1 + rng.below(6) { values.push(level * rise.powi(step + 1)) }
+  fall_clearly(edit values, edit rng)
+  level_off(edit values, rng.below(4), edit rng)
+  expect series_failures(values) != []
+}
+
+test "it passes if it falls steadily, however gently, and levels off only at its ends" (seed: u64) {
+  var rng = random.new(seed), values: List<F64> = [100000.0]
+  level_off(edit values, rng.below(6), edit rng)
+  fall_clearly(edit values, edit rng)
+
+  // One gentle step between two steep ones is a stall.
+  gentle = [0.9, 0.99, 0.9999][rng.below(3)]
+  for _ in 0..2 + rng.below(6) { values.push(gentle * values[values.size - 1]) }
+  fall_clearly(edit values, edit rng)
+  level_off(edit values, rng.below(6), edit rng)
+  expect series_failures(values) == []
+}
+
 test "it doesn't matter which of two samples reads higher" (treated: u16, control: u16) {
   values = "0 {treated} {treated} {control} {control}"
   expect failures("blank,treated,treated,control,control", values) == []
