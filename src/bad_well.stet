@@ -113,6 +113,7 @@ fn fail_alike(one: Check, other: Check) -> Bool {
   one.id() == other.id()
     and one.reference?.well == other.reference?.well
     and one.outcome == other.outcome
+    and one.grounds == other.grounds
     and reads_above(one) == reads_above(other)
 }
 

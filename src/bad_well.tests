@@ -33,6 +33,12 @@ test "the well that empty wells were compared with is blamed when they're left t
   expect excuse_for_row(written, [1.0, 0.5, none, 0.1, 0.1, 0.1, 0.02, 0.02]) == :well(2)
 }
 
+test "a well is blamed for making a level end look like the middle of a series" {
+  written = "s 1:1,s 1:2,s 1:4,s 1:8,s 1:16,s 1:32"
+  expect excuse_for_row(written, [2.0, 9.0, 2.0, 2.0, 2.0, 1.0]) == :well(1)
+  expect excuse_for_row(written, [2.0, 1.0, 1.0, 1.0, 0.02, 1.0]) == :well(4)
+}
+
 test "no one well is blamed for two faults, or for a backward series" {
   expect excuse_for_row("a,a,b,b", [1.0, 2.0, 1.0, 2.0]) is none
   expect excuse_for_row("a,a,a,a,a", [1.0, 1.0, 1.0, 2.0, 2.0]) is none

@@ -15,7 +15,13 @@ pub table Rule | title: Str {
 }
 
 // One comparison of `subject` with `reference`. Only `in_range` has no reference.
-pub data Check { rule: Rule, subject: Witness, reference: Witness?, outcome: Outcome }
+pub data Check {
+  rule: Rule,
+  subject: Witness,
+  reference: Witness?,
+  outcome: Outcome,
+  grounds: List<Well> = [],  // For a level step, the wells that show falls before and after it.
+}
 
 // A fault in any one of the culprits, such as a bubble, could cause the failure by itself. These
 // are only the wells that are compared. The module bad_well finds those that act from further off.
@@ -210,6 +216,7 @@ fn dilution_order(run: [Witness], margin: Margin) -> List<Check> {
   if run.size < 2 { return [] }
   var made = List<Check>()
   var two_lowest: List<Witness> = [run[0]]
+  (opening, closing) = (first_fall(run, margin), last_fall(run, margin))
   for at in 1..run.size {
     // Looking back past the previous step catches a rise that's gentle. The lowest step so far
     // isn't used, or one well that was missed would fail all that follow it.
@@ -221,6 +228,7 @@ fn dilution_order(run: [Witness], margin: Margin) -> List<Check> {
       previous
     }
 
+    rises = margin.is_above(subject, reference)
     made.push(
       if 2 <= at < run.size - 1 and stalls(run[at - 2..at + 2], margin) {
         Check {
@@ -229,8 +237,19 @@ fn dilution_order(run: [Witness], margin: Margin) -> List<Check> {
           reference: previous,
           outcome: outcome(true, run[at - 2..at + 2]),
         }
+      } else if not rises
+          and subject.value >= previous.value
+          and (opening, closing) is (some(before), some(after))
+          and before.to < at <= after.from {
+        // However gently a series falls between its ends, it has to fall at every step.
+        Check {
+          rule: :step_falls,
+          subject,
+          reference: previous,
+          outcome: outcome(true, [subject, previous]),
+          grounds: [before.from, before.to, after.from, after.to].map(step => run[step].well),
+        }
       } else {
-        rises = margin.is_above(subject, reference)
         Check {
           rule: :step_falls,
           subject,
@@ -255,6 +274,36 @@ fn dilution_order(run: [Witness], margin: Margin) -> List<Check> {
       outcome: outcome(is_flat, [first, last]),
     },
   ]
+}
+
+// Two positions in a run, of which the later reads clearly lower. They needn't be neighbors.
+type Fall { from: Size, to: Size }
+
+// The clear fall that ends first. A run can hold the empty well that stands in for a step that a
+// skip pushed off the plate, but a fall to that isn't a fall of the series.
+fn first_fall(run: [Witness], margin: Margin) -> Fall? {
+  var highest: Size? = none
+  for to, seen in run {
+    if seen.role is :empty { continue }
+    from = highest else to
+    if margin.is_above(run[from], seen) { return Fall { from, to } }
+    if seen.value >= run[from].value { highest = to }
+  }
+
+  none
+}
+
+// The clear fall that starts last.
+fn last_fall(run: [Witness], margin: Margin) -> Fall? {
+  var lowest_after: Size? = none
+  for from, seen in reverse run {
+    if seen.role is :empty { continue }
+    to = lowest_after else from
+    if margin.is_above(seen, run[to]) { return Fall { from, to } }
+    if seen.value <= run[to].value { lowest_after = from }
+  }
+
+  none
 }
 
 // Whether the middle step of three hardly falls, though the other two clearly do. A series may

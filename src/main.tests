@@ -1270,3 +1270,10 @@ test "a curve that's flat in the middle fails" with scenarios {
     expect quantify(labels, "2.0,1.0,1.1,1.2,0.125,0.5,0.04", "--standard std").0 == 1
   })
 }
+
+test "a level end stays an end when a skip pushes the last step off the plate" with scenarios {
+  with_plate("0.04,2.0,1.0,0.5,0.5,0.5", () => {
+    write_file("plan", "s 1:1,s 1:2,s 1:4,s 1:8,s 1:16,s 1:32")
+    expect run_command("plan readings --accept skipped-column:1").exit_code == 0
+  })
+}
