@@ -1277,3 +1277,59 @@ test "a level end stays an end when a skip pushes the last step off the plate" w
     expect run_command("plan readings --accept skipped-column:1").exit_code == 0
   })
 }
+
+test "steps that overflow after a stronger one has a number fail, and are all named"
+    with scenarios {
+  with_plate("", () => {
+    printed = """
+      well,reading,kind,sample,dilution,planned
+      A1,1.5,series,s,1,s 1:1
+      A2,OVER,series,s,2,s 1:2
+      A3,OVER,series,s,4,s 1:4
+      A4,OVER,series,s,8,s 1:8
+      A5,0.04,blank,,,blank
+      A6,0.04,blank,,,blank
+
+      """
+    labels = "s 1:1,s 1:2,s 1:4,s 1:8,blank,blank"
+    expect quantify(labels, "1.5,OVER,OVER,OVER,0.04,0.04", "") == (1, printed)
+    told = run_command("plan readings").stderr
+    for step in ["A2 (s 1:2)", "A3 (s 1:4)", "A4 (s 1:8)"] {
+      expect told.contains("\n    {step} reads OVER, too high to follow A1 (s 1:1) at 1.5\n")
+    }
+
+    expect not told.contains("leave them out") and not told.contains("Suspected")
+  })
+}
+
+test "a swap that hands the blanks' overflows to a standard isn't suspected" with scenarios {
+  with_plate("", () => {
+    labels = "std 8,std 8,a,a\nstd 4,std 4,b,b\nstd 2,std 2,c,c\nblank,blank,d,d"
+    values = "2.0,2.0,1.5,1.5\n1.0,1.0,1.25,1.25\n0.5,0.5,1.75,1.75\nOVRFLW,OVRFLW,1.1,1.1"
+    printed = """
+      well,reading,kind,sample,dilution,planned,concentration,mean,cv,note
+      A1,2.0,standard,std 8,,std 8,,,,
+      A2,2.0,standard,std 8,,std 8,,,,
+      A3,1.5,sample,a,,a,6,6,0.0,
+      A4,1.5,sample,a,,a,6,6,0.0,
+      B1,1.0,standard,std 4,,std 4,,,,
+      B2,1.0,standard,std 4,,std 4,,,,
+      B3,1.25,sample,b,,b,5,5,0.0,
+      B4,1.25,sample,b,,b,5,5,0.0,
+      C1,0.5,blank,,,std 2,,,,
+      C2,0.5,blank,,,std 2,,,,
+      C3,1.75,sample,d,,c,7,7,0.0,
+      C4,1.75,sample,d,,c,7,7,0.0,
+      D1,OVRFLW,standard,std 2,,blank,,,,
+      D2,OVRFLW,standard,std 2,,blank,,,,
+      D3,1.1,sample,c,,d,4.4,4.4,0.0,
+      D4,1.1,sample,c,,d,4.4,4.4,0.0,
+
+      """
+    accepting = "--standard std --accept swapped-rows:C-D"
+    expect quantify(labels, values, accepting) == (1, printed)
+    expect run_command("plan readings {accepting}").stderr.contains("may be wrong")
+    told = run_command("plan readings --standard std").stderr
+    expect not told.contains("Suspected slip swapped-rows:C-D")
+  })
+}
