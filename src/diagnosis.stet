@@ -70,6 +70,15 @@ pub fn diagnose(bench: Bench, applied: [SlipId]) -> Diagnosis {
     }
   }
 
+  // So does a step that overflows after a stronger one has a number, unless either is ignored.
+  claim every run in bench.design.runs {
+    every at in 0..run.size {
+      if evidence.overflows_late(bench.design, result.layout, bench.measured, run, at) {
+        any made in result.checks { made.subject.origin == run[at] and made.has_failed() }
+      }
+    }
+  }
+
   // Any further slip that fits as well as the table's layout is named, unless a slip is suspected
   // and this one fits worse than every suspected one.
   claim every slip in 0..bench.catalog.size {

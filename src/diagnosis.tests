@@ -154,7 +154,20 @@ test "nor does an overflow, whichever well it's in" (seed: u64) {
   }
 }
 
-test "in every layout, a well that should be low and overflows fails exactly one check" (
+test "nor does spoiling one well where a series overflows at its strong end" (seed: u64) {
+  var rng = random.new(seed), sound = SamplePlate.draw(edit rng)
+  while not sound.labels.any(label => label.ends_with(":4")) { sound = SamplePlate.draw(edit rng) }
+  tolerance = Tolerance { fraction: 0.2 }
+  sound.saturate(edit rng)
+  sound.scatter(tolerance, edit rng)
+  if not sound.passes(tolerance) { return }
+  for _ in 0..30 {
+    found = diagnose(Bench.of(sound.plan(), sound.spoiled(edit rng).readings(), tolerance), [])
+    expect found.suspicions.all(each => not each.is_strong)
+  }
+}
+
+test "in every layout, an overflow in a low well or after a stronger number fails one check" (
   seed: u64,
 ) {
   var rng = random.new(seed), unread = SamplePlate.draw(edit rng)
@@ -166,7 +179,9 @@ test "in every layout, a well that should be low and overflows fails exactly one
   bench = Bench.of(planned, SamplePlate { ..unread, overflows }.readings(), tolerance)
   for layout in [bench.layout([])] + bench.slip_ids().map(slip => bench.layout([slip])) {
     low = overflows.count(well => layout.label(planned, well) is :blank | :low_control | :empty)
-    expect bench.failing(layout) == without.failing(layout) + low
+    sources = wells.map(well => layout.source(well))
+    late = SamplePlate { ..unread, overflows }.late_overflows(sources)
+    expect bench.failing(layout) == without.failing(layout) + low + late.size
   }
 }
 

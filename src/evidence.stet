@@ -144,6 +144,31 @@ pub type Evidence {
   pub readonly planned_runs: List<List<Well>>,
 }
 
+// Whether the layout has this planned well as a step, in `well`.
+pub spec fn has_step_in(design: Design, layout: Layout, origin: Well, well: Well) -> Bool {
+  layout.origins[well] == origin and design.role(layout, well) is :step(_)
+}
+
+// Whether this step of the run is too high, though a stronger one has a number.
+pub spec fn overflows_late(
+  design: Design,
+  layout: Layout,
+  measured: [Reading],
+  run: [Well],
+  at: Int,
+) -> Bool {
+  (any well in 0..measured.size {
+    has_step_in(design, layout, run[at], well)
+      and measured[well].is_too_high()
+      and not measured[well].is_ignored
+  })
+    and any stronger in 0..at {
+      any well in 0..measured.size {
+        has_step_in(design, layout, run[stronger], well) and measured[well].value is not none
+      }
+    }
+}
+
 // The evidence as it would be if the plate had this layout.
 pub fn gather(design: Design, layout: Layout, measured: [Reading]) -> Evidence {
   require measured.size == design.roles.size == layout.origins.size

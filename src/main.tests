@@ -418,7 +418,7 @@ test "the table and the lost wells are those of a plate that's moved by hand" (s
 const too_high: List<Text> = ["OVER", "Overflow", "OVRFLW", "ovrflw", "#SAT", "#sat", ">4.0", ">"]
 const not_read: List<Text> = ["", "-", "NA", "n/a", "NaN", "****", "<0.01"]
 
-test "a well that's too high fails if the table says it should be low, and is otherwise left out" (
+test "a well that's too high fails if it should be low or follows a number, or else is left out" (
   contents: [Content; 12],
   width: Width,
   seed: u64,
@@ -429,18 +429,28 @@ test "a well that's too high fails if the table says it should be low, and is ot
     if rng.below(3) == 0 { markers[rng.below(markers.size)][..] } else { content.reading }
   })
 
-  names = by_hand.names(plate.Shape { rows: 12 / width, columns: width })
-  accepts = names.filter(_ => rng.below(20) == 0).map(name => " --accept {name}").join("")
+  shape = plate.Shape { rows: 12 / width, columns: width }
+  names = by_hand.names(shape).filter(_ => rng.below(20) == 0)
+  accepts = repeated("--accept", names)
+  wells: List<plate.Well> = List.filled_by(12, well => well)
+  late = SamplePlate {
+    columns: width,
+    labels: contents[..].map(content => "{content.label}"),
+    values: values[..].map(value => value.to_float()),
+    overflows: wells.filter(well => too_high.has(values[well])),
+  }.late_overflows(by_hand.sources(shape, names))
+
   leeway = each("", " --tolerance 99 --noise 1e300")
   with_plate("", () => {
     write_grid("plan", contents.map(content => content.label), width)
     write_grid("readings", values, width)
     outcome = run_command("plan readings{accepts}{leeway}")
     overview = outcome.stderr.cut_text("\n\n").0.words().list().join(" ")
-    for row in csv.rows(outcome.stdout, ',')[1..] {
+    for at, row in csv.rows(outcome.stdout, ',')[1..] {
       (label, reading) = (label_in(row), row[1])
       well = "{row[0]} ({label})"
-      should_fail = too_high.has(reading) and label is "blank" | "low control" | "empty"
+      should_be_low = label is "blank" | "low control" | "empty"
+      should_fail = too_high.has(reading) and (should_be_low or late.has(at))
       expect outcome.stderr.contains("\n    {well} reads {reading}, too high") == should_fail
       expect overview.contains(well) == (markers.has(reading) and not should_fail)
       if should_fail {

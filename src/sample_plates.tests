@@ -64,6 +64,16 @@ pub fn SamplePlate.respond_strongly(edit self, edit rng: Rng) {
   }
 }
 
+// Makes the strongest steps of each series overflow, as they do at the reader's ceiling.
+pub fn SamplePlate.saturate(edit self, edit rng: Rng) {
+  for run in Design.of(@plan()).runs {
+    for well in run.first_items(rng.below(run.size + 1)) {
+      @values[well] = none
+      @overflows.push(well)
+    }
+  }
+}
+
 // Lets the readings wander as far as they can with every check still passing.
 pub fn SamplePlate.scatter(edit self, tolerance: Tolerance, edit rng: Rng) {
   for _ in 0..8 * @values.size {
@@ -83,11 +93,11 @@ pub fn SamplePlate.spoiled(self, edit rng: Rng) -> SamplePlate {
     1 => 0.02
     2 => @values[well].map(value => value * (0.5 + rng.float()))
     3 => 200.0 * (rng.float() - 0.5)
-    4 => return SamplePlate { ..self, overflows: [well] }
+    4 => return SamplePlate { ..self, overflows: @overflows + [well] }
     else => @values[rng.below(@values.size)]
   }
 
-  SamplePlate { ..self, values }
+  SamplePlate { ..self, values, overflows: @overflows.filter(other => other != well) }
 }
 
 pub fn SamplePlate.any_slip(self, edit rng: Rng) -> Slip {
@@ -100,6 +110,17 @@ pub fn SamplePlate.suffer(edit self, slip: Slip) {
   moved = Layout.after(@values.size, [slip.moves])
   @values = List.filled_by(@values.size, well => {
     if moved.source(well) is some(source) { @values[source] } else { 0.02 }
+  })
+}
+
+// The steps that overflow after a stronger one in their copy has a number, when each well holds
+// what was planned for its source.
+pub fn SamplePlate.late_overflows(self, sources: [Well?]) -> List<Int> {
+  measured = @readings()
+  Design.of(@plan()).runs.flat_map(run => {
+    wells = run.filter_map(origin => sources.find(origin))
+    first_number = wells.find_where(well => measured[well].value is not none) else wells.size
+    wells[first_number..].filter(well => measured[well].text == "OVRFLW")
   })
 }
 
