@@ -1,9 +1,6 @@
 # Notes
 
 ## Open questions
-- Should `--ignore` excuse a blank, low control or empty well that reads too high? An ignored well is
-  meant to be like `NA`, but rule 7 says that such a plate never passes. For now rule 7 wins, and
-  the well still fails its one check.
 - Should a middle that falls very slightly at every step, as in 2.0, 1.0, 0.99, 0.98, 0.125, count
   as level? It passes for now, since a series that "falls steadily, however gently" has to keep its
   answer. With 0.99 in place of 0.98, it fails.
@@ -17,7 +14,7 @@
 5. One bad well is never reported as a suspected slip, even one that overflows.
 6. When my controls can't tell two layouts apart, I'm told so.
 7. I'm never told that every check passes while a well that my table calls a blank, low control or
-   empty reads too high.
+   empty reads too high, even if I ignore it.
 8. Where my high controls or series set the noise, no repeated sample's reading changes it.
 9. No concentration is extrapolated, and at one dilution a higher reading never gets a lower
    concentration.
@@ -26,6 +23,8 @@
 12. No well is ignored unless I name it, and the report names each one that is.
 13. Which number an ignored well reads never changes another well's row, the suspected slips or the
     exit code.
+14. I'm never told that every check passes while a step overflows after a stronger one in its copy
+    has a number, unless I ignore one of them.
 
 ## Other rules
 - A series has to fall, and blanks read lowest. Assays that rise with dilution aren't supported.
@@ -50,8 +49,9 @@
   to agree with each other.
 - High controls are compared with the low controls, or else the blanks, or else the empty wells.
 - Every well that fails by reading too high is listed, even without `--all`. A slip mends that
-  failure only if it gives the blank, low control or empty well a number. If a skip pushes it off
-  the plate, the well that was skipped stands in for it.
+  failure only if it gives the blank, low control, empty well or step a number, or leaves the step
+  among the overflows before its copy's first number. If a skip pushes it off the plate, the well
+  that was skipped stands in for it.
 - An ignored well that's too high fails only where the table calls it a blank, low control or empty.
   When layouts are weighed it's like `NA`, so it isn't among the checks that a slip or a correction
   mends, breaks or leaves failing.
@@ -64,9 +64,9 @@
 - A slip gets no credit for mending a check that would pass with the noise taken from the controls
   and series alone.
 - One well explains some failures if it's compared in them all, or if some other reading of it would
-  mend them and break nothing. That may be an ignored well, or one with no number. No slip is
-  suspected if each failure would pass with the noise taken from the largest reading, or from the
-  third largest.
+  mend them and break nothing. That may be an ignored well, or one with no number. For the first
+  number in a copy of a series, that other reading may be an overflow. No slip is suspected if each
+  failure would pass with the noise taken from the largest reading, or from the third largest.
 - Another slip is named beside it if that leaves no more checks failing, or if it gains over half as
   much and trails by at most two checks. One that gains more than a second suspected slip, and
   leaves no more failing, is listed as not ruled out.

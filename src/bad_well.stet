@@ -20,7 +20,10 @@ pub fn excuse(found: Evidence, tolerance: Tolerance, blamed: [Check]) -> Excuse?
   for place in worth_trying(found) {
     is_in_reach = blamed.all(made => can_sway(found, place, made))
       or (not firm.is_empty() and firm.all(made => can_sway(found, place, made)))
-    if is_in_reach and retrial.passing_value(place) is not none { return :well(place.well) }
+    if is_in_reach
+        and (retrial.passing_value(place) is not none or retrial.passes_too_high(place)) {
+      return :well(place.well)
+    }
   }
 
   if firm.is_empty() { :noise } else { none }
@@ -38,7 +41,7 @@ fn can_sway(found: Evidence, place: Place, made: Check) -> Bool {
       or place.role == made.reference?.role
       or place.role is :blank | :low_control
       or made.subject.role == made.reference?.role
-    :step_falls | :run_falls =>
+    :step_falls | :run_falls | :step_in_range =>
       found.planned_runs.any(run => run.has(made.subject.origin) and run.has(place.origin))
   }
 }
@@ -75,12 +78,21 @@ type Retrial { found: read Evidence, tolerance: Tolerance, unrelated: Set<CheckI
 type Attempt { value: F64, failed: List<Check> }
 
 fn Retrial.attempt(self, place: Place, value: F64) -> Attempt {
-  changed = @found.with_reading(place, value)
-  failed = checks.failing(changed, @tolerance.margin(changed)).filter(made => {
+  Attempt { value, failed: @objections(@found.with_reading(place, value), place) }
+}
+
+fn Retrial.objections(self, changed: Evidence, place: Place) -> List<Check> {
+  checks.failing(changed, @tolerance.margin(changed)).filter(made => {
     made.could_be_caused_by(place.well) or not @unrelated.has(made.id())
   })
+}
 
-  Attempt { value, failed }
+// A run's first number may be a spoiled overflow. Then no number in its place mends the overflows
+// that follow it.
+fn Retrial.passes_too_high(self, place: Place) -> Bool {
+  firsts = @found.runs.filter_map(run => copy run.first_where(seen => seen.role is :step(_)))
+  step = firsts.first_where(seen => seen.well == place.well) else return false
+  @objections(@found.with_overflow(step), place).is_empty()
 }
 
 // Searches every number. The range is cut at zero, where the noise is least, and where the group's

@@ -39,6 +39,18 @@ test "a well is blamed for making a level end look like the middle of a series" 
   expect excuse_for_row(written, [2.0, 1.0, 1.0, 1.0, 0.02, 1.0]) == :well(4)
 }
 
+test "a series' first number is blamed if it should have overflowed, as the next steps do" {
+  labels: List<Text> = ["s 1:1", "s 1:2", "s 1:4", "s 1:8", "s 1:16"]
+  missed = SamplePlate {
+    columns: 5,
+    labels,
+    values: [0.04, none, none, 2.0, 1.0],
+    overflows: [1, 2],
+  }
+
+  expect excuse_for_all(missed, Tolerance { fraction: 0.2 }) == :well(0)
+}
+
 test "no one well is blamed for two faults, or for a backward series" {
   expect excuse_for_row("a,a,b,b", [1.0, 2.0, 1.0, 2.0]) is none
   expect excuse_for_row("a,a,a,a,a", [1.0, 1.0, 1.0, 2.0, 2.0]) is none

@@ -4,17 +4,18 @@ import ./layout { Layout }
 import ./plate { Well }
 import ./readings { Reading }
 
-pub table Rule | title: Str {
-  in_range     | "Wells that should be low don't overflow"
-  agrees       | "Repeats agree"
-  blank_is_low | "Blanks read lowest"
-  empty_is_low | "Empty wells show nothing"
-  high_is_high | "High controls read high"
-  step_falls   | "Each dilution step falls"
-  run_falls    | "Each series falls overall"
+pub table Rule  | title: Str {
+  in_range      | "Wells that should be low don't overflow"
+  agrees        | "Repeats agree"
+  blank_is_low  | "Blanks read lowest"
+  empty_is_low  | "Empty wells show nothing"
+  high_is_high  | "High controls read high"
+  step_falls    | "Each dilution step falls"
+  run_falls     | "Each series falls overall"
+  step_in_range | "A series overflows only at its strong end"
 }
 
-// One comparison of `subject` with `reference`. Only `in_range` has no reference.
+// One comparison of `subject` with `reference`. Only a check of a range may have no reference.
 pub data Check {
   rule: Rule,
   subject: Witness,
@@ -117,6 +118,7 @@ pub fn run_all(found: Evidence, margin: Margin) -> List<Check> {
     + grouped.flat_map(group => agreement(group, margin))
     + grouped.flat_map(group => control_level(group, grouped, margin))
     + found.runs.flat_map(run => dilution_order(run, margin))
+    + step_overflows(found).filter(made => made.has_failed())
 }
 
 pub fn failing(found: Evidence, margin: Margin) -> List<Check> {
@@ -131,7 +133,15 @@ fn outcome(has_failed: Bool, culprits: [Witness]) -> Outcome {
 // said to pass just because its blank has a number.
 pub fn passed_range_checks(found: Evidence) -> List<Check> {
   low = found.witnesses.filter(seen => seen.role.should_read_low())
+  steps = found.runs.flat_map(run => run)
   low.map(seen => range_check(seen, is_too_high: false))
+    + steps.map(subject => Check {
+      rule: :step_in_range,
+      subject,
+      reference: none,
+      outcome: :passed,
+    })
+    + step_overflows(found).filter(made => not made.has_failed())
 }
 
 // No plate passes while a well that should be low overflows, even an ignored one. These are asked
@@ -142,6 +152,38 @@ pub fn ignored_overflows(found: Evidence) -> List<Check> {
 
 fn range_check(subject: Witness, is_too_high: Bool) -> Check {
   Check { rule: :in_range, subject, reference: none, outcome: outcome(is_too_high, [subject]) }
+}
+
+// A check for each step that's too high, if its run has a number to go by.
+fn step_overflows(found: Evidence) -> List<Check> {
+  if found.steps_too_high.is_empty() { return [] }
+  steps = found.witnesses.filter(seen => seen.role is :step(_))
+  numbered = Map.of(steps, seen => (seen.origin, seen))
+  too_high = Map.of(found.steps_too_high, seen => (seen.origin, seen))
+  found.planned_runs.flat_map(run => overflow_order(run, numbered, too_high))
+}
+
+fn overflow_order(
+  run: [Well],
+  numbered: Map<Well, Witness>,
+  too_high: Map<Well, Witness>,
+) -> List<Check> {
+  var made = List<Check>(), stronger = List<Witness>()
+  for origin in run {
+    if too_high.get(origin) is some(subject) {
+      culprits: List<Witness> = if stronger is [only] { [subject, only] } else { [subject] }
+      made.push(Check {
+        rule: :step_in_range,
+        subject,
+        reference: stronger.last(),
+        outcome: outcome(not stronger.is_empty(), culprits),
+      })
+    }
+
+    if numbered.get(origin) is some(seen) { stronger.push(seen) }
+  }
+
+  if stronger.is_empty() { [] } else { made }
 }
 
 fn agreement(group: Group, margin: Margin) -> List<Check> {

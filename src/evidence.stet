@@ -141,6 +141,8 @@ pub type Evidence {
   pub readonly too_high: List<Witness>,
   // So do these, but they're ignored, and so are among the unread as well.
   pub readonly ignored_too_high: List<Witness>,
+  // Steps that overflow and aren't ignored. These are among the unread too.
+  pub readonly steps_too_high: List<Witness>,
   pub readonly planned_runs: List<List<Well>>,
 }
 
@@ -188,6 +190,7 @@ type Sighting =
   | unread(Place)
   | too_high(Witness)
   | ignored_too_high(Witness)
+  | step_too_high(Witness)
   | lone
 
 fn sightings(design: Design, layout: Layout, measured: [Reading]) -> List<Sighting> {
@@ -203,6 +206,10 @@ fn sighting(design: Design, layout: Layout, well: Well, reading: Reading) -> Sig
     return if reading.is_ignored { :ignored_too_high(seen) } else { :too_high(seen) }
   }
 
+  if role is :step(_) and reading.is_too_high() and not reading.is_ignored {
+    return :step_too_high(place.reading(F64.infinity()))
+  }
+
   if reading.value is some(number) { :measured(place.reading(number)) } else { :unread(place) }
 }
 
@@ -210,14 +217,16 @@ fn sort_out(design: Design, by_well: [Sighting]) -> Evidence {
   witnesses = by_well.filter_map(each => if each is :measured(seen) { seen } else { none })
   unread = by_well.filter_map(each => match each {
     :unread(place) => place
-    :ignored_too_high(seen) => seen.place()
+    :ignored_too_high(seen) | :step_too_high(seen) => seen.place()
     else => none
   })
 
   too_high = by_well.filter_map(each => if each is :too_high(seen) { seen } else { none })
   ignored_too_high =
     by_well.filter_map(each => if each is :ignored_too_high(seen) { seen } else { none })
-  arrange(witnesses, unread, too_high, ignored_too_high, design.runs)
+  steps_too_high =
+    by_well.filter_map(each => if each is :step_too_high(seen) { seen } else { none })
+  arrange(witnesses, unread, too_high, ignored_too_high, steps_too_high, design.runs)
 }
 
 fn arrange(
@@ -225,11 +234,12 @@ fn arrange(
   take unread: List<Place>,
   take too_high: List<Witness>,
   take ignored_too_high: List<Witness>,
+  take steps_too_high: List<Witness>,
   planned_runs: [List<Well>],
 ) -> Evidence {
   by_origin = Map.of(witnesses, seen => (seen.origin, seen))
   runs = planned_runs.map(run => run.filter_map(origin => copy by_origin.get(origin)))
-  Evidence { witnesses, runs, unread, too_high, ignored_too_high, planned_runs }
+  Evidence { witnesses, runs, unread, too_high, ignored_too_high, steps_too_high, planned_runs }
 }
 
 pub fn Evidence.controls_and_steps(self) -> List<Witness> {
@@ -242,7 +252,16 @@ pub fn Evidence.with_reading(self, place: Place, value: F64) -> Evidence {
   witnesses.insert(witnesses.partition_point(seen => seen.well < place.well), place.reading(value))
   too_high = @too_high.filter(seen => seen.well != place.well)
   unread = @unread.filter(other => other != place)
-  arrange(witnesses, unread, too_high, @ignored_too_high, @planned_runs)
+  steps_too_high = @steps_too_high.filter(seen => seen.well != place.well)
+  arrange(witnesses, unread, too_high, @ignored_too_high, steps_too_high, @planned_runs)
+}
+
+// The evidence as it would be if a step that has a number had been too high.
+pub fn Evidence.with_overflow(self, step: Witness) -> Evidence {
+  witnesses = @witnesses.filter(seen => seen.well != step.well)
+  unread = @unread + [step.place()]
+  steps_too_high = @steps_too_high + [step.place().reading(F64.infinity())]
+  arrange(witnesses, unread, @too_high, @ignored_too_high, steps_too_high, @planned_runs)
 }
 
 pub spec fn differ_only_in_lone_samples(

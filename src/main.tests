@@ -1340,6 +1340,25 @@ test "a swap that hands the blanks' overflows to a standard isn't suspected" wit
     expect quantify(labels, values, accepting) == (1, printed)
     expect run_command("plan readings {accepting}").stderr.contains("may be wrong")
     told = run_command("plan readings --standard std").stderr
-    expect not told.contains("Suspected slip swapped-rows:C-D")
+    expect not told.contains("Suspected")
+  })
+}
+
+test "ignoring the overflow, or the stronger step, lets a series pass" with scenarios {
+  with_plate("OVER,3.9,OVER,2.0,1.0", () => {
+    write_file("plan", "s 1:1,s 1:2,s 1:4,s 1:8,s 1:16")
+    expect run_command("plan readings").exit_code == 1
+    expect run_command("plan readings --ignore {each("A2", "A3")}").exit_code == 0
+  })
+}
+
+test "overflows at the weak end of two copies make a case for a backward series" with scenarios {
+  with_plate("1.5,OVER,OVER,OVER,0.04\n".repeat(2), () => {
+    write_file("plan", "s 1:1,s 1:2,s 1:4,s 1:8,blank\n".repeat(2))
+    told = run_command("plan readings").stderr
+    expect told.contains("Suspected slip backward-series:s: ")
+    expect told.contains("It mends 6 checks, breaks 0 and leaves 0 failing.")
+    expect told.contains("corrected: A3 (s 1:2) reads OVER, not too high for its place")
+    expect run_command("plan readings --accept backward-series:s").exit_code == 0
   })
 }

@@ -122,7 +122,11 @@ fn Report.checks(self) -> Text {
     lines = failed.map(each => paragraph(@describe(@found.layout, each), 4))
 
     // The overview doesn't name the wells that overflow, so they're all given here.
-    text += if rule is :in_range { lines.join("") } else { @examples(lines, line => line) }
+    text += if rule is :in_range | :step_in_range {
+      lines.join("")
+    } else {
+      @examples(lines, line => line)
+    }
   }
 
   text
@@ -264,6 +268,8 @@ table relation(rule: Rule, has_failed: Bool) -> Str {
   :high_is_high                                 | false => "well above"
   :step_falls or :run_falls                     | true  => "no real fall from"
   :run_falls                                    | false => "well below"
+  :step_in_range                                | true  => "too high to follow"
+  :step_in_range                                | false => "not too high for its place in the series"
 }
 
 fn Report.describe(self, layout: Layout, made: Check) -> Text {
