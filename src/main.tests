@@ -1362,3 +1362,29 @@ test "overflows at the weak end of two copies make a case for a backward series"
     expect run_command("plan readings --accept backward-series:s").exit_code == 0
   })
 }
+
+test "a space after > doesn't turn thousands commas into decimal points" with scenarios {
+  with_plate("", () => {
+    printed = """
+      well,reading,kind,sample,dilution,planned,concentration,mean,cv,note
+      A1,"90,000",standard,std 100,,std 100,,,,
+      A2,"9,000",standard,std 10,,std 10,,,,
+      A3,"1,000",standard,std 1,,std 1,,,,
+      A4,"45,000",sample,a,,a,50,50,,
+      A5,60,sample,b,,b,,,,below curve
+      A6,"> 100,000",sample,c,,c,,,,above curve
+
+      """
+    values = "90,000\t9,000\t1,000\t45,000\t60\t> 100,000\n"
+    expect quantify("std 100,std 10,std 1,a,b,c", values, "--standard std") == (0, printed)
+    expect run_command("plan readings --standard std").stderr.contains("1 below curve")
+  })
+}
+
+test "nor does it make a comma-separated file look as if spaces separate it" with scenarios {
+  with_plate("1.0,1.1,1.0\n> 4,4.1,4.0\n", () => {
+    write_file("plan", "a,a,a\nb,b,b\n")
+    outcome = run_command("plan readings")
+    expect outcome.exit_code == 0 and outcome.stdout.contains("B1,> 4,sample,b,,b\n")
+  })
+}
