@@ -85,3 +85,35 @@ test "however a plate is written, each well gets its own cell" (
   expect found.shape == Shape { rows, columns }
   expect from_grid(found).map(reading => reading.text) == cells
 }
+
+// The plate's shape and what each well means, or none if the file is refused.
+fn meaning(text: Str) -> (Shape, List<(F64?, Bool)>)? {
+  cells = split(text) catch _ { return none }
+  measured = from_grid(cells) catch _ { return none }
+  (cells.shape, measured.map(reading => (reading.value, reading.is_too_high())))
+}
+
+test "spaces after > or < change nothing but that reading's text" (seed: u64) {
+  var rng = random.new(seed)
+  separator = each(Separator.all)
+  if separator is :spaces { return }
+  numbers: List<Str> = ["60", "4.5", "100,000", "9,000", "0,250", "-1,000.5", "1,5"]
+  palette = List.filled_by(3, _ => numbers[rng.below(numbers.size)])
+  (rows, columns) = (1 + rng.below(3), 2 + rng.below(3))
+  cells = List.filled_by(rows * columns, _ => {
+    cell = "{["", "", ">_", "<_"][rng.below(4)]}{palette[rng.below(3)]}"
+    if cell.has(',') and separator.text.has(',') { "\"{cell}\"" } else { cell }
+  })
+
+  text = cells.chunks(columns).map(row => row.join(separator.text)).join("\n")
+  for gap in [" ", "   ", "\u{a0}", " \u{202f}"] {
+    spaced = text.replace("_", gap)
+    expect meaning(spaced) == meaning(text.replace("_", ""))
+    expect split(spaced).cells == cells.map(cell => cell.replace("_", gap).replace("\"", ""))
+  }
+}
+
+test "where spaces separate the cells, > alone is still a reading" {
+  expect values("0,5 > 0,25") == [0.5, none, 0.25]
+  expect values("0,5 0,75\n> 0,25") == [0.5, 0.75, none, 0.25]
+}
