@@ -28,11 +28,16 @@ pub fn written_rows(text: Str) -> List<List<Text>> {
   } else if body.any(line => line.has('\t'))
       and not body.any(line => grid.is_padded_with_tabs(line)) {
     grid.csv_rows(text, '\t')
-  } else if text.has(',') and not body.all(line => is_spaced(line)) {
+  } else if text.has(',') and not is_lined_up(lines, body) {
     grid.csv_rows(text, ',')
   } else {
     grid.word_rows(text)
   }
+}
+
+// A space after > or < may be inside a reading, so some other space has to separate two cells.
+fn is_lined_up(lines: [Text], body: [Text]) -> Bool {
+  body.all(line => is_spaced(line)) and lines.any(line => is_spaced(closed_up(line)))
 }
 
 // Whether the line has several words or none, and any commas are inside its numbers.
@@ -41,6 +46,16 @@ fn is_spaced(line: Str) -> Bool {
     line[at] != ','
       or (0 < at < line.size - 1 and line[at - 1].is_digit() and line[at + 1].is_digit())
   }
+}
+
+// Leaves out the spaces after each > or <, so that "> 4" is judged as ">4" is.
+fn closed_up(text: Str) -> Text {
+  var closed = ""
+  for char in text.chars {
+    if not (char.is_space() and closed.bytes.last() is some('>' | '<')) { closed.push_char(char) }
+  }
+
+  closed
 }
 
 pub fn from_grid(cells: Grid, ignored: Set<Well> = Set()) -> List<Reading> {
@@ -95,7 +110,8 @@ pub fn is_number(text: Str) -> Bool {
 }
 
 fn has_thousands_commas(cell: Str) -> Bool {
-  (whole, _) = cell.trim_chars(signs).cut('.')
+  closed = closed_up(cell)
+  (whole, _) = closed.trim_chars(signs).cut('.')
   (lead, some(rest)) = whole.cut(',') else return false
   1 <= lead.size <= 3
     and not lead.starts_with("0")
