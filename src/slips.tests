@@ -1,3 +1,4 @@
+import random { Rng }
 import ./grid
 import ./layout { Layout }
 import ./by_hand
@@ -91,4 +92,76 @@ test "a backward series moves just its own wells, whichever way it lies" {
 fn turned_text(rows: [List<Text>], turns: Int) -> Text {
   if turns > 0 { return turned_text(by_hand.turned_right(rows), turns - 1) }
   rows.map(row => row.join(",")).join("/")
+}
+
+// A plate of 8 by 8 with the series s on it, and the wells of each copy that was put there.
+data Scattered { labels: List<Text>, copies: List<List<Well>> }
+
+const side = 8
+
+// Lays a copy along a row or a column, in either direction, unless it would touch another.
+fn Scattered.add_copy(edit self, steps: Size, edit rng: Rng) {
+  (line, start, is_row) = (rng.below(side), rng.below(side - steps + 1), rng.below(2) == 0)
+  var wells: List<Well> = List.filled_by(steps, at => {
+    if is_row { line * side + start + at } else { (start + at) * side + line }
+  })
+
+  if rng.below(2) == 0 { wells.reverse() }
+  if wells.any(well => @is_near_a_copy(well)) { return }
+  for step, well in wells { @labels[well] = "s 1:{step + 1}" }
+  @copies.push(wells)
+}
+
+fn Scattered.is_near_a_copy(self, well: Well) -> Bool {
+  @copies.any(wells => wells.any(other => (other - well).abs() is 0 | 1 | 8))
+}
+
+fn Scattered.written(self, backward: [List<Well>]) -> Text {
+  var labels = copy @labels
+  for wells in backward {
+    for at, well in wells { labels[well] = @labels[wells[wells.size - 1 - at]] }
+  }
+
+  labels.chunks(side).map(row => row.join(",")).join("/")
+}
+
+test "each copy is reversed within its own wells, wherever the others and the spares sit" (
+  seed: u64,
+) {
+  var rng = random.new(seed)
+  var plate = Scattered { labels: List.filled(side * side, "empty"), copies: [] }
+  steps = 2 + rng.below(5)
+  for _ in 0..1 + rng.below(8) { plate.add_copy(steps, edit rng) }
+
+  // With just two steps, a spare beside a copy would leave it in doubt.
+  spare = "s 1:{1 + rng.below(steps)}"
+  for _ in 0..rng.below(12) {
+    well = rng.below(side * side)
+    is_free = if steps == 2 {
+      not plate.is_near_a_copy(well)
+    } else {
+      plate.labels[well] == "empty"
+    }
+
+    if is_free { plate.labels[well] = spare }
+  }
+
+  written = plate.written([])
+  expect after("backward-series:s", written) == plate.written(plate.copies)
+  if plate.copies.size == 1 { return }
+  for wells in plate.copies {
+    start = Shape { rows: side, columns: side }.well_name(wells[0])
+    expect after("backward-run:{start}", written) == plate.written([wells])
+  }
+}
+
+test "spare wells keep their labels beside copies whose steps aren't neighbors" {
+  spares = "{each("s 1:4,s 1:4,empty", "empty,s 1:1,s 1:1", "s 1:2,empty,s 1:2")},empty,empty,empty"
+  (planned, loaded) = each(
+    ("s 1:1,s 1:1,s 1:2,s 1:2,s 1:4,s 1:4", "s 1:4,s 1:4,s 1:2,s 1:2,s 1:1,s 1:1"),
+    ("s 1:1,empty,s 1:2,empty,s 1:4,empty", "s 1:4,empty,s 1:2,empty,s 1:1,empty"),
+  )
+
+  expect after("backward-series:s", "{spares}/{planned}") == "{spares}/{loaded}"
+  expect after("backward-series:s", "{planned}/{spares}") == "{loaded}/{spares}"
 }
