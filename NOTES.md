@@ -59,6 +59,9 @@
   mends, breaks or leaves failing.
 - A dilution is a step of a series only if the plan has that name at another ratio too. Otherwise
   it's a sample, so two wells of `serum 1:100` are repeats.
+- Where leftover wells of a series are paired off in reading order, and one step has more wells than
+  any other, its spares are those that share a row or column with the fewest steps. In a tie,
+  they're the last.
 - Whether `--noise` is asked for depends on the plan as written, whatever corrections are accepted.
 - A slip is suspected if it mends at least three checks for each that it breaks, or gives new
   readings and still fails, and no one well could explain them all. The suspected slips together

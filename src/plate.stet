@@ -19,6 +19,11 @@ pub fn Shape.all_columns(self) -> List<List<Well>> {
   List.filled_by(@columns, column => List.filled_by(@rows, row => @well(row, column)))
 }
 
+// Whether two wells share a row or a column.
+pub fn Shape.are_in_line(self, one: Well, other: Well) -> Bool {
+  one / @columns == other / @columns or one % @columns == other % @columns
+}
+
 // The well that's as far past `to` as `to` is past `from`, if it's on the plate.
 pub fn Shape.next_in_line(self, from: Well, to: Well) -> Well? {
   row = 2 * (to / @columns) - from / @columns

@@ -36,16 +36,70 @@ fn strongest_first(run: [Step]) -> List<Well> {
   run.sorted_by(step => step.weakness).map(step => step.well)
 }
 
-// Uses as few runs as possible, and makes each a row or a column where that can be done.
+// Takes the steps in reading order, and gives the runs in the order of their first wells.
 fn split_runs(shape: Shape, steps: [Step]) -> List<List<Step>> {
-  dealt = deal(steps)
-  rows = steps.group_by(step => step.well / shape.columns).values()
-  columns = steps.group_by(step => step.well % shape.columns).values()
-  for lines in [rows, columns] {
-    if lines.size == dealt.size and lines.all(line => deal(line).size == 1) { return lines }
+  var order = steps.map(step => step.weakness).sorted_by(weakness => weakness)
+  order.dedup()
+  across = by_row(shape, steps).flat_map(row => whole_runs(row, order, stride: 1))
+  others = without(steps, across)
+  down = by_column(shape, others).flat_map(column => whole_runs(column, order, shape.columns))
+  runs = across + down + loose_runs(shape, without(others, down))
+  runs.sorted_by(run => run[0].well)
+}
+
+fn by_row(shape: Shape, steps: [Step]) -> List<List<Step>> {
+  steps.group_by(step => step.well / shape.columns).values()
+}
+
+fn by_column(shape: Shape, steps: [Step]) -> List<List<Step>> {
+  steps.group_by(step => step.well % shape.columns).values()
+}
+
+fn without(steps: [Step], runs: [List<Step>]) -> List<Step> {
+  taken = Set.of(runs.flat_map(run => run).map(step => step.well))
+  steps.filter(step => not taken.has(step.well))
+}
+
+// The stretches of neighbors, `stride` wells apart, that have every step in order, either way
+// round. Of two that overlap, the first is taken.
+fn whole_runs(line: [Step], order: [F64], stride: Size) -> List<List<Step>> {
+  var runs = List<List<Step>>(), start = 0
+  while start + order.size <= line.size {
+    stretch = line[start..start + order.size]
+    held = stretch.map(step => step.weakness)
+    are_neighbors = stretch[order.size - 1].well - stretch[0].well == (order.size - 1) * stride
+    if are_neighbors and (held == order or held.reversed() == order) {
+      runs.push(stretch)
+      start += order.size
+    } else {
+      start += 1
+    }
   }
 
-  dealt
+  runs
+}
+
+// Uses as few runs as possible, and makes each a row or a column where that can be done.
+fn loose_runs(shape: Shape, steps: [Step]) -> List<List<Step>> {
+  fewest = deal(steps).size
+  for lines in [by_row(shape, steps), by_column(shape, steps)] {
+    if lines.size == fewest and lines.all(line => deal(line).size == 1) { return lines }
+  }
+
+  deal(without(steps, [spares(shape, steps)]))
+}
+
+// The wells that one step has beyond any other's count. They're those in line with the fewest
+// steps.
+fn spares(shape: Shape, steps: [Step]) -> List<Step> {
+  repeats = steps.group_by(step => step.weakness.bits()).values().sorted_by(wells => -wells.size)
+  [commonest, next, ..] = repeats else return steps
+  ranked = commonest.sorted_by(step => {
+    in_line = steps.filter(other => shape.are_in_line(step.well, other.well))
+    -Set.of(in_line.map(other => other.weakness.bits())).size
+  })
+
+  ranked[next.size..]
 }
 
 // Puts the first well of each step in the first run, the second in the second, and so on.

@@ -11,7 +11,13 @@ test "a run is ordered by dilution, wherever its wells are" {
 test "each repeat of a series is a run" {
   expect runs("s 1:1,s 1:2\ns 1:1,s 1:2") == [[0, 1], [2, 3]]
   expect runs("s 1:1,s 1:1\ns 1:2,s 1:2") == [[0, 2], [1, 3]]
-  expect runs("s 1:1,s 1:1,s 1:2,s 1:2") == [[0, 2], [1, 3]]
+  expect runs("s 1:1,s 1:1,s 1:2,s 1:2") == [[0, 3], [1, 2]]
+  expect runs("s 1:1,s 1:1,s 1:2,s 1:2,s 1:4,s 1:4") == [[0, 2, 4], [1, 3, 5]]
+}
+
+test "of copies that would share a well, a row goes before a column, and then the first" {
+  expect runs("s 1:1,s 1:2,s 1:4\ns 1:2,-,-\ns 1:4,-,-") == [[0, 1, 2], [3, 6]]
+  expect runs("s 1:4,s 1:2,s 1:1,s 1:2,s 1:4") == [[2, 1, 0], [3, 4]]
 }
 
 test "a short repeat doesn't borrow from a long one" {
