@@ -113,6 +113,14 @@ pub fn run_all(found: Evidence, margin: Margin) -> List<Check> {
     any made in result { made.subject.well == seen.well and made.has_failed() }
   }
 
+  claim every run in found.planned_runs {
+    every at in 0..run.size {
+      if found.shows_late_overflow(run, at) {
+        any made in result { made.subject.origin == run[at] and made.has_failed() }
+      }
+    }
+  }
+
   grouped = groups(found)
   found.too_high.map(seen => range_check(seen, is_too_high: true))
     + grouped.flat_map(group => agreement(group, margin))
@@ -156,6 +164,14 @@ fn range_check(subject: Witness, is_too_high: Bool) -> Check {
 
 // A check for each step that's too high, if its run has a number to go by.
 fn step_overflows(found: Evidence) -> List<Check> {
+  claim every run in found.planned_runs {
+    every at in 0..run.size {
+      if found.shows_late_overflow(run, at) {
+        any made in result { made.subject.origin == run[at] and made.has_failed() }
+      }
+    }
+  }
+
   if found.steps_too_high.is_empty() { return [] }
   steps = found.witnesses.filter(seen => seen.role is :step(_))
   numbered = Map.of(steps, seen => (seen.origin, seen))
@@ -168,8 +184,26 @@ fn overflow_order(
   numbered: Map<Well, Witness>,
   too_high: Map<Well, Witness>,
 ) -> List<Check> {
+  claim every at in 0..run.size {
+    if too_high.get(run[at]) is some(subject)
+        and any before in 0..at { numbered.has(run[before]) } {
+      any each in result { each.subject.origin == subject.origin and each.has_failed() }
+    }
+  }
+
   var made = List<Check>(), stronger = List<Witness>()
-  for origin in run {
+  for done, origin in run {
+    invariant every before in 0..done {
+      if numbered.has(run[before]) { stronger.size > 0 }
+    }
+
+    invariant every at in 0..done {
+      if too_high.get(run[at]) is some(subject)
+          and any before in 0..at { numbered.has(run[before]) } {
+        any each in made { each.subject.origin == subject.origin and each.has_failed() }
+      }
+    }
+
     if too_high.get(origin) is some(subject) {
       culprits: List<Witness> = if stronger is [only] { [subject, only] } else { [subject] }
       made.push(Check {

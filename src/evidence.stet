@@ -182,7 +182,20 @@ pub fn gather(design: Design, layout: Layout, measured: [Reading]) -> Evidence {
     }
   }
 
+  claim result.planned_runs == design.runs
+  claim every run in design.runs {
+    every at in 0..run.size {
+      if overflows_late(design, layout, measured, run, at) { result.shows_late_overflow(run, at) }
+    }
+  }
+
   sort_out(design, sightings(design, layout, measured))
+}
+
+pub spec fn Evidence.shows_late_overflow(self, run: [Well], at: Int) -> Bool {
+  (any seen in @steps_too_high { seen.origin == run[at] }) and any stronger in 0..at {
+    any seen in @witnesses { seen.role is :step(_) and seen.origin == run[stronger] }
+  }
 }
 
 type Sighting =
