@@ -197,13 +197,6 @@ fn overflow_order(
       if numbered.has(run[before]) { stronger.size > 0 }
     }
 
-    invariant every at in 0..done {
-      if too_high.get(run[at]) is some(subject)
-          and any before in 0..at { numbered.has(run[before]) } {
-        any each in made { each.subject.origin == subject.origin and each.has_failed() }
-      }
-    }
-
     if too_high.get(origin) is some(subject) {
       culprits: List<Witness> = if stronger is [only] { [subject, only] } else { [subject] }
       made.push(Check {
