@@ -13,8 +13,10 @@ pub type Excuse =
 pub fn excuse(found: Evidence, tolerance: Tolerance, blamed: [Check]) -> Excuse? {
   failed = checks.failing(found, tolerance.margin(found))
   (narrowest, widest) = tolerance.extreme_margins(found)
-  at_both = ids(checks.failing(found, narrowest)).intersection(ids(checks.failing(found, widest)))
-  firm = failed.filter(made => at_both.has(made.id()))
+  at_others = ids(checks.failing(found, narrowest)).intersection(ids(failed))
+
+  // These are taken at the widest margin, so that their grounds hold at any other.
+  firm = checks.failing(found, widest).filter(made => at_others.has(made.id()))
 
   retrial = Retrial { found, tolerance, unrelated: ids(failed).difference(ids(blamed)) }
   for place in worth_trying(found) {
@@ -41,6 +43,8 @@ fn can_sway(found: Evidence, place: Place, made: Check) -> Bool {
       or place.role == made.reference?.role
       or place.role is :blank | :low_control
       or made.subject.role == made.reference?.role
+    :step_falls if not made.grounds.is_empty() =>
+      made.could_be_caused_by(place.well) or made.grounds.has(place.well)
     :step_falls | :run_falls | :step_in_range =>
       found.planned_runs.any(run => run.has(made.subject.origin) and run.has(place.origin))
   }
