@@ -57,3 +57,27 @@ ignores=$(tail -n +2 table | cut -d, -f1 | grep -vxE 'A1|P48|AF47' | sed 's/^/--
 grep -qx 'AF47,0.7665,sample,a,,a,766.5,766.5,,' table
 test "$(grep -c ',ignored$' table)" -eq 1533
 test "$(grep -c '^  [A-Z]*[0-9]* (.*) reads ' report)" -eq 1533
+
+# Each row but the first is a copy of a series of 48 steps, and the first holds spares of one step.
+# The copies are backward, level in the middle, and overflow at their strong end.
+awk 'BEGIN {
+  for (row = 0; row < 32; row++) for (column = 0; column < 48; column++) {
+    end = (column == 47 ? "\n" : "\t")
+    printf "std %d%s", (row ? 47 - column : 0), end > "plan"
+    amount = (row ? column : 0)
+    if (amount > 44) printf "> 100,000%s", end > "readings"
+    else printf "%d,000%s", (amount == 20 || amount == 21 ? 23 : amount + 1), end > "readings"
+  }
+}'
+
+code=0
+"$PROGRAM" plan readings --standard std > table 2> report || code=$?
+test "$code" = 1
+test "$(grep -c '^    [A-Z]*4[678] (std [012]) reads > 100,000, too high' report)" -eq 93
+grep -q '^  It gives the same labels as .*backward-series:std' report
+
+code=0
+"$PROGRAM" plan readings --standard std --accept backward-series:std > table 2> report || code=$?
+test "$code" = 1
+test "$(grep -c '^A[0-9]*,"1,000",standard,std 0,' table)" -eq 48
+grep -q '^  Each dilution step falls: 1302 of 1364$' report
