@@ -141,14 +141,13 @@ fn outcome(has_failed: Bool, culprits: [Witness]) -> Outcome {
 // said to pass just because its blank has a number.
 pub fn passed_range_checks(found: Evidence) -> List<Check> {
   low = found.witnesses.filter(seen => seen.role.should_read_low())
-  steps = found.runs.flat_map(run => run)
   low.map(seen => range_check(seen, is_too_high: false))
-    + steps.map(subject => Check {
-      rule: :step_in_range,
-      subject,
-      reference: none,
-      outcome: :passed,
-    })
+}
+
+// So can these, for a step that gets a number or is left at the strong end.
+pub fn passed_step_checks(found: Evidence) -> List<Check> {
+  steps = found.runs.flat_map(run => run)
+  steps.map(subject => Check { rule: :step_in_range, subject, reference: none, outcome: :passed })
     + step_overflows(found).filter(made => not made.has_failed())
 }
 

@@ -34,7 +34,9 @@ pub fn compare(present: Evidence, other: Evidence, tolerance: Tolerance) -> Comp
   symptoms_after = Set.of(failing.map(made => symptom(made)))
   suspect =
     before.filter(made => still_wrong.has(made.id()) and not symptoms_after.has(symptom(made)))
-  mended = mends(suspect, after, checks.passed_range_checks(other))
+  var in_range = checks.passed_range_checks(other)
+  if not present.steps_too_high.is_empty() { in_range += checks.passed_step_checks(other) }
+  mended = mends(suspect, after, in_range)
 
   symptoms_before = Set.of(before.map(made => symptom(made)))
   failed_before = checks.ids(before)
