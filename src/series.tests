@@ -18,6 +18,7 @@ test "each repeat of a series is a run" {
 test "of copies that would share a well, a row goes before a column, and then the first" {
   expect runs("s 1:1,s 1:2,s 1:4\ns 1:2,-,-\ns 1:4,-,-") == [[0, 1, 2], [3, 6]]
   expect runs("s 1:4,s 1:2,s 1:1,s 1:2,s 1:4") == [[2, 1, 0], [3, 4]]
+  expect runs("s 1:4,-,s 1:1\ns 1:2,-,s 1:2\ns 1:1,s 1:2,s 1:4") == [[3, 0], [2, 5], [6, 7, 8]]
 }
 
 test "a short repeat doesn't borrow from a long one" {

@@ -107,13 +107,13 @@ fn Scattered.add_copy(edit self, steps: Size, edit rng: Rng) {
   })
 
   if rng.below(2) == 0 { wells.reverse() }
-  if wells.any(well => @is_near_a_copy(well)) { return }
+  if wells.any(well => @copies_near(well) > 0) { return }
   for step, well in wells { @labels[well] = "s 1:{step + 1}" }
   @copies.push(wells)
 }
 
-fn Scattered.is_near_a_copy(self, well: Well) -> Bool {
-  @copies.any(wells => wells.any(other => (other - well).abs() is 0 | 1 | 8))
+fn Scattered.copies_near(self, well: Well) -> Int {
+  @copies.count(wells => wells.any(other => (other - well).abs() is 0 | 1 | 8))
 }
 
 fn Scattered.written(self, backward: [List<Well>]) -> Text {
@@ -133,16 +133,11 @@ test "each copy is reversed within its own wells, wherever the others and the sp
   steps = 2 + rng.below(5)
   for _ in 0..1 + rng.below(8) { plate.add_copy(steps, edit rng) }
 
-  // With just two steps, a spare beside a copy would leave it in doubt.
+  // A spare that touches a copy for each other step could join them up, and leave them in doubt.
   spare = "s 1:{1 + rng.below(steps)}"
   for _ in 0..rng.below(12) {
     well = rng.below(side * side)
-    is_free = if steps == 2 {
-      not plate.is_near_a_copy(well)
-    } else {
-      plate.labels[well] == "empty"
-    }
-
+    is_free = plate.labels[well] == "empty" and plate.copies_near(well) < steps - 1
     if is_free { plate.labels[well] = spare }
   }
 
