@@ -153,7 +153,7 @@ fn ends_in_ratio(name: Str) -> Bool {
 fn holds_ratio(name: Str) -> Bool {
   chars = name.char_list()
   for at, char in chars {
-    if char != '1' or (at > 0 and joins_a_digit(chars[at - 1])) { continue }
+    if char != '1' or (at > 0 and is_letter_digit_or_point(chars[at - 1])) { continue }
     following = chars[at + 1..].first_items(" : 9".size).filter(next => next != ' ')
     if following is [':' | '/', '0'..='9', ..] { return true }
   }
@@ -161,6 +161,6 @@ fn holds_ratio(name: Str) -> Bool {
   false
 }
 
-fn joins_a_digit(char: Char) -> Bool {
+fn is_letter_digit_or_point(char: Char) -> Bool {
   unicode.is_letter(char) or unicode.is_digit(char) or char == '.'
 }
