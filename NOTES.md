@@ -1,9 +1,7 @@
 # Notes
 
 ## Open questions
-- Should a middle that falls very slightly at every step, as in 2.0, 1.0, 0.99, 0.98, 0.125, count
-  as level? It passes for now, since a series that "falls steadily, however gently" has to keep its
-  answer. With 0.99 in place of 0.98, it fails.
+None.
 
 ## Rules that must always hold
 1. Every well is in my table exactly once, with the value that the reader gave it.
@@ -28,7 +26,8 @@
 
 ## Other rules
 - A series has to fall, and blanks read lowest. Assays that rise with dilution aren't supported.
-- Each step that stays level or rises in the middle of a series fails one check.
+- Each step that stays level or rises in the middle of a series fails one check. A middle that falls
+  at every step passes, however slightly, as in 2.0, 1.0, 0.99, 0.98, 0.125.
 - A skip on a full plate pushes the last row or column off it.
 - Where either a slip or one bad well would explain a plate, no slip is suspected.
 - Keywords in a plan ignore case. Sample names don't, and runs of any kind of space count as one.

@@ -65,6 +65,11 @@ test "a series may level off at its ends" {
   expect failures(five_steps, each("80 40 20 10 5", "80 82 40 5 5.5")) == []
 }
 
+test "a middle that falls at every step passes, however slightly" {
+  expect failures(five_steps, "200 100 99 98 12.5") == []
+  expect failures(five_steps, "200 100 99 99 12.5") == ["step_falls A4"]
+}
+
 test "a series may not rise, stall or stay flat" {
   expect failures(five_steps, "80 2 20 10 5") == ["step_falls A3"]
   expect failures(five_steps, "80 40 39 10 5") == ["step_falls A3"]
