@@ -1450,3 +1450,214 @@ test "one copy may be a row and another a column" with scenarios {
     expect quantify(labels, values, "--accept backward-run:A2") == (0, printed)
   })
 }
+
+test "the right skip passes when it pushes a whole series off the plate" with scenarios {
+  with_plate("", () => {
+    labels = """
+      p 1:1,q 1:1,r 1:1
+      p 1:2,q 1:2,r 1:2
+      p 1:4,q 1:4,r 1:4
+      blank,blank,blank
+      """
+    values = """
+      2.0,0.04,1.6
+      1.0,0.04,0.8
+      0.5,0.04,0.4
+      0.04,0.04,0.04
+      """
+    printed = """
+      well,reading,kind,sample,dilution,planned
+      A1,2.0,series,p,1,p 1:1
+      A2,0.04,empty,,,q 1:1
+      A3,1.6,series,q,1,r 1:1
+      B1,1.0,series,p,2,p 1:2
+      B2,0.04,empty,,,q 1:2
+      B3,0.8,series,q,2,r 1:2
+      C1,0.5,series,p,4,p 1:4
+      C2,0.04,empty,,,q 1:4
+      C3,0.4,series,q,4,r 1:4
+      D1,0.04,blank,,,blank
+      D2,0.04,empty,,,blank
+      D3,0.04,blank,,,blank
+
+      """
+    options = "--accept skipped-column:2"
+    expect quantify(labels, values, options) == (0, printed)
+    told = run_command("plan readings {options}").stderr
+    expect told.contains("A3 (r 1:1)")
+  })
+}
+
+test "so it does when one copy of the curve runs off" with scenarios {
+  with_plate("", () => {
+    labels = """
+      a,a,std 8,std 8
+      b,b,std 4,std 4
+      c,c,std 2,std 2
+      d,d,blank,blank
+      """
+    values = """
+      0.04,1.5,1.5,2.0
+      0.04,1.25,1.25,1.0
+      0.04,0.75,0.75,0.5
+      0.04,1.75,1.75,0.04
+      """
+    printed = """
+      well,reading,kind,sample,dilution,planned,concentration,mean,cv,note
+      A1,0.04,empty,,,a,,,,
+      A2,1.5,sample,a,,a,6,6,0.0,
+      A3,1.5,sample,a,,std 8,6,6,0.0,
+      A4,2.0,standard,std 8,,std 8,,,,
+      B1,0.04,empty,,,b,,,,
+      B2,1.25,sample,b,,b,5,5,0.0,
+      B3,1.25,sample,b,,std 4,5,5,0.0,
+      B4,1.0,standard,std 4,,std 4,,,,
+      C1,0.04,empty,,,c,,,,
+      C2,0.75,sample,c,,c,3,3,0.0,
+      C3,0.75,sample,c,,std 2,3,3,0.0,
+      C4,0.5,standard,std 2,,std 2,,,,
+      D1,0.04,empty,,,d,,,,
+      D2,1.75,sample,d,,d,7,7,0.0,
+      D3,1.75,sample,d,,blank,7,7,0.0,
+      D4,0.04,blank,,,blank,,,,
+
+      """
+    options = "--standard std --accept skipped-column:1"
+    expect quantify(labels, values, options) == (0, printed)
+    told = run_command("plan readings {options}").stderr
+    expect told.contains("Every check passes")
+    expect not told.contains("may be wrong")
+  })
+}
+
+test "a skip that pushes the strongest step off the plate is suspected" with scenarios {
+  with_plate("", () => {
+    labels = """
+      blank,s 1:16,s 1:8,s 1:4,s 1:2,s 1:1
+      blank,s 1:16,s 1:8,s 1:4,s 1:2,s 1:1
+      """
+    values = """
+      0.04,0.25,0.5,0.04,1.0,2.0
+      0.04,0.25,0.5,0.04,1.0,2.0
+      """
+    printed = """
+      well,reading,kind,sample,dilution,planned
+      A1,0.04,blank,,,blank
+      A2,0.25,series,s,16,s 1:16
+      A3,0.5,series,s,8,s 1:8
+      A4,0.04,series,s,4,s 1:4
+      A5,1.0,series,s,2,s 1:2
+      A6,2.0,series,s,1,s 1:1
+      B1,0.04,blank,,,blank
+      B2,0.25,series,s,16,s 1:16
+      B3,0.5,series,s,8,s 1:8
+      B4,0.04,series,s,4,s 1:4
+      B5,1.0,series,s,2,s 1:2
+      B6,2.0,series,s,1,s 1:1
+
+      """
+    expect quantify(labels, values, "") == (1, printed)
+    told = run_command("plan readings").stderr
+    expect told.contains("Suspected slip skipped-column:4")
+  })
+}
+
+test "accepting that skip passes" with scenarios {
+  with_plate("", () => {
+    labels = """
+      blank,s 1:16,s 1:8,s 1:4,s 1:2,s 1:1
+      blank,s 1:16,s 1:8,s 1:4,s 1:2,s 1:1
+      """
+    values = """
+      0.04,0.25,0.5,0.04,1.0,2.0
+      0.04,0.25,0.5,0.04,1.0,2.0
+      """
+    printed = """
+      well,reading,kind,sample,dilution,planned
+      A1,0.04,blank,,,blank
+      A2,0.25,series,s,16,s 1:16
+      A3,0.5,series,s,8,s 1:8
+      A4,0.04,empty,,,s 1:4
+      A5,1.0,series,s,4,s 1:2
+      A6,2.0,series,s,2,s 1:1
+      B1,0.04,blank,,,blank
+      B2,0.25,series,s,16,s 1:16
+      B3,0.5,series,s,8,s 1:8
+      B4,0.04,empty,,,s 1:4
+      B5,1.0,series,s,4,s 1:2
+      B6,2.0,series,s,2,s 1:1
+
+      """
+    options = "--accept skipped-column:4"
+    expect quantify(labels, values, options) == (0, printed)
+    told = run_command("plan readings {options}").stderr
+    expect told.contains("Every check passes")
+    expect not told.contains("against it")
+  })
+}
+
+test "so does a skipped row that loses the strongest standard of a turned plate" with scenarios {
+  with_plate("", () => {
+    labels = """
+      blank,a,a
+      std 2,b,b
+      std 4,c,c
+      std 8,d,d
+      """
+    values = """
+      0.9,0.9,1.0
+      0.6,0.6,0.5
+      0.04,0.04,0.04
+      0.75,0.75,0.04
+      """
+    printed = """
+      well,reading,kind,sample,dilution,planned,concentration,mean,cv,note
+      A1,0.9,sample,c,,blank,3.6,3.6,0.0,
+      A2,0.9,sample,c,,a,3.6,3.6,0.0,
+      A3,1.0,standard,std 4,,a,,,,
+      B1,0.6,sample,b,,std 2,2.4,2.4,0.0,
+      B2,0.6,sample,b,,b,2.4,2.4,0.0,
+      B3,0.5,standard,std 2,,b,,,,
+      C1,0.04,empty,,,std 4,,,,
+      C2,0.04,empty,,,c,,,,
+      C3,0.04,empty,,,c,,,,
+      D1,0.75,sample,a,,std 8,3,3,0.0,
+      D2,0.75,sample,a,,d,3,3,0.0,
+      D3,0.04,blank,,,d,,,,
+
+      """
+    options = "--standard std --accept rotated --accept skipped-row:B"
+    expect quantify(labels, values, options) == (0, printed)
+    told = run_command("plan readings {options}").stderr
+    expect told.contains("Every check passes")
+  })
+}
+
+test "the steps that a skip leaves on the plate still have to fall" with scenarios {
+  with_plate("", () => {
+    labels = "s 1:1,s 1:2,s 1:4"
+    values = "0.04,1.0,1.0"
+    printed = """
+      well,reading,kind,sample,dilution,planned
+      A1,0.04,empty,,,s 1:1
+      A2,1.0,series,s,1,s 1:2
+      A3,1.0,series,s,2,s 1:4
+
+      """
+    options = "--accept skipped-column:1"
+    expect quantify(labels, values, options) == (1, printed)
+    told = run_command("plan readings {options}").stderr
+    expect told.contains("A3 (s 1:2) reads 1.0")
+  })
+}
+
+test "a skip mends a step's overflow that it pushes off, if the skipped well has a number"
+    with scenarios {
+  with_plate("0.04,2,OVER\n0.04,2,OVER\n0.04,0.04,0.04", () => {
+    write_file("plan", "a,s 1:1,s 1:2\nb,t 1:1,t 1:2\nblank,blank,blank")
+    told = run_command("plan readings --accept skipped-column:1").stderr
+    expect told.contains("It mends 2 checks, breaks 0 and leaves 0 failing.")
+    unread = run_command("plan readings --accept skipped-column:1 --ignore A1").stderr
+    expect unread.contains("It mends 1 check, breaks 0 and leaves 0 failing.")
+  })
+}
