@@ -108,7 +108,16 @@ fn Tolerance.margin_at(self, witnesses: [Witness], rank: Size) -> Margin {
   Margin { fraction: @fraction, noise: @noise else (noise_share * signal) }
 }
 
+pub spec fn Check.compares_only_steps(self) -> Bool {
+  @subject.role is :step(_) and if @reference is some(other) { other.role is :step(_) }
+}
+
 pub fn run_all(found: Evidence, margin: Margin) -> List<Check> {
+  // No empty well is compared as a step of a series.
+  claim every made in result {
+    if made.rule is :step_falls | :run_falls | :step_in_range { made.compares_only_steps() }
+  }
+
   claim every seen in found.too_high {
     any made in result { made.subject.well == seen.well and made.has_failed() }
   }
@@ -163,6 +172,7 @@ fn range_check(subject: Witness, is_too_high: Bool) -> Check {
 
 // A check for each step that's too high, if its run has a number to go by.
 fn step_overflows(found: Evidence) -> List<Check> {
+  claim every made in result { made.compares_only_steps() }
   claim every run in found.planned_runs {
     every at in 0..run.size {
       if found.shows_late_overflow(run, at) {
@@ -183,6 +193,10 @@ fn overflow_order(
   numbered: Map<Well, Witness>,
   too_high: Map<Well, Witness>,
 ) -> List<Check> {
+  proved require every _, seen in numbered { seen.role is :step(_) }
+  proved require every _, seen in too_high { seen.role is :step(_) }
+
+  claim every each in result { each.compares_only_steps() }
   claim every at in 0..run.size {
     if too_high.get(run[at]) is some(subject)
         and any before in 0..at { numbered.has(run[before]) } {
@@ -192,6 +206,7 @@ fn overflow_order(
 
   var made = List<Check>(), stronger = List<Witness>()
   for done, origin in run {
+    invariant every seen in stronger { seen.role is :step(_) }
     invariant every before in 0..done {
       if numbered.has(run[before]) { stronger.size > 0 }
     }
@@ -213,6 +228,8 @@ fn overflow_order(
 }
 
 fn agreement(group: Group, margin: Margin) -> List<Check> {
+  claim every made in result { made.rule is :agrees }
+
   if group.role is :empty or group.members.size == 1 { return [] }
 
   // A pair is one comparison. Its subject is the same planned well in every layout.
@@ -243,6 +260,8 @@ fn agreement(group: Group, margin: Margin) -> List<Check> {
 
 // Compares each well of a control with the plate's background.
 fn control_level(group: Group, grouped: [Group], margin: Margin) -> List<Check> {
+  claim every made in result { made.rule is :blank_is_low | :empty_is_low | :high_is_high }
+
   (rule, found) = match group.role {
     :blank => (Rule.blank_is_low, lowest(grouped, role => role is not :blank | :empty))
     :empty =>
@@ -281,11 +300,17 @@ fn lowest(grouped: [Group], is_wanted: fn(Role) -> Bool) -> Group? {
 }
 
 fn dilution_order(run: [Witness], margin: Margin) -> List<Check> {
+  proved require every seen in run { seen.role is :step(_) }
+
+  claim every each in result { each.compares_only_steps() }
+
   if run.size < 2 { return [] }
   var made = List<Check>()
   var two_lowest: List<Witness> = [run[0]]
   (opening, closing) = (first_fall(run, margin), last_fall(run, margin))
   for at in 1..run.size {
+    invariant every seen in two_lowest { seen.role is :step(_) }
+
     // Looking back past the previous step catches a rise that's gentle. The lowest step so far
     // isn't used, or one well that was missed would fail all that follow it.
     (subject, previous) = (run[at], run[at - 1])

@@ -1,9 +1,12 @@
 import random
+import ./by_hand
+import ./corrections
 import ./grid
 import ./layout { Layout }
 import ./plan
 import ./readings
 import ./sample_plates { SamplePlate }
+import ./slips
 
 // The failed checks of a plate with one row.
 fn failures(labels: Str, values: Str) -> List<Text> {
@@ -121,6 +124,39 @@ test "it passes if it falls steadily, however gently, and levels off only at its
   fall_clearly(edit values, edit rng)
   level_off(edit values, rng.below(6), edit rng)
   expect series_failures(values) == []
+}
+
+// Each check of a series, with the two planned wells that it compares and whether it fails.
+fn series_checks(sample: SamplePlate, moved: Layout) -> List<(Rule, Well?, Well?, Bool)> {
+  found = evidence.gather(evidence.Design.of(sample.plan()), moved, sample.readings())
+  run_all(found, Margin { fraction: 0.2, noise: 0.01 })
+    .filter(made => made.rule is :step_falls | :run_falls | :step_in_range)
+    .map(made => {
+      reference = if made.reference is some(seen) { moved.source(seen.well) } else { none }
+      (made.rule, moved.source(made.subject.well), reference, made.has_failed())
+    })
+}
+
+test "after any slips, a series is checked as if the steps that ran off had read NA" (seed: u64) {
+  var rng = random.new(seed)
+  for _ in 0..20 {
+    var slipped = SamplePlate.draw(edit rng)
+    for _ in 0..rng.below(8) { slipped = slipped.spoiled(edit rng) }
+    (planned, size) = (slipped.plan(), slipped.values.size)
+    names = by_hand.names(planned.shape).filter(_ => rng.below(6) == 0)
+
+    // This has each reading back in the well that it was planned for.
+    var in_place = SamplePlate { ..slipped, values: List.filled(size, none), overflows: [] }
+    for well, source in by_hand.sources(planned.shape, names) {
+      origin = source else continue
+      in_place.values[origin] = slipped.values[well]
+      if slipped.overflows.has(well) { in_place.overflows.push(origin) }
+    }
+
+    happened = corrections.named(slips.catalog(planned), names).map(slip => slip.moves)
+    expect series_checks(slipped, Layout.after(size, happened))
+      == series_checks(in_place, Layout.after(size, []))
+  }
 }
 
 test "it doesn't matter which of two samples reads higher" (treated: u16, control: u16) {

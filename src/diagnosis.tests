@@ -1,5 +1,6 @@
 // These tests load a simulated plate by hand, with none of the catalog's swaps, and read it.
 import random
+import ./by_hand
 import ./checks { Tolerance }
 import ./corrections
 import ./grid
@@ -288,4 +289,74 @@ test "standards are weighed just as the same steps of a dilution series are" (se
   (measured, tolerance) = (diluted.readings(), Tolerance { fraction: 0.2 })
   expect slips.catalog(by_amount) == slips.catalog(diluted.plan())
   expect Bench.of(by_amount, measured, tolerance) == Bench.of(diluted.plan(), measured, tolerance)
+}
+
+// Plates of 96 wells with no room to spare, so that any skip pushes something off.
+type FullPlate = curve_at_the_edge | down_columns | along_rows | rising_along_rows
+
+// A well's label, and what it should read above the background.
+fn FullPlate.contents(self, row: Size, column: Size) -> (Text, F64) {
+  (name, step, steps) = match self {
+    :curve_at_the_edge if column < 10 => return ("a{row}_{column / 2}", 0.2 * F64(column / 2 + 1))
+    :curve_at_the_edge => (0, row, 7)
+    :down_columns => (column, row, 7)
+    :along_rows => (row, column, 12)
+    :rising_along_rows => (0, 11 - column, 11)
+  }
+
+  if step == steps { ("blank", 0.0) } else { ("s{name} 1:{1 << step}", 2.0 * 0.7.powi(step)) }
+}
+
+// The plate as it reads after the slip, with up to 5% of scatter.
+fn FullPlate.loaded_with(self, slip: Text, edit rng: random.Rng) -> SamplePlate {
+  wells = List.filled_by(96, well => @contents(well / 12, well % 12))
+  values = by_hand.sources(full_shape, [slip]).map(source => {
+    level = if source is some(origin) { wells[origin].1 } else { 0.0 }
+    some((0.04 + level) * (0.95 + 0.1 * rng.float()))
+  })
+
+  SamplePlate { columns: 12, labels: wells.map(each => each.0), values }
+}
+
+const full_shape = plate.Shape { rows: 8, columns: 12 }
+
+fn SamplePlate.examine(self, names: [Text]) -> Diagnosis {
+  planned = @plan()
+  bench = Bench.of(planned, @readings(), Tolerance { fraction: 0.2 })
+  diagnose(bench, corrections.ids(slips.catalog(planned), names))
+}
+
+fn any_skip(shape: plate.Shape, edit rng: random.Rng) -> Text {
+  skips = by_hand.names(shape).filter(name => name.starts_with("skipped"))
+  skips[rng.below(skips.size)]
+}
+
+test "on a full plate, the right skip passes and nothing speaks against it" (
+  seed: u64,
+  kind: FullPlate,
+) {
+  var rng = random.new(seed)
+  skip = any_skip(full_shape, edit rng)
+  found = kind.loaded_with(skip, edit rng).examine([skip])
+  expect found.verdict() == :fits and found.accepted[0].comparison.broken.is_empty()
+}
+
+test "a skip that loses every strongest step is suspected ahead of a swap" (seed: u64) {
+  var rng = random.new(seed)
+  skip = "skipped-column:{7 + rng.below(6)}"
+  sample = FullPlate.rising_along_rows.loaded_with(skip, edit rng)
+  suspects = sample.examine([]).suspicions.filter(each => each.is_strong)
+  expect suspects.map(each => slips.catalog(sample.plan())[each.best.slip].name) == [skip]
+}
+
+test "beside an accepted skip, one spoiled well still isn't a suspected slip" (seed: u64) {
+  var rng = random.new(seed), sound = SamplePlate.draw(edit rng)
+  while not sound.labels.any(label => label.ends_with(":4")) { sound = SamplePlate.draw(edit rng) }
+  sound.scatter(Tolerance { fraction: 0.2 }, edit rng)
+  skip = any_skip(sound.plan().shape, edit rng)
+  sound.suffer(corrections.named(slips.catalog(sound.plan()), [skip])[0])
+  if sound.examine([skip]).verdict() is not :fits { return }
+  for _ in 0..20 {
+    expect sound.spoiled(edit rng).examine([skip]).suspicions.all(each => not each.is_strong)
+  }
 }

@@ -145,6 +145,11 @@ pub type Evidence {
   pub readonly steps_too_high: List<Witness>,
   pub readonly planned_runs: List<List<Well>>,
 }
+  // Nothing but a step is ever taken for one.
+  claim every run in @runs {
+    every seen in run { seen.role is :step(_) }
+  }
+  claim every seen in @steps_too_high { seen.role is :step(_) }
 
 // Whether the layout has this planned well as a step, in `well`.
 pub spec fn has_step_in(design: Design, layout: Layout, origin: Well, well: Well) -> Bool {
@@ -179,6 +184,21 @@ pub fn gather(design: Design, layout: Layout, measured: [Reading]) -> Evidence {
     if design.role(layout, well).should_read_low() and measured[well].is_too_high() {
       (any seen in result.too_high { seen.well == well })
         or (any seen in result.ignored_too_high { seen.well == well })
+    }
+  }
+
+  // The runs hold only wells that this layout calls steps, and lose no step that has a number.
+  claim every run in result.runs {
+    every seen in run { design.role(layout, seen.well) is :step(_) }
+  }
+
+  claim every at, run in design.runs {
+    every origin in run {
+      every well in 0..measured.size {
+        if has_step_in(design, layout, origin, well) and measured[well].value is not none {
+          any seen in result.runs[at] { seen.origin == origin }
+        }
+      }
     }
   }
 
@@ -227,6 +247,10 @@ fn sighting(design: Design, layout: Layout, well: Well, reading: Reading) -> Sig
 }
 
 fn sort_out(design: Design, by_well: [Sighting]) -> Evidence {
+  proved require every each in by_well {
+    if each is :step_too_high(seen) { seen.role is :step(_) }
+  }
+
   witnesses = by_well.filter_map(each => if each is :measured(seen) { seen } else { none })
   unread = by_well.filter_map(each => match each {
     :unread(place) => place
@@ -250,6 +274,22 @@ fn arrange(
   take steps_too_high: List<Witness>,
   planned_runs: [List<Well>],
 ) -> Evidence {
+  proved require every seen in steps_too_high { seen.role is :step(_) }
+
+  claim every run in result.runs {
+    every seen in run {
+      any given in witnesses { given.well == seen.well and given.role is :step(_) }
+    }
+  }
+
+  claim every at, run in planned_runs {
+    every origin in run {
+      if any given in witnesses { given.origin == origin and given.role is :step(_) } {
+        any seen in result.runs[at] { seen.origin == origin }
+      }
+    }
+  }
+
   by_origin = Map.of(witnesses, seen => (seen.origin, seen))
   runs = planned_runs.map(run => run.filter_map(origin => copy by_origin.get(origin)))
   Evidence { witnesses, runs, unread, too_high, ignored_too_high, steps_too_high, planned_runs }
@@ -271,6 +311,8 @@ pub fn Evidence.with_reading(self, place: Place, value: F64) -> Evidence {
 
 // The evidence as it would be if a step that has a number had been too high.
 pub fn Evidence.with_overflow(self, step: Witness) -> Evidence {
+  require step.role is :step(_)
+
   witnesses = @witnesses.filter(seen => seen.well != step.well)
   unread = @unread + [step.place()]
   steps_too_high = @steps_too_high + [step.place().reading(F64.infinity())]
