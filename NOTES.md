@@ -23,12 +23,15 @@ None.
     exit code.
 14. I'm never told that every check passes while a step overflows after a stronger one in its copy
     has a number, unless I ignore one of them.
+15. In no layout is an empty well compared as a step of a series.
 
 ## Other rules
 - A series has to fall, and blanks read lowest. Assays that rise with dilution aren't supported.
 - Each step that stays level or rises in the middle of a series fails one check. A middle that falls
   at every step passes, however slightly, as in 2.0, 1.0, 0.99, 0.98, 0.125.
 - A skip on a full plate pushes the last row or column off it.
+- Where a skip does away with a failed comparison, by pushing its wells off the plate, it mends that
+  failure only if the reading is still checked under its new label, and passes.
 - Where either a slip or one bad well would explain a plate, no slip is suspected.
 - Keywords in a plan ignore case. Sample names don't, and runs of any kind of space count as one.
 - A plan's labels may hold commas and semicolons. Tabs separate its cells if they can, and otherwise

@@ -45,8 +45,8 @@ fn can_sway(found: Evidence, place: Place, made: Check) -> Bool {
       or made.subject.role == made.reference?.role
     :step_falls if not made.grounds.is_empty() =>
       made.could_be_caused_by(place.well) or made.grounds.has(place.well)
-    :step_falls | :run_falls | :step_in_range =>
-      found.planned_runs.any(run => run.has(made.subject.origin) and run.has(place.origin))
+    :step_falls | :run_falls | :step_in_range => place.role is :step(_)
+      and found.planned_runs.any(run => run.has(made.subject.origin) and run.has(place.origin))
   }
 }
 
@@ -60,12 +60,12 @@ fn worth_trying(found: Evidence) -> List<Place> {
   in_a_run = Set.of(found.planned_runs.flat_map(run => run))
   var places = found.too_high.map(seen => seen.place())
   for _, unread in found.unread.group_by(place => place.role) {
-    places += unread.filter(place => in_a_run.has(place.origin))
-    places.extend(unread.filter(place => not in_a_run.has(place.origin)).first_items(1))
+    places += unread.filter(place => holds_step(place, in_a_run))
+    places.extend(unread.filter(place => not holds_step(place, in_a_run)).first_items(1))
   }
 
   for group in checks.groups(found) {
-    is_dilution = group.members.any(seen => in_a_run.has(seen.origin))
+    is_dilution = group.members.any(seen => holds_step(seen.place(), in_a_run))
     for rank, seen in group.members {
       is_inner = wells_per_end <= rank < group.members.size - wells_per_end
       if is_dilution or not is_inner or group.middle().has(seen) { places.push(seen.place()) }
@@ -73,6 +73,10 @@ fn worth_trying(found: Evidence) -> List<Place> {
   }
 
   places
+}
+
+fn holds_step(place: Place, planned: Set<Well>) -> Bool {
+  place.role is :step(_) and planned.has(place.origin)
 }
 
 // The `unrelated` checks failed for some other reason, and may go on failing.

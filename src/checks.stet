@@ -153,11 +153,17 @@ pub fn passed_range_checks(found: Evidence) -> List<Check> {
   low.map(seen => range_check(seen, is_too_high: false))
 }
 
-// So can these, for a step that gets a number or is left at the strong end.
+// So can these, for a step that gets a number or is left at the strong end. Where a skip pushes
+// the step off the plate, the skipped well has its origin, and any number there will do.
 pub fn passed_step_checks(found: Evidence) -> List<Check> {
-  steps = found.runs.flat_map(run => run)
-  steps.map(subject => Check { rule: :step_in_range, subject, reference: none, outcome: :passed })
-    + step_overflows(found).filter(made => not made.has_failed())
+  in_a_run = Set.of(found.planned_runs.flat_map(run => run))
+  in_range = found.witnesses.filter(seen => in_a_run.has(seen.origin))
+  in_range.map(subject => Check {
+    rule: :step_in_range,
+    subject,
+    reference: none,
+    outcome: :passed,
+  }) + step_overflows(found).filter(made => not made.has_failed())
 }
 
 // No plate passes while a well that should be low overflows, even an ignored one. These are asked
@@ -372,12 +378,10 @@ fn dilution_order(run: [Witness], margin: Margin) -> List<Check> {
 // Two positions in a run, of which the later reads clearly lower. They needn't be neighbors.
 type Fall { from: Size, to: Size }
 
-// The clear fall that ends first. A run can hold the empty well that stands in for a step that a
-// skip pushed off the plate, but a fall to that isn't a fall of the series.
+// The clear fall that ends first.
 fn first_fall(run: [Witness], margin: Margin) -> Fall? {
   var highest: Size? = none
   for to, seen in run {
-    if seen.role is :empty { continue }
     from = highest else to
     if margin.is_above(run[from], seen) { return Fall { from, to } }
     if seen.value >= run[from].value { highest = to }
@@ -390,7 +394,6 @@ fn first_fall(run: [Witness], margin: Margin) -> Fall? {
 fn last_fall(run: [Witness], margin: Margin) -> Fall? {
   var lowest_after: Size? = none
   for from, seen in reverse run {
-    if seen.role is :empty { continue }
     to = lowest_after else from
     if margin.is_above(seen, run[to]) { return Fall { from, to } }
     if seen.value <= run[to].value { lowest_after = from }

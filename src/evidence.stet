@@ -290,7 +290,9 @@ fn arrange(
     }
   }
 
-  by_origin = Map.of(witnesses, seen => (seen.origin, seen))
+  // A well that a skip left empty has the origin of what ran off the plate, but isn't that step.
+  steps = witnesses.filter(seen => seen.role is :step(_))
+  by_origin = Map.of(steps, seen => (seen.origin, seen))
   runs = planned_runs.map(run => run.filter_map(origin => copy by_origin.get(origin)))
   Evidence { witnesses, runs, unread, too_high, ignored_too_high, steps_too_high, planned_runs }
 }

@@ -1562,6 +1562,14 @@ test "a skip that pushes the strongest step off the plate is suspected" with sce
   })
 }
 
+test "with just one such row, one bad well would explain as much" with scenarios {
+  with_plate("0.04,0.25,0.5,{each("0.04,1.0,2.0", "1.0,2.0,0.04")}", () => {
+    write_file("plan", "blank,s 1:16,s 1:8,s 1:4,s 1:2,s 1:1")
+    told = run_command("plan readings").stderr
+    expect told.contains("Weak evidence for skipped-column:") and not told.contains("Suspected")
+  })
+}
+
 test "accepting that skip passes" with scenarios {
   with_plate("", () => {
     labels = """
