@@ -1669,3 +1669,52 @@ test "a skip mends a step's overflow that it pushes off, if the skipped well has
     expect unread.contains("It mends 1 check, breaks 0 and leaves 0 failing.")
   })
 }
+
+test "a reading with >= doesn't turn thousands commas into decimal points" with scenarios {
+  with_plate("", () => {
+    labels = "std 100,std 10,std 1,a,b,c"
+    values = "90,000\t9,000\t1,000\t45,000\t60\t>=100,000"
+    printed = """
+      well,reading,kind,sample,dilution,planned,concentration,mean,cv,note
+      A1,"90,000",standard,std 100,,std 100,,,,
+      A2,"9,000",standard,std 10,,std 10,,,,
+      A3,"1,000",standard,std 1,,std 1,,,,
+      A4,"45,000",sample,a,,a,50,50,,
+      A5,60,sample,b,,b,,,,below curve
+      A6,">=100,000",sample,c,,c,,,,above curve
+
+      """
+    options = "--standard std"
+    expect quantify(labels, values, options) == (0, printed)
+    told = run_command("plan readings {options}").stderr
+    expect told.contains("1 below curve")
+  })
+}
+
+test "nor does one with <= and a space" with scenarios {
+  with_plate("", () => {
+    labels = "std 100,std 10,a,b,c"
+    values = "900,000;90,000;450,000;600;<= 10,000"
+    printed = """
+      well,reading,kind,sample,dilution,planned,concentration,mean,cv,note
+      A1,"900,000",standard,std 100,,std 100,,,,
+      A2,"90,000",standard,std 10,,std 10,,,,
+      A3,"450,000",sample,a,,a,50,50,,
+      A4,600,sample,b,,b,,,,below curve
+      A5,"<= 10,000",sample,c,,c,,,,no reading
+
+      """
+    options = "--standard std"
+    expect quantify(labels, values, options) == (0, printed)
+    told = run_command("plan readings {options}").stderr
+    expect told.contains("1 below curve")
+  })
+}
+
+test "nor does >= make a comma-separated file look as if spaces separate it" with scenarios {
+  with_plate("1.0,1.1,1.0\n>= 4,4.1,4.0\n", () => {
+    write_file("plan", "a,a,a\nb,b,b\n")
+    outcome = run_command("plan readings")
+    expect outcome.exit_code == 0 and outcome.stdout.contains("B1,>= 4,sample,b,,b\n")
+  })
+}
