@@ -93,10 +93,9 @@ fn meaning(text: Str) -> (Shape, List<(F64?, Bool)>)? {
   (cells.shape, measured.map(reading => (reading.value, reading.is_too_high())))
 }
 
-test "spaces after > or < change nothing but that reading's text" (seed: u64) {
+// A file's cells and its text. Each > or < is followed by a _, for the test to replace.
+fn draw_file(seed: u64, separator: Separator) -> (List<Text>, Text) {
   var rng = random.new(seed)
-  separator = each(Separator.all)
-  if separator is :spaces { return }
   numbers: List<Str> = ["60", "4.5", "100,000", "9,000", "0,250", "-1,000.5", "1,5"]
   palette = List.filled_by(3, _ => numbers[rng.below(numbers.size)])
   (rows, columns) = (1 + rng.below(3), 2 + rng.below(3))
@@ -105,11 +104,24 @@ test "spaces after > or < change nothing but that reading's text" (seed: u64) {
     if cell.has(',') and separator.text.has(',') { "\"{cell}\"" } else { cell }
   })
 
-  text = cells.chunks(columns).map(row => row.join(separator.text)).join("\n")
+  (cells, cells.chunks(columns).map(row => row.join(separator.text)).join("\n"))
+}
+
+test "spaces after > or < change nothing but that reading's text" (seed: u64) {
+  separator = each(Separator.all)
+  if separator is :spaces { return }
+  (cells, text) = draw_file(seed, separator)
   for gap in [" ", "   ", "\u{a0}", " \u{202f}"] {
     spaced = text.replace("_", gap)
     expect meaning(spaced) == meaning(text.replace("_", ""))
     expect split(spaced).cells == cells.map(cell => cell.replace("_", gap).replace("\"", ""))
+  }
+}
+
+test "nor does an = after them, whether or not spaces follow" (seed: u64) {
+  (_, text) = draw_file(seed, each(Separator.all))
+  for gap in ["", " ", "   ", "\u{a0}"] {
+    expect meaning(text.replace("_", "={gap}")) == meaning(text.replace("_", gap))
   }
 }
 
