@@ -44,6 +44,7 @@ None.
   with `<` or `>`. Any other text that isn't a number is refused, even in an ignored well.
 - Where commas, semicolons or tabs separate the cells, spaces after a reading's `>` or `<` change
   only its text. So `> 4,5` alone is two cells that a comma separates.
+- A reading that starts with `>=` or `<=` is taken just as it is without the `=`, but keeps its text.
 - Blank lines are skipped, and never stand for a row. In a bare plate of one column, one that comes
   before the last well is refused, so an empty or unread well there has to be `-`.
 - If both files have column numbers and no row letters, they're refused. In the readings, that goes

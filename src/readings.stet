@@ -48,11 +48,12 @@ fn is_spaced(line: Str) -> Bool {
   }
 }
 
-// Leaves out the spaces after each > or <, so that "> 4" is judged as ">4" is.
+// Leaves out any = and spaces after each > or <, so that "> 4" and ">= 4" are judged as ">4" is.
 fn closed_up(text: Str) -> Text {
   var closed = ""
   for char in text.chars {
-    if not (char.is_space() and closed.bytes.last() is some('>' | '<')) { closed.push_char(char) }
+    if (char == '=' or char.is_space()) and closed.bytes.last() is some('>' | '<') { continue }
+    closed.push_char(char)
   }
 
   closed
