@@ -81,3 +81,23 @@ code=0
 test "$code" = 1
 test "$(grep -c '^A[0-9]*,"1,000",standard,std 0,' table)" -eq 48
 grep -q '^  Each dilution step falls: 1302 of 1364$' report
+
+# Each row is a blank and a series that rises to the plate's edge. Column 25 was skipped, so every
+# copy's strongest step ran off, and the next one overflows.
+awk 'BEGIN {
+  for (row = 0; row < 32; row++) for (column = 0; column < 48; column++) {
+    end = (column == 47 ? "\n" : "\t")
+    printf "%s%s", (column ? "std " column : "blank"), end > "plan"
+    amount = (column < 24 ? column : column == 24 ? 0 : column - 1)
+    if (amount == 46) printf ">=100,000%s", end > "readings"
+    else printf "%s%s", (amount ? 2 * amount ",000" : 60), end > "readings"
+  }
+}'
+
+code=0
+"$PROGRAM" plan readings --standard std > table 2> report || code=$?
+test "$code" = 1
+grep -q '^Suspected slip skipped-column:25:' report
+
+"$PROGRAM" plan readings --standard std --accept skipped-column:25 > table 2> report
+test "$(grep -c '^[A-Z]*25,60,empty,' table)" -eq 32
