@@ -130,12 +130,26 @@ pub fn run_all(found: Evidence, margin: Margin) -> List<Check> {
     }
   }
 
-  grouped = groups(found)
   found.too_high.map(seen => range_check(seen, is_too_high: true))
-    + grouped.flat_map(group => agreement(group, margin))
-    + grouped.flat_map(group => control_level(group, grouped, margin))
-    + found.runs.flat_map(run => dilution_order(run, margin))
+    + group_checks(found, margin)
+    + fall_checks(found, margin)
     + step_overflows(found).filter(made => made.has_failed())
+}
+
+fn group_checks(found: Evidence, margin: Margin) -> List<Check> {
+  claim every made in result {
+    made.rule is :agrees | :blank_is_low | :empty_is_low | :high_is_high
+  }
+
+  grouped = groups(found)
+  grouped.flat_map(group => agreement(group, margin))
+    + grouped.flat_map(group => control_level(group, grouped, margin))
+}
+
+fn fall_checks(found: Evidence, margin: Margin) -> List<Check> {
+  claim every made in result { made.compares_only_steps() }
+
+  found.runs.flat_map(run => dilution_order(run, margin))
 }
 
 pub fn failing(found: Evidence, margin: Margin) -> List<Check> {
