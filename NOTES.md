@@ -30,8 +30,8 @@ None.
 - Each step that stays level or rises in the middle of a series fails one check. A middle that falls
   at every step passes, however slightly, as in 2.0, 1.0, 0.99, 0.98, 0.125.
 - A skip on a full plate pushes the last row or column off it.
-- Where a skip does away with a failed comparison, by pushing its wells off the plate, it mends that
-  failure only if the reading is still checked under its new label, and passes.
+- Pushing a step off the plate doesn't by itself mend a failure to fall. Where that check is gone,
+  the reading that failed has to be checked under its new label, and pass.
 - Where either a slip or one bad well would explain a plate, no slip is suspected.
 - Keywords in a plan ignore case. Sample names don't, and runs of any kind of space count as one.
 - A plan's labels may hold commas and semicolons. Tabs separate its cells if they can, and otherwise
