@@ -45,10 +45,13 @@ None.
 - Where commas, semicolons or tabs separate the cells, spaces after a reading's `>` or `<` change
   only its text. So `> 4,5` alone is two cells that a comma separates.
 - A reading that starts with `>=` or `<=` is taken just as it is without the `=`, but keeps its text.
-- Blank lines are skipped, and never stand for a row. In a bare plate of one column, one that comes
+- Empty lines are skipped, and never stand for a row. A line of only a space or a tab isn't skipped
+  where commas, semicolons or tabs separate the cells. In a bare plate of one column, a blank line
   before the last well is refused, so an empty or unread well there has to be `-`.
-- If both files have column numbers and no row letters, they're refused. In the readings, that goes
-  by the wells of the first row that aren't ignored, and needs at least one.
+- If the first row of wells counts 1, 2, 3 and so on in both files, they're refused for lack of row
+  letters. In the readings, that goes by the wells that aren't ignored, and needs at least one.
+  Where both files number their rows as well as their columns, they aren't refused, and the headings
+  become wells.
 - A pair of repeats is one check. Each well of a larger group is compared with the group's median.
 - Without blanks, empty wells are compared with the lowest group. If they are that group, they have
   to agree with each other.
