@@ -33,7 +33,12 @@ fn with_plate(measured: Str, scene: fn()) {
   )
 }
 
-fn refusal(message: Str) -> CommandResult {
+// Runs the scene on a machine that has the files `plan` and `readings`.
+pub fn with_files(labels: Str, values: Str, scene: fn()) {
+  scenarios.run(main, autostart: false, files: [("plan", labels), ("readings", values)], scene)
+}
+
+pub fn refusal(message: Str) -> CommandResult {
   CommandResult { exit_code: 2, stderr: "platemap: {message}\n" }
 }
 
