@@ -58,7 +58,7 @@ const wells_per_end = 3
 // first.
 fn worth_trying(found: Evidence) -> List<Place> {
   in_a_run = Set.of(found.planned_runs.flat_map(run => run))
-  var places = found.too_high.map(seen => seen.place())
+  var places = copy found.too_high
   for _, unread in found.unread.group_by(place => place.role) {
     places += unread.filter(place => holds_step(place, in_a_run))
     places.extend(unread.filter(place => not holds_step(place, in_a_run)).first_items(1))
@@ -134,11 +134,7 @@ fn fail_alike(one: Check, other: Check) -> Bool {
     and one.reference?.well == other.reference?.well
     and one.outcome == other.outcome
     and one.grounds == other.grounds
-    and reads_above(one) == reads_above(other)
-}
-
-fn reads_above(made: Check) -> Bool {
-  made.reference is some(reference) and made.subject.value > reference.value
+    and one.reads_above == other.reads_above
 }
 
 // Halves the count of floats between two that are on one side of zero, so a search is at most 63

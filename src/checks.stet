@@ -1,5 +1,5 @@
 // Tests one layout's evidence. No check expects one sample to read higher than another.
-import ./evidence { Design, Evidence, Role, Witness }
+import ./evidence { Design, Evidence, Place, Role, Witness }
 import ./layout { Layout }
 import ./plate { Well }
 import ./readings { Reading }
@@ -18,10 +18,11 @@ pub table Rule  | title: Str {
 // One comparison of `subject` with `reference`. Only a check of a range may have no reference.
 pub data Check {
   rule: Rule,
-  subject: Witness,
-  reference: Witness?,
+  subject: Place,
+  reference: Place?,
   outcome: Outcome,
-  grounds: List<Well> = [],  // For a level step, the wells that show falls before and after it.
+  reads_above: Bool = false,  // Both have numbers, and the subject's is the larger.
+  grounds: List<Well> = [],   // For a level step, the wells that show falls before and after it.
 }
 
 // A fault in any one of the culprits, such as a bubble, could cause the failure by itself. These
@@ -156,6 +157,11 @@ pub fn failing(found: Evidence, margin: Margin) -> List<Check> {
   run_all(found, margin).filter(made => made.has_failed())
 }
 
+fn comparison(rule: Rule, subject: Witness, reference: Witness, take outcome: Outcome) -> Check {
+  reads_above = subject.value > reference.value
+  Check { rule, subject: subject.place(), reference: reference.place(), outcome, reads_above }
+}
+
 fn outcome(has_failed: Bool, culprits: [Witness]) -> Outcome {
   if has_failed { :failed(culprits.map(seen => seen.well)) } else { :passed }
 }
@@ -164,7 +170,7 @@ fn outcome(has_failed: Bool, culprits: [Witness]) -> Outcome {
 // said to pass just because its blank has a number.
 pub fn passed_range_checks(found: Evidence) -> List<Check> {
   low = found.witnesses.filter(seen => seen.role.should_read_low())
-  low.map(seen => range_check(seen, is_too_high: false))
+  low.map(seen => range_check(seen.place(), is_too_high: false))
 }
 
 // So can these, for a step that gets a number or is left at the strong end. Where a skip pushes
@@ -172,9 +178,9 @@ pub fn passed_range_checks(found: Evidence) -> List<Check> {
 pub fn passed_step_checks(found: Evidence) -> List<Check> {
   in_a_run = Set.of(found.planned_runs.flat_map(run => run))
   in_range = found.witnesses.filter(seen => in_a_run.has(seen.origin))
-  in_range.map(subject => Check {
+  in_range.map(seen => Check {
     rule: :step_in_range,
-    subject,
+    subject: seen.place(),
     reference: none,
     outcome: :passed,
   }) + step_overflows(found).filter(made => not made.has_failed())
@@ -186,8 +192,9 @@ pub fn ignored_overflows(found: Evidence) -> List<Check> {
   found.ignored_too_high.map(seen => range_check(seen, is_too_high: true))
 }
 
-fn range_check(subject: Witness, is_too_high: Bool) -> Check {
-  Check { rule: :in_range, subject, reference: none, outcome: outcome(is_too_high, [subject]) }
+fn range_check(subject: Place, is_too_high: Bool) -> Check {
+  found: Outcome = if is_too_high { :failed([subject.well]) } else { :passed }
+  Check { rule: :in_range, subject, reference: none, outcome: found }
 }
 
 // A check for each step that's too high, if its run has a number to go by.
@@ -203,15 +210,15 @@ fn step_overflows(found: Evidence) -> List<Check> {
 
   if found.steps_too_high.is_empty() { return [] }
   steps = found.witnesses.filter(seen => seen.role is :step(_))
-  numbered = Map.of(steps, seen => (seen.origin, seen))
+  numbered = Map.of(steps, seen => (seen.origin, seen.place()))
   too_high = Map.of(found.steps_too_high, seen => (seen.origin, seen))
   found.planned_runs.flat_map(run => overflow_order(run, numbered, too_high))
 }
 
 fn overflow_order(
   run: [Well],
-  numbered: Map<Well, Witness>,
-  too_high: Map<Well, Witness>,
+  numbered: Map<Well, Place>,
+  too_high: Map<Well, Place>,
 ) -> List<Check> {
   proved require every _, seen in numbered { seen.role is :step(_) }
   proved require every _, seen in too_high { seen.role is :step(_) }
@@ -224,7 +231,7 @@ fn overflow_order(
     }
   }
 
-  var made = List<Check>(), stronger = List<Witness>()
+  var made = List<Check>(), stronger = List<Place>()
   for done, origin in run {
     invariant every seen in stronger { seen.role is :step(_) }
     invariant every before in 0..done {
@@ -232,12 +239,17 @@ fn overflow_order(
     }
 
     if too_high.get(origin) is some(subject) {
-      culprits: List<Witness> = if stronger is [only] { [subject, only] } else { [subject] }
+      culprits: List<Well> = if stronger is [only] {
+        [subject.well, only.well]
+      } else {
+        [subject.well]
+      }
+
       made.push(Check {
         rule: :step_in_range,
         subject,
         reference: stronger.last(),
-        outcome: outcome(not stronger.is_empty(), culprits),
+        outcome: if stronger.is_empty() { :passed } else { :failed(culprits) },
       })
     }
 
@@ -256,14 +268,7 @@ fn agreement(group: Group, margin: Margin) -> List<Check> {
   if group.members.size == 2 {
     pair = group.members.sorted_by(seen => seen.origin)
     differs = margin.differ(pair[0], pair[1])
-    return [
-      Check {
-        rule: :agrees,
-        subject: pair[0],
-        reference: pair[1],
-        outcome: outcome(differs, pair),
-      },
-    ]
+    return [comparison(:agrees, pair[0], pair[1], outcome(differs, pair))]
   }
 
   // Each well is compared with the median, and the median with the well that's closest to it.
@@ -274,7 +279,7 @@ fn agreement(group: Group, margin: Margin) -> List<Check> {
   group.members.map(subject => {
     reference = if subject.well == median.well { closest } else { median }
     differs = margin.differ(subject, reference)
-    Check { rule: :agrees, subject, reference, outcome: outcome(differs, [subject]) }
+    comparison(:agrees, subject, reference, outcome(differs, [subject]))
   })
 }
 
@@ -311,7 +316,7 @@ fn control_level(group: Group, grouped: [Group], margin: Margin) -> List<Check> 
     }
 
     culprits: List<Witness> = if rests_on_one_well { [subject, reference] } else { [subject] }
-    Check { rule, subject, reference, outcome: outcome(is_wrong, culprits) }
+    comparison(rule, subject, reference, outcome(is_wrong, culprits))
   })
 }
 
@@ -344,31 +349,18 @@ fn dilution_order(run: [Witness], margin: Margin) -> List<Check> {
     rises = margin.is_above(subject, reference)
     made.push(
       if 2 <= at < run.size - 1 and stalls(run[at - 2..at + 2], margin) {
-        Check {
-          rule: :step_falls,
-          subject,
-          reference: previous,
-          outcome: outcome(true, run[at - 2..at + 2]),
-        }
+        comparison(:step_falls, subject, previous, outcome(true, run[at - 2..at + 2]))
       } else if not rises
           and subject.value >= previous.value
           and (opening, closing) is (some(before), some(after))
           and before.to < at <= after.from {
         // However gently a series falls between its ends, it has to fall at every step.
         Check {
-          rule: :step_falls,
-          subject,
-          reference: previous,
-          outcome: outcome(true, [subject, previous]),
+          ..comparison(:step_falls, subject, previous, outcome(true, [subject, previous])),
           grounds: [before.from, before.to, after.from, after.to].map(step => run[step].well),
         }
       } else {
-        Check {
-          rule: :step_falls,
-          subject,
-          reference,
-          outcome: outcome(rises, [subject, reference]),
-        }
+        comparison(:step_falls, subject, reference, outcome(rises, [subject, reference]))
       }
     )
 
@@ -379,14 +371,7 @@ fn dilution_order(run: [Witness], margin: Margin) -> List<Check> {
 
   (first, last) = (run[0], run[run.size - 1])
   is_flat = not margin.is_above(first, last)
-  made + [
-    Check {
-      rule: :run_falls,
-      subject: last,
-      reference: first,
-      outcome: outcome(is_flat, [first, last]),
-    },
-  ]
+  made + [comparison(:run_falls, last, first, outcome(is_flat, [first, last]))]
 }
 
 // Two positions in a run, of which the later reads clearly lower. They needn't be neighbors.

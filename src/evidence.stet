@@ -137,12 +137,12 @@ pub type Evidence {
   pub readonly witnesses: List<Witness>,
   pub readonly runs: List<List<Witness>>,
   pub readonly unread: List<Place>,  // These have no number, and are left out.
-  // These should be low, and overflow. Their value is infinity.
-  pub readonly too_high: List<Witness>,
+  // These should be low, and overflow.
+  pub readonly too_high: List<Place>,
   // So do these, but they're ignored, and so are among the unread as well.
-  pub readonly ignored_too_high: List<Witness>,
+  pub readonly ignored_too_high: List<Place>,
   // Steps that overflow and aren't ignored. These are among the unread too.
-  pub readonly steps_too_high: List<Witness>,
+  pub readonly steps_too_high: List<Place>,
   pub readonly planned_runs: List<List<Well>>,
 }
   // Nothing but a step is ever taken for one.
@@ -221,9 +221,9 @@ pub spec fn Evidence.shows_late_overflow(self, run: [Well], at: Int) -> Bool {
 type Sighting =
   | measured(Witness)
   | unread(Place)
-  | too_high(Witness)
-  | ignored_too_high(Witness)
-  | step_too_high(Witness)
+  | too_high(Place)
+  | ignored_too_high(Place)
+  | step_too_high(Place)
   | lone
 
 fn sightings(design: Design, layout: Layout, measured: [Reading]) -> List<Sighting> {
@@ -235,12 +235,11 @@ fn sighting(design: Design, layout: Layout, well: Well, reading: Reading) -> Sig
   if role is :lone { return :lone }
   place = Place { well, origin: layout.origins[well], role }
   if role.should_read_low() and reading.is_too_high() {
-    seen = place.reading(F64.infinity())
-    return if reading.is_ignored { :ignored_too_high(seen) } else { :too_high(seen) }
+    return if reading.is_ignored { :ignored_too_high(place) } else { :too_high(place) }
   }
 
   if role is :step(_) and reading.is_too_high() and not reading.is_ignored {
-    return :step_too_high(place.reading(F64.infinity()))
+    return :step_too_high(place)
   }
 
   if reading.value is some(number) { :measured(place.reading(number)) } else { :unread(place) }
@@ -254,7 +253,7 @@ fn sort_out(design: Design, by_well: [Sighting]) -> Evidence {
   witnesses = by_well.filter_map(each => if each is :measured(seen) { seen } else { none })
   unread = by_well.filter_map(each => match each {
     :unread(place) => place
-    :ignored_too_high(seen) | :step_too_high(seen) => seen.place()
+    :ignored_too_high(seen) | :step_too_high(seen) => seen
     else => none
   })
 
@@ -269,9 +268,9 @@ fn sort_out(design: Design, by_well: [Sighting]) -> Evidence {
 fn arrange(
   take witnesses: List<Witness>,
   take unread: List<Place>,
-  take too_high: List<Witness>,
-  take ignored_too_high: List<Witness>,
-  take steps_too_high: List<Witness>,
+  take too_high: List<Place>,
+  take ignored_too_high: List<Place>,
+  take steps_too_high: List<Place>,
   planned_runs: [List<Well>],
 ) -> Evidence {
   proved require every seen in steps_too_high { seen.role is :step(_) }
@@ -317,7 +316,7 @@ pub fn Evidence.with_overflow(self, step: Witness) -> Evidence {
 
   witnesses = @witnesses.filter(seen => seen.well != step.well)
   unread = @unread + [step.place()]
-  steps_too_high = @steps_too_high + [step.place().reading(F64.infinity())]
+  steps_too_high = @steps_too_high + [step.place()]
   arrange(witnesses, unread, @too_high, @ignored_too_high, steps_too_high, @planned_runs)
 }
 
