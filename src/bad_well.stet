@@ -2,7 +2,7 @@
 // in, by moving its group's median or the default noise. So this gives a well other readings, and
 // runs the real checks again.
 import ./checks { Check, CheckId, Tolerance, ids }
-import ./evidence { Evidence, Place }
+import ./evidence { Evidence, Place, Signal }
 import ./plate { Well }
 
 pub type Excuse =
@@ -19,9 +19,10 @@ pub fn excuse(found: Evidence, tolerance: Tolerance, blamed: [Check]) -> Excuse?
   firm = checks.failing(found, widest).filter(made => at_others.has(made.id()))
 
   retrial = Retrial { found, tolerance, unrelated: ids(failed).difference(ids(blamed)) }
-  for place in worth_trying(found) {
-    is_in_reach = blamed.all(made => can_sway(found, place, made))
-      or (not firm.is_empty() and firm.all(made => can_sway(found, place, made)))
+  copies = copy_by_well(found)
+  for place in worth_trying(found, copies) {
+    is_in_reach = blamed.all(made => can_sway(place, made, copies))
+      or (not firm.is_empty() and firm.all(made => can_sway(place, made, copies)))
     if is_in_reach
         and (retrial.passing_value(place) is not none or retrial.passes_too_high(place)) {
       return :well(place.well)
@@ -31,8 +32,20 @@ pub fn excuse(found: Evidence, tolerance: Tolerance, blamed: [Check]) -> Excuse?
   if firm.is_empty() { :noise } else { none }
 }
 
+// For each well that's in a copy of a series, that copy's position.
+type CopyByWell = Map<Well, Size>
+
+fn copy_by_well(found: Evidence) -> CopyByWell {
+  var copies = Map<Well, Size>()
+  for at, steps in found.copies {
+    for step in steps { copies[step.place.well] = at }
+  }
+
+  copies
+}
+
 // Whether the check depends on this well, other than through the noise.
-fn can_sway(found: Evidence, place: Place, made: Check) -> Bool {
+fn can_sway(place: Place, made: Check, copies: CopyByWell) -> Bool {
   match made.rule {
     :in_range => place.well == made.subject.well
     :agrees => place.role == made.subject.role
@@ -45,8 +58,8 @@ fn can_sway(found: Evidence, place: Place, made: Check) -> Bool {
       or made.subject.role == made.reference?.role
     :step_falls if not made.grounds.is_empty() =>
       made.could_be_caused_by(place.well) or made.grounds.has(place.well)
-    :step_falls | :run_falls | :step_in_range => place.role is :step(_)
-      and found.planned_runs.any(run => run.has(made.subject.origin) and run.has(place.origin))
+    :step_falls | :run_falls | :step_in_range =>
+      copies.get(place.well) == copies.get(made.subject.well)
   }
 }
 
@@ -56,16 +69,23 @@ const wells_per_end = 3
 // Outside a series, repeats differ only in their readings. So if any well of a large group is to
 // blame, then so is one at its ends or its middle. Wells with no number are the likeliest, so go
 // first.
-fn worth_trying(found: Evidence) -> List<Place> {
-  in_a_run = Set.of(found.planned_runs.flat_map(run => run))
-  var places = copy found.too_high
-  for _, unread in found.unread.group_by(place => place.role) {
-    places += unread.filter(place => holds_step(place, in_a_run))
-    places.extend(unread.filter(place => not holds_step(place, in_a_run)).first_items(1))
+fn worth_trying(found: Evidence, copies: CopyByWell) -> List<Place> {
+  var places = List<Place>(), numberless = List<Place>()
+  for seen in found.sightings {
+    if seen.is_low_overflow(is_ignored: false) {
+      places.push(seen.place)
+    } else if seen.signal is not :number(_) {
+      numberless.push(seen.place)
+    }
+  }
+
+  for _, alike in numberless.group_by(place => place.role) {
+    places += alike.filter(place => copies.has(place.well))
+    places.extend(alike.filter(place => not copies.has(place.well)).first_items(1))
   }
 
   for group in checks.groups(found) {
-    is_dilution = group.members.any(seen => holds_step(seen.place(), in_a_run))
+    is_dilution = group.members.any(seen => copies.has(seen.well))
     for rank, seen in group.members {
       is_inner = wells_per_end <= rank < group.members.size - wells_per_end
       if is_dilution or not is_inner or group.middle().has(seen) { places.push(seen.place()) }
@@ -75,10 +95,6 @@ fn worth_trying(found: Evidence) -> List<Place> {
   places
 }
 
-fn holds_step(place: Place, planned: Set<Well>) -> Bool {
-  place.role is :step(_) and planned.has(place.origin)
-}
-
 // The `unrelated` checks failed for some other reason, and may go on failing.
 type Retrial { found: read Evidence, tolerance: Tolerance, unrelated: Set<CheckId> }
 
@@ -86,21 +102,24 @@ type Retrial { found: read Evidence, tolerance: Tolerance, unrelated: Set<CheckI
 type Attempt { value: F64, failed: List<Check> }
 
 fn Retrial.attempt(self, place: Place, value: F64) -> Attempt {
-  Attempt { value, failed: @objections(@found.with_reading(place, value), place) }
+  Attempt { value, failed: @objections(place, :number(value)) }
 }
 
-fn Retrial.objections(self, changed: Evidence, place: Place) -> List<Check> {
+fn Retrial.objections(self, place: Place, signal: Signal) -> List<Check> {
+  changed = @found.with_signal(place.well, signal)
   checks.failing(changed, @tolerance.margin(changed)).filter(made => {
     made.could_be_caused_by(place.well) or not @unrelated.has(made.id())
   })
 }
 
-// A run's first number may be a spoiled overflow. Then no number in its place mends the overflows
+// A copy's first number may be a spoiled overflow. Then no number in its place mends the overflows
 // that follow it.
 fn Retrial.passes_too_high(self, place: Place) -> Bool {
-  firsts = @found.runs.filter_map(run => copy run.first_where(seen => seen.role is :step(_)))
-  step = firsts.first_where(seen => seen.well == place.well) else return false
-  @objections(@found.with_overflow(step), place).is_empty()
+  is_first_number = @found.copies.any(steps => {
+    steps.first_where(step => step.signal is :number(_))?.place.well == place.well
+  })
+
+  is_first_number and @objections(place, :overflow(is_ignored: false)).is_empty()
 }
 
 // Searches every number. The range is cut at zero, where the noise is least, and where the group's

@@ -1,5 +1,5 @@
 // Tests one layout's evidence. No check expects one sample to read higher than another.
-import ./evidence { Design, Evidence, Place, Role, Witness }
+import ./evidence { Design, Evidence, Place, Role, Sighting, Witness }
 import ./layout { Layout }
 import ./plate { Well }
 import ./readings { Reading }
@@ -119,19 +119,23 @@ pub fn run_all(found: Evidence, margin: Margin) -> List<Check> {
     if made.rule is :step_falls | :run_falls | :step_in_range { made.compares_only_steps() }
   }
 
-  claim every seen in found.too_high {
-    any made in result { made.subject.well == seen.well and made.has_failed() }
+  claim every seen in found.sightings {
+    if seen.is_low_overflow(is_ignored: false) {
+      any made in result { made.subject.well == seen.place.well and made.has_failed() }
+    }
   }
 
-  claim every run in found.planned_runs {
-    every at in 0..run.size {
-      if found.shows_late_overflow(run, at) {
-        any made in result { made.subject.origin == run[at] and made.has_failed() }
+  claim every steps in found.copies {
+    every at, step in steps {
+      if evidence.is_late_overflow(steps, at) {
+        any made in result {
+          made.subject.origin == step.place.origin and made.has_failed()
+        }
       }
     }
   }
 
-  found.too_high.map(seen => range_check(seen, is_too_high: true))
+  low_overflows(found, is_ignored: false)
     + group_checks(found, margin)
     + fall_checks(found, margin)
     + step_overflows(found).filter(made => made.has_failed())
@@ -150,7 +154,7 @@ fn group_checks(found: Evidence, margin: Margin) -> List<Check> {
 fn fall_checks(found: Evidence, margin: Margin) -> List<Check> {
   claim every made in result { made.compares_only_steps() }
 
-  found.runs.flat_map(run => dilution_order(run, margin))
+  found.copies.flat_map(steps => dilution_order(evidence.witnesses_among(steps), margin))
 }
 
 pub fn failing(found: Evidence, margin: Margin) -> List<Check> {
@@ -176,9 +180,7 @@ pub fn passed_range_checks(found: Evidence) -> List<Check> {
 // So can these, for a step that gets a number or is left at the strong end. Where a skip pushes
 // the step off the plate, the skipped well has its origin, and any number there will do.
 pub fn passed_step_checks(found: Evidence) -> List<Check> {
-  in_a_run = Set.of(found.planned_runs.flat_map(run => run))
-  in_range = found.witnesses.filter(seen => in_a_run.has(seen.origin))
-  in_range.map(seen => Check {
+  found.witnesses.map(seen => Check {
     rule: :step_in_range,
     subject: seen.place(),
     reference: none,
@@ -188,8 +190,11 @@ pub fn passed_step_checks(found: Evidence) -> List<Check> {
 
 // No plate passes while a well that should be low overflows, even an ignored one. These are asked
 // only of the table's layout. They aren't in `run_all`, or an ignored well would weigh on slips.
-pub fn ignored_overflows(found: Evidence) -> List<Check> {
-  found.ignored_too_high.map(seen => range_check(seen, is_too_high: true))
+pub fn ignored_overflows(found: Evidence) -> List<Check> { low_overflows(found, is_ignored: true) }
+
+fn low_overflows(found: Evidence, is_ignored: Bool) -> List<Check> {
+  too_high = found.sightings.filter(seen => seen.is_low_overflow(is_ignored))
+  too_high.map(seen => range_check(seen.place, is_too_high: true))
 }
 
 fn range_check(subject: Place, is_too_high: Bool) -> Check {
@@ -200,45 +205,41 @@ fn range_check(subject: Place, is_too_high: Bool) -> Check {
 // A check for each step that's too high, if its run has a number to go by.
 fn step_overflows(found: Evidence) -> List<Check> {
   claim every made in result { made.compares_only_steps() }
-  claim every run in found.planned_runs {
-    every at in 0..run.size {
-      if found.shows_late_overflow(run, at) {
-        any made in result { made.subject.origin == run[at] and made.has_failed() }
+  claim every steps in found.copies {
+    every at, step in steps {
+      if evidence.is_late_overflow(steps, at) {
+        any made in result {
+          made.subject.origin == step.place.origin and made.has_failed()
+        }
       }
     }
   }
 
-  if found.steps_too_high.is_empty() { return [] }
-  steps = found.witnesses.filter(seen => seen.role is :step(_))
-  numbered = Map.of(steps, seen => (seen.origin, seen.place()))
-  too_high = Map.of(found.steps_too_high, seen => (seen.origin, seen))
-  found.planned_runs.flat_map(run => overflow_order(run, numbered, too_high))
+  found.copies.flat_map(steps => overflow_order(steps))
 }
 
-fn overflow_order(
-  run: [Well],
-  numbered: Map<Well, Place>,
-  too_high: Map<Well, Place>,
-) -> List<Check> {
-  proved require every _, seen in numbered { seen.role is :step(_) }
-  proved require every _, seen in too_high { seen.role is :step(_) }
+fn overflow_order(steps: [Sighting]) -> List<Check> {
+  proved require evidence.are_steps(steps)
 
   claim every each in result { each.compares_only_steps() }
-  claim every at in 0..run.size {
-    if too_high.get(run[at]) is some(subject)
-        and any before in 0..at { numbered.has(run[before]) } {
-      any each in result { each.subject.origin == subject.origin and each.has_failed() }
+  claim every at, step in steps {
+    if evidence.is_late_overflow(steps, at) {
+      any each in result {
+        each.subject.origin == step.place.origin and each.has_failed()
+      }
     }
   }
 
+  if steps.all(step => step.signal is not :overflow(_)) { return [] }
   var made = List<Check>(), stronger = List<Place>()
-  for done, origin in run {
+  for done, step in steps {
     invariant every seen in stronger { seen.role is :step(_) }
     invariant every before in 0..done {
-      if numbered.has(run[before]) { stronger.size > 0 }
+      if steps[before].signal is :number(_) { stronger.size > 0 }
     }
 
-    if too_high.get(origin) is some(subject) {
+    subject = step.place
+    if step.signal is :overflow(is_ignored: false) {
       culprits: List<Well> = if stronger is [only] {
         [subject.well, only.well]
       } else {
@@ -253,7 +254,7 @@ fn overflow_order(
       })
     }
 
-    if numbered.get(origin) is some(seen) { stronger.push(seen) }
+    if step.signal is :number(_) { stronger.push(subject) }
   }
 
   if stronger.is_empty() { [] } else { made }

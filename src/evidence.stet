@@ -120,36 +120,50 @@ pub fn Design.labels_match(self, one: Layout, other: Layout) -> Bool {
   }
 }
 
-// A reading that counts as evidence. It was read in `well`, whose contents were planned for
-// `origin`.
-pub data Witness { well: Well, origin: Well, role: Role, value: F64 }
-
-// A well whose reading would count as evidence.
+// A well whose reading counts as evidence. `origin` is the planned well that it answers for, which
+// matches its checks with those of another layout. A skipped well answers for what ran off the
+// plate, though its role is `empty`.
 pub data Place { well: Well, origin: Well, role: Role }
+
+// What the checks may know of a reading.
+pub type Signal =
+  | number(F64)
+  | overflow(is_ignored: Bool)
+  | unread  // Anything else, including a number that's ignored.
+
+pub data Sighting { place: Place, signal: Signal }
+
+// A sighting that has a number.
+pub data Witness { well: Well, origin: Well, role: Role, value: F64 }
 
 pub fn Witness.place(self) -> Place { Place { well: @well, origin: @origin, role: @role } }
 
-fn Place.reading(self, value: F64) -> Witness {
-  Witness { well: @well, origin: @origin, role: @role, value }
+fn Sighting.witness(self) -> Witness? {
+  :number(value) = @signal else return none
+  Witness { well: @place.well, origin: @place.origin, role: @place.role, value }
+}
+
+pub fn witnesses_among(sightings: [Sighting]) -> List<Witness> {
+  sightings.filter_map(seen => seen.witness())
+}
+
+// Whether it's too high for a well that should be low, and is or isn't ignored.
+pub fn Sighting.is_low_overflow(self, is_ignored: Bool) -> Bool {
+  @signal is :overflow(ignored) and ignored == is_ignored and @place.role.should_read_low()
 }
 
 pub type Evidence {
-  pub readonly witnesses: List<Witness>,
-  pub readonly runs: List<List<Witness>>,
-  pub readonly unread: List<Place>,  // These have no number, and are left out.
-  // These should be low, and overflow.
-  pub readonly too_high: List<Place>,
-  // So do these, but they're ignored, and so are among the unread as well.
-  pub readonly ignored_too_high: List<Place>,
-  // Steps that overflow and aren't ignored. These are among the unread too.
-  pub readonly steps_too_high: List<Place>,
-  pub readonly planned_runs: List<List<Well>>,
+  pub readonly sightings: List<Sighting>,  // Every well that isn't lone, in reading order.
+  pub readonly witnesses: List<Witness>,   // Those of them that have a number.
+  // Each copy of a series, as its steps that are on the plate, from the strongest to the weakest.
+  pub readonly copies: List<List<Sighting>>,
 }
   // Nothing but a step is ever taken for one.
-  claim every run in @runs {
-    every seen in run { seen.role is :step(_) }
-  }
-  claim every seen in @steps_too_high { seen.role is :step(_) }
+  claim every steps in @copies { are_steps(steps) }
+
+pub spec fn are_steps(sightings: [Sighting]) -> Bool {
+  every seen in sightings { seen.place.role is :step(_) }
+}
 
 // Whether the layout has this planned well as a step, in `well`.
 pub spec fn has_step_in(design: Design, layout: Layout, origin: Well, well: Well) -> Bool {
@@ -182,142 +196,88 @@ pub fn gather(design: Design, layout: Layout, measured: [Reading]) -> Evidence {
 
   claim every well in 0..measured.size {
     if design.role(layout, well).should_read_low() and measured[well].is_too_high() {
-      (any seen in result.too_high { seen.well == well })
-        or (any seen in result.ignored_too_high { seen.well == well })
+      any seen in result.sightings {
+        seen.place.well == well and seen.is_low_overflow(measured[well].is_ignored)
+      }
     }
   }
 
-  // The runs hold only wells that this layout calls steps, and lose no step that has a number.
-  claim every run in result.runs {
-    every seen in run { design.role(layout, seen.well) is :step(_) }
+  // The copies hold only wells that this layout calls steps, and lose no step that has a number.
+  claim every steps in result.copies {
+    every step in steps { design.role(layout, step.place.well) is :step(_) }
   }
 
   claim every at, run in design.runs {
     every origin in run {
       every well in 0..measured.size {
         if has_step_in(design, layout, origin, well) and measured[well].value is not none {
-          any seen in result.runs[at] { seen.origin == origin }
+          any seen in witnesses_among(result.copies[at]) { seen.origin == origin }
         }
       }
     }
   }
 
-  claim result.planned_runs == design.runs
+  claim result.copies.size == design.runs.size
   claim every run in design.runs {
     every at in 0..run.size {
-      if overflows_late(design, layout, measured, run, at) { result.shows_late_overflow(run, at) }
+      if overflows_late(design, layout, measured, run, at) { result.shows_late_overflow(run[at]) }
     }
   }
 
-  sort_out(design, sightings(design, layout, measured))
+  Evidence.of(sightings_by_well(design, layout, measured), design.runs)
 }
 
-pub spec fn Evidence.shows_late_overflow(self, run: [Well], at: Int) -> Bool {
-  (any seen in @steps_too_high { seen.origin == run[at] }) and any stronger in 0..at {
-    any seen in @witnesses { seen.role is :step(_) and seen.origin == run[stronger] }
+pub spec fn Evidence.shows_late_overflow(self, origin: Well) -> Bool {
+  any steps in @copies {
+    any at in 0..steps.size {
+      steps[at].place.origin == origin and is_late_overflow(steps, at)
+    }
   }
 }
 
-type Sighting =
-  | measured(Witness)
-  | unread(Place)
-  | too_high(Place)
-  | ignored_too_high(Place)
-  | step_too_high(Place)
-  | lone
+pub spec fn is_late_overflow(steps: [Sighting], at: Int) -> Bool {
+  steps[at].signal is :overflow(is_ignored: false)
+    and any stronger in 0..at { steps[stronger].signal is :number(_) }
+}
 
-fn sightings(design: Design, layout: Layout, measured: [Reading]) -> List<Sighting> {
+fn sightings_by_well(design: Design, layout: Layout, measured: [Reading]) -> List<Sighting?> {
   List.filled_by(measured.size, well => sighting(design, layout, well, measured[well]))
 }
 
-fn sighting(design: Design, layout: Layout, well: Well, reading: Reading) -> Sighting {
+fn sighting(design: Design, layout: Layout, well: Well, reading: Reading) -> Sighting? {
   role = design.role(layout, well)
-  if role is :lone { return :lone }
-  place = Place { well, origin: layout.origins[well], role }
-  if role.should_read_low() and reading.is_too_high() {
-    return if reading.is_ignored { :ignored_too_high(place) } else { :too_high(place) }
-  }
-
-  if role is :step(_) and reading.is_too_high() and not reading.is_ignored {
-    return :step_too_high(place)
-  }
-
-  if reading.value is some(number) { :measured(place.reading(number)) } else { :unread(place) }
+  if role is :lone { return none }
+  Sighting { place: Place { well, origin: layout.origins[well], role }, signal: signal_of(reading) }
 }
 
-fn sort_out(design: Design, by_well: [Sighting]) -> Evidence {
-  proved require every each in by_well {
-    if each is :step_too_high(seen) { seen.role is :step(_) }
-  }
-
-  witnesses = by_well.filter_map(each => if each is :measured(seen) { seen } else { none })
-  unread = by_well.filter_map(each => match each {
-    :unread(place) => place
-    :ignored_too_high(seen) | :step_too_high(seen) => seen
-    else => none
-  })
-
-  too_high = by_well.filter_map(each => if each is :too_high(seen) { seen } else { none })
-  ignored_too_high =
-    by_well.filter_map(each => if each is :ignored_too_high(seen) { seen } else { none })
-  steps_too_high =
-    by_well.filter_map(each => if each is :step_too_high(seen) { seen } else { none })
-  arrange(witnesses, unread, too_high, ignored_too_high, steps_too_high, design.runs)
+fn signal_of(reading: Reading) -> Signal {
+  if reading.value is some(number) { return :number(number) }
+  if reading.is_too_high() { :overflow(reading.is_ignored) } else { :unread }
 }
 
-fn arrange(
-  take witnesses: List<Witness>,
-  take unread: List<Place>,
-  take too_high: List<Place>,
-  take ignored_too_high: List<Place>,
-  take steps_too_high: List<Place>,
-  planned_runs: [List<Well>],
-) -> Evidence {
-  proved require every seen in steps_too_high { seen.role is :step(_) }
+fn Evidence.of(by_well: [Sighting?], planned_copies: [List<Well>]) -> Evidence {
+  sightings = by_well.filter_map(seen => seen)
 
-  claim every run in result.runs {
-    every seen in run {
-      any given in witnesses { given.well == seen.well and given.role is :step(_) }
-    }
-  }
-
-  claim every at, run in planned_runs {
-    every origin in run {
-      if any given in witnesses { given.origin == origin and given.role is :step(_) } {
-        any seen in result.runs[at] { seen.origin == origin }
-      }
-    }
-  }
-
-  // A well that a skip left empty has the origin of what ran off the plate, but isn't that step.
-  steps = witnesses.filter(seen => seen.role is :step(_))
-  by_origin = Map.of(steps, seen => (seen.origin, seen))
-  runs = planned_runs.map(run => run.filter_map(origin => copy by_origin.get(origin)))
-  Evidence { witnesses, runs, unread, too_high, ignored_too_high, steps_too_high, planned_runs }
+  // A skipped well may answer for a step, but it's in no copy.
+  steps = sightings.filter(seen => seen.place.role is :step(_))
+  by_origin = Map.of(steps, step => (step.place.origin, step))
+  copies = planned_copies.map(origins => origins.filter_map(origin => copy by_origin.get(origin)))
+  Evidence { witnesses: witnesses_among(sightings), sightings, copies }
 }
 
 pub fn Evidence.controls_and_steps(self) -> List<Witness> {
   @witnesses.filter(seen => seen.role is not :repeat(_))
 }
 
-// The evidence as it would be if one well had read `value`.
-pub fn Evidence.with_reading(self, place: Place, value: F64) -> Evidence {
-  var witnesses = @witnesses.filter(seen => seen.well != place.well)
-  witnesses.insert(witnesses.partition_point(seen => seen.well < place.well), place.reading(value))
-  too_high = @too_high.filter(seen => seen.well != place.well)
-  unread = @unread.filter(other => other != place)
-  steps_too_high = @steps_too_high.filter(seen => seen.well != place.well)
-  arrange(witnesses, unread, too_high, @ignored_too_high, steps_too_high, @planned_runs)
+// The evidence as it would be if one well had given another signal.
+pub fn Evidence.with_signal(self, well: Well, signal: Signal) -> Evidence {
+  sightings = reread(@sightings, well, signal)
+  copies = @copies.map(steps => reread(steps, well, signal))
+  Evidence { witnesses: witnesses_among(sightings), sightings, copies }
 }
 
-// The evidence as it would be if a step that has a number had been too high.
-pub fn Evidence.with_overflow(self, step: Witness) -> Evidence {
-  require step.role is :step(_)
-
-  witnesses = @witnesses.filter(seen => seen.well != step.well)
-  unread = @unread + [step.place()]
-  steps_too_high = @steps_too_high + [step.place()]
-  arrange(witnesses, unread, @too_high, @ignored_too_high, steps_too_high, @planned_runs)
+fn reread(sightings: [Sighting], well: Well, signal: Signal) -> List<Sighting> {
+  sightings.map(seen => if seen.place.well == well { Sighting { ..seen, signal } } else { seen })
 }
 
 pub spec fn differ_only_in_lone_samples(
@@ -372,26 +332,27 @@ pub proof fn repeats_are_not_controls(
     identical(one.controls_and_steps(), other.controls_and_steps())
   }
 
-  if sightings(design, layout, hoped) returns one
-      and sightings(design, layout, feared) returns other {
+  if sightings_by_well(design, layout, hoped) returns one
+      and sightings_by_well(design, layout, feared) returns other {
     same_controls(one, other)
   }
 }
 
-spec fn controls_among(by_well: [Sighting]) -> [Witness] {
+spec fn controls_among(by_well: [Sighting?]) -> [Witness] {
   by_well
-    .filter_map(each => if each is :measured(seen) { seen } else { none })
+    .filter_map(seen => seen)
+    .filter_map(seen => seen.witness())
     .filter(seen => seen.role is not :repeat(_))
 }
 
-spec fn Sighting.is_control(self) -> Bool {
-  self is :measured(seen) and seen.role is not :repeat(_)
+spec fn is_control(found: Sighting?) -> Bool {
+  found is some(seen) and seen.signal is :number(_) and seen.place.role is not :repeat(_)
 }
 
-proof fn same_controls(one: [Sighting], other: [Sighting]) {
+proof fn same_controls(one: [Sighting?], other: [Sighting?]) {
   require one.size == other.size
   require every at in 0..one.size {
-    if one[at].is_control() or other[at].is_control() { identical(one[at], other[at]) }
+    if is_control(one[at]) or is_control(other[at]) { identical(one[at], other[at]) }
   }
 
   decreases one.size

@@ -35,5 +35,5 @@ test "lone samples and wells without a number are left out" {
   measured = readings.from_grid(readings.split("OVER 2 1 7"))
   found = gather(design("s 1:1,s 1:2,s 1:4,a"), Layout.after(4, []), measured)
   expect found.witnesses.map(seen => seen.well) == [1, 2]
-  expect found.runs == [found.witnesses]
+  expect found.copies.map(steps => witnesses_among(steps)) == [found.witnesses]
 }

@@ -35,7 +35,10 @@ pub fn compare(present: Evidence, other: Evidence, tolerance: Tolerance) -> Comp
   suspect =
     before.filter(made => still_wrong.has(made.id()) and not symptoms_after.has(symptom(made)))
   var in_range = checks.passed_range_checks(other)
-  if not present.steps_too_high.is_empty() { in_range += checks.passed_step_checks(other) }
+  if suspect.any(made => made.rule is :step_in_range) {
+    in_range += checks.passed_step_checks(other)
+  }
+
   mended = mends(suspect, after, in_range)
 
   symptoms_before = Set.of(before.map(made => symptom(made)))
