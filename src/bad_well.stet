@@ -56,8 +56,8 @@ fn can_sway(place: Place, made: Check, copies: CopyByWell) -> Bool {
       or place.role == made.reference?.role
       or place.role is :blank | :low_control
       or made.subject.role == made.reference?.role
-    :step_falls if not made.grounds.is_empty() =>
-      made.could_be_caused_by(place.well) or made.grounds.has(place.well)
+    :step_falls if made.outcome is :failed_as_level(culprits, falls) =>
+      culprits.has(place.well) or falls.has(place.well)
     :step_falls | :run_falls | :step_in_range =>
       copies.get(place.well) == copies.get(made.subject.well)
   }
@@ -152,7 +152,6 @@ fn fail_alike(one: Check, other: Check) -> Bool {
   one.id() == other.id()
     and one.reference?.well == other.reference?.well
     and one.outcome == other.outcome
-    and one.grounds == other.grounds
     and one.reads_above == other.reads_above
 }
 

@@ -1,4 +1,6 @@
 // Tests one layout's evidence. No check expects one sample to read higher than another.
+part falling
+
 import ./evidence { Design, Evidence, Place, Role, Sighting, Witness }
 import ./layout { Layout }
 import ./plate { Well }
@@ -22,12 +24,15 @@ pub data Check {
   reference: Place?,
   outcome: Outcome,
   reads_above: Bool = false,  // Both have numbers, and the subject's is the larger.
-  grounds: List<Well> = [],   // For a level step, the wells that show falls before and after it.
 }
 
 // A fault in any one of the culprits, such as a bubble, could cause the failure by itself. These
 // are only the wells that are compared. The module bad_well finds those that act from further off.
-pub type Outcome = passed | failed(culprits: List<Well>)
+pub type Outcome =
+  | passed
+  | failed(culprits: List<Well>)
+  // A level middle. `falls` are the wells that show a clear fall before it, and another after it.
+  | failed_as_level(culprits: List<Well>, falls: List<Well>)
 
 // The same in every layout: which rule is asked of which planned well.
 pub type CheckId = (Rule, Well)
@@ -36,11 +41,16 @@ pub fn Check.id(self) -> CheckId { (@rule, @subject.origin) }
 
 pub fn ids(made: [Check]) -> Set<CheckId> { Set.of(made.map(each => each.id())) }
 
-pub fn Check.has_failed(self) -> Bool { @outcome is :failed(_) }
+pub fn Check.has_failed(self) -> Bool { @outcome is not :passed }
 
-pub fn Check.could_be_caused_by(self, well: Well) -> Bool {
-  @outcome is :failed(culprits) and culprits.has(well)
+pub fn Check.culprits(self) -> [Well] {
+  match @outcome {
+    :passed => []
+    :failed(culprits) | :failed_as_level(culprits, _) => culprits
+  }
 }
+
+pub fn Check.could_be_caused_by(self, well: Well) -> Bool { @culprits().has(well) }
 
 // Two readings differ clearly if they're apart by more than `fraction` of the larger, plus `noise`.
 pub data Margin { fraction: F64, noise: F64 }
@@ -149,12 +159,6 @@ fn group_checks(found: Evidence, margin: Margin) -> List<Check> {
   grouped = groups(found)
   grouped.flat_map(group => agreement(group, margin))
     + grouped.flat_map(group => control_level(group, grouped, margin))
-}
-
-fn fall_checks(found: Evidence, margin: Margin) -> List<Check> {
-  claim every made in result { made.compares_only_steps() }
-
-  found.copies.flat_map(steps => dilution_order(evidence.witnesses_among(steps), margin))
 }
 
 pub fn failing(found: Evidence, margin: Margin) -> List<Check> {
@@ -323,94 +327,6 @@ fn control_level(group: Group, grouped: [Group], margin: Margin) -> List<Check> 
 
 fn lowest(grouped: [Group], is_wanted: fn(Role) -> Bool) -> Group? {
   grouped.filter(group => is_wanted(group.role)).min_by(group => group.high_median().value)
-}
-
-fn dilution_order(run: [Witness], margin: Margin) -> List<Check> {
-  proved require every seen in run { seen.role is :step(_) }
-
-  claim every each in result { each.compares_only_steps() }
-
-  if run.size < 2 { return [] }
-  var made = List<Check>()
-  var two_lowest: List<Witness> = [run[0]]
-  (opening, closing) = (first_fall(run, margin), last_fall(run, margin))
-  for at in 1..run.size {
-    invariant every seen in two_lowest { seen.role is :step(_) }
-
-    // Looking back past the previous step catches a rise that's gentle. The lowest step so far
-    // isn't used, or one well that was missed would fail all that follow it.
-    (subject, previous) = (run[at], run[at - 1])
-    second_lowest = two_lowest[two_lowest.size - 1]
-    reference = if second_lowest.value < previous.value and not margin.is_above(subject, previous) {
-      second_lowest
-    } else {
-      previous
-    }
-
-    rises = margin.is_above(subject, reference)
-    made.push(
-      if 2 <= at < run.size - 1 and stalls(run[at - 2..at + 2], margin) {
-        comparison(:step_falls, subject, previous, outcome(true, run[at - 2..at + 2]))
-      } else if not rises
-          and subject.value >= previous.value
-          and (opening, closing) is (some(before), some(after))
-          and before.to < at <= after.from {
-        // However gently a series falls between its ends, it has to fall at every step.
-        Check {
-          ..comparison(:step_falls, subject, previous, outcome(true, [subject, previous])),
-          grounds: [before.from, before.to, after.from, after.to].map(step => run[step].well),
-        }
-      } else {
-        comparison(:step_falls, subject, reference, outcome(rises, [subject, reference]))
-      }
-    )
-
-    two_lowest.push(subject)
-    two_lowest.sort_by(seen => seen.value)
-    two_lowest.truncate(2)
-  }
-
-  (first, last) = (run[0], run[run.size - 1])
-  is_flat = not margin.is_above(first, last)
-  made + [comparison(:run_falls, last, first, outcome(is_flat, [first, last]))]
-}
-
-// Two positions in a run, of which the later reads clearly lower. They needn't be neighbors.
-type Fall { from: Size, to: Size }
-
-// The clear fall that ends first.
-fn first_fall(run: [Witness], margin: Margin) -> Fall? {
-  var highest: Size? = none
-  for to, seen in run {
-    from = highest else to
-    if margin.is_above(run[from], seen) { return Fall { from, to } }
-    if seen.value >= run[from].value { highest = to }
-  }
-
-  none
-}
-
-// The clear fall that starts last.
-fn last_fall(run: [Witness], margin: Margin) -> Fall? {
-  var lowest_after: Size? = none
-  for from, seen in reverse run {
-    to = lowest_after else from
-    if margin.is_above(seen, run[to]) { return Fall { from, to } }
-    if seen.value <= run[to].value { lowest_after = from }
-  }
-
-  none
-}
-
-// Whether the middle step of three hardly falls, though the other two clearly do. A series may
-// level off at either end, where the reader saturates or the signal runs out, but not between.
-fn stalls(steps: [Witness], margin: Margin) -> Bool {
-  require steps.size == 4
-
-  smaller_fall = min(steps[0].value - steps[1].value, steps[2].value - steps[3].value)
-  margin.is_above(steps[0], steps[1])
-    and margin.is_above(steps[2], steps[3])
-    and steps[1].value - steps[2].value < smaller_fall / 10.0
 }
 
 // With numbers in two high controls or steps, no repeated sample's reading changes the noise.

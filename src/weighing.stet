@@ -87,7 +87,7 @@ pub fn Comparison.gain(self) -> Int { @mended.size - @broken.size }
 pub fn Comparison.sole_culprit(self) -> Well? {
   if @excuse is some(:well(well)) { return well }
   first = try @mended.first()
-  :failed(culprits) = first.before.outcome else return none
+  culprits = first.before.culprits()
   copy culprits.first_where(well => @mended.all(mend => mend.before.could_be_caused_by(well)))
 }
 
