@@ -116,7 +116,7 @@ fn Retrial.objections(self, place: Place, signal: Signal) -> List<Check> {
 // that follow it.
 fn Retrial.passes_too_high(self, place: Place) -> Bool {
   is_first_number = @found.copies.any(steps => {
-    steps.first_where(step => step.signal is :number(_))?.place.well == place.well
+    evidence.find_first_number(steps) is some(at) and steps[at].place.well == place.well
   })
 
   is_first_number and @objections(place, :overflow(is_ignored: false)).is_empty()

@@ -1,5 +1,5 @@
 // Tests one layout's evidence. No check expects one sample to read higher than another.
-part falling
+part falling, overflows
 
 import ./evidence { Design, Evidence, Place, Role, Sighting, Witness }
 import ./layout { Layout }
@@ -21,7 +21,7 @@ pub table Rule  | title: Str {
 pub data Check {
   rule: Rule,
   subject: Place,
-  reference: Place?,
+  reference: Place? = none,
   outcome: Outcome,
   reads_above: Bool = false,  // Both have numbers, and the subject's is the larger.
 }
@@ -148,7 +148,7 @@ pub fn run_all(found: Evidence, margin: Margin) -> List<Check> {
   low_overflows(found, is_ignored: false)
     + group_checks(found, margin)
     + fall_checks(found, margin)
-    + step_overflows(found).filter(made => made.has_failed())
+    + step_overflows(found)
 }
 
 fn group_checks(found: Evidence, margin: Margin) -> List<Check> {
@@ -172,96 +172,6 @@ fn comparison(rule: Rule, subject: Witness, reference: Witness, take outcome: Ou
 
 fn outcome(has_failed: Bool, culprits: [Witness]) -> Outcome {
   if has_failed { :failed(culprits.map(seen => seen.well)) } else { :passed }
-}
-
-// These can show that a layout mends an overflow. They aren't in `run_all`, or a plate would be
-// said to pass just because its blank has a number.
-pub fn passed_range_checks(found: Evidence) -> List<Check> {
-  low = found.witnesses.filter(seen => seen.role.should_read_low())
-  low.map(seen => range_check(seen.place(), is_too_high: false))
-}
-
-// So can these, for a step that gets a number or is left at the strong end. Where a skip pushes
-// the step off the plate, the skipped well has its origin, and any number there will do.
-pub fn passed_step_checks(found: Evidence) -> List<Check> {
-  found.witnesses.map(seen => Check {
-    rule: :step_in_range,
-    subject: seen.place(),
-    reference: none,
-    outcome: :passed,
-  }) + step_overflows(found).filter(made => not made.has_failed())
-}
-
-// No plate passes while a well that should be low overflows, even an ignored one. These are asked
-// only of the table's layout. They aren't in `run_all`, or an ignored well would weigh on slips.
-pub fn ignored_overflows(found: Evidence) -> List<Check> { low_overflows(found, is_ignored: true) }
-
-fn low_overflows(found: Evidence, is_ignored: Bool) -> List<Check> {
-  too_high = found.sightings.filter(seen => seen.is_low_overflow(is_ignored))
-  too_high.map(seen => range_check(seen.place, is_too_high: true))
-}
-
-fn range_check(subject: Place, is_too_high: Bool) -> Check {
-  found: Outcome = if is_too_high { :failed([subject.well]) } else { :passed }
-  Check { rule: :in_range, subject, reference: none, outcome: found }
-}
-
-// A check for each step that's too high, if its run has a number to go by.
-fn step_overflows(found: Evidence) -> List<Check> {
-  claim every made in result { made.compares_only_steps() }
-  claim every steps in found.copies {
-    every at, step in steps {
-      if evidence.is_late_overflow(steps, at) {
-        any made in result {
-          made.subject.origin == step.place.origin and made.has_failed()
-        }
-      }
-    }
-  }
-
-  found.copies.flat_map(steps => overflow_order(steps))
-}
-
-fn overflow_order(steps: [Sighting]) -> List<Check> {
-  proved require evidence.are_steps(steps)
-
-  claim every each in result { each.compares_only_steps() }
-  claim every at, step in steps {
-    if evidence.is_late_overflow(steps, at) {
-      any each in result {
-        each.subject.origin == step.place.origin and each.has_failed()
-      }
-    }
-  }
-
-  if steps.all(step => step.signal is not :overflow(_)) { return [] }
-  var made = List<Check>(), stronger = List<Place>()
-  for done, step in steps {
-    invariant every seen in stronger { seen.role is :step(_) }
-    invariant every before in 0..done {
-      if steps[before].signal is :number(_) { stronger.size > 0 }
-    }
-
-    subject = step.place
-    if step.signal is :overflow(is_ignored: false) {
-      culprits: List<Well> = if stronger is [only] {
-        [subject.well, only.well]
-      } else {
-        [subject.well]
-      }
-
-      made.push(Check {
-        rule: :step_in_range,
-        subject,
-        reference: stronger.last(),
-        outcome: if stronger.is_empty() { :passed } else { :failed(culprits) },
-      })
-    }
-
-    if step.signal is :number(_) { stronger.push(subject) }
-  }
-
-  if stronger.is_empty() { [] } else { made }
 }
 
 fn agreement(group: Group, margin: Margin) -> List<Check> {

@@ -147,6 +147,10 @@ pub fn witnesses_among(sightings: [Sighting]) -> List<Witness> {
   sightings.filter_map(seen => seen.witness())
 }
 
+pub fn find_first_number(steps: [Sighting]) -> Size? {
+  steps.find_where(step => step.signal is :number(_))
+}
+
 // Whether it's too high for a well that should be low, and is or isn't ignored.
 pub fn Sighting.is_low_overflow(self, is_ignored: Bool) -> Bool {
   @signal is :overflow(ignored) and ignored == is_ignored and @place.role.should_read_low()

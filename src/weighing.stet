@@ -34,12 +34,7 @@ pub fn compare(present: Evidence, other: Evidence, tolerance: Tolerance) -> Comp
   symptoms_after = Set.of(failing.map(made => symptom(made)))
   suspect =
     before.filter(made => still_wrong.has(made.id()) and not symptoms_after.has(symptom(made)))
-  var in_range = checks.passed_range_checks(other)
-  if suspect.any(made => made.rule is :step_in_range) {
-    in_range += checks.passed_step_checks(other)
-  }
-
-  mended = mends(suspect, after, in_range)
+  mended = mends(suspect, after, other)
 
   symptoms_before = Set.of(before.map(made => symptom(made)))
   failed_before = checks.ids(before)
@@ -63,8 +58,8 @@ fn blamed(mended: [Mend]) -> List<Check> { mended.map(mend => mend.before) }
 
 // Pairs each failure with its check in the other layout, if that passes. A control that a skip
 // pushes off the plate has no check there, so its reading has to pass under its new label.
-fn mends(failed: [Check], after: [Check], in_range: [Check]) -> List<Mend> {
-  by_id = Map.of(after + in_range, made => (made.id(), made))
+fn mends(failed: [Check], after: [Check], other: Evidence) -> List<Mend> {
+  by_id = Map.of(after + checks.mended_overflows(failed, other), made => (made.id(), made))
   by_well = after.group_by(made => made.subject.well)
   failed.filter_map(before => {
     counterparts: List<Check> = if by_id.get(before.id()) is some(same) {
