@@ -1,6 +1,6 @@
 // Compares two layouts, by their evidence alone.
 import ./bad_well { Excuse }
-import ./checks { Check, Rule, Tolerance }
+import ./checks { Check, CheckId, Margin, Rule, Tolerance }
 import ./evidence { Evidence, Role }
 import ./plate { Well }
 
@@ -21,38 +21,47 @@ pub fn compare(present: Evidence, other: Evidence, tolerance: Tolerance) -> Comp
     bad_well.excuse(present, tolerance, blamed(result.mended)) is none
   }
 
-  (present_margin, other_margin) = (tolerance.margin(present), tolerance.margin(other))
-  before = checks.failing(present, present_margin)
-  after = checks.run_all(other, other_margin)
-  failing = after.filter(made => made.has_failed())
+  var weighed = differences(present, other, tolerance)
 
-  // A layout gets no credit for a check that its own margin would have passed anyway, or that
-  // fails only because strong samples raise the noise. Nor does it for handing the same bad reading
-  // to another well with the same label.
-  still_wrong = checks.ids(checks.failing(present, other_margin))
-    .intersection(checks.ids(checks.failing(present, tolerance.margin_without_samples(present))))
-  symptoms_after = Set.of(failing.map(made => symptom(made)))
-  suspect =
-    before.filter(made => still_wrong.has(made.id()) and not symptoms_after.has(symptom(made)))
-  mended = mends(suspect, after, other)
-
-  symptoms_before = Set.of(before.map(made => symptom(made)))
-  failed_before = checks.ids(before)
-  fresh = failing.filter(made => not symptoms_before.has(symptom(made)))
-  broken = fresh.filter(made => not failed_before.has(made.id()))
-  var weighed = Comparison {
-    mended,
-    broken,
-    unmended: fresh.size - broken.size,
-    failing: failing.size,
-  }
-
+  // The search for one bad well is slow, and all that it can do is weaken a strong case.
   if weighed.support() is :strong {
     weighed.excuse = bad_well.excuse(present, tolerance, blamed(weighed.mended))
   }
 
   weighed
 }
+
+// What the other layout mends, breaks and leaves failing.
+fn differences(present: Evidence, other: Evidence, tolerance: Tolerance) -> Comparison {
+  other_margin = tolerance.margin(other)
+  before = checks.failing(present, tolerance.margin(present))
+  after = checks.run_all(other, other_margin)
+  failing = after.filter(made => made.has_failed())
+
+  // Handing the same bad reading to another well with the same label mends and breaks nothing.
+  (gone, fresh) = (unlike(before, failing), unlike(failing, before))
+  creditable = worth_mending(present, tolerance, other_margin)
+  mended = mends(gone.filter(made => creditable.has(made.id())), after, other)
+  failed_before = checks.ids(before)
+  broken = fresh.filter(made => not failed_before.has(made.id()))
+  Comparison { mended, unmended: fresh.size - broken.size, broken, failing: failing.size }
+}
+
+// A layout gets no credit for a check that its own margin would have passed anyway, or that fails
+// only because strong samples raise the noise.
+fn worth_mending(present: Evidence, tolerance: Tolerance, other_margin: Margin) -> Set<CheckId> {
+  checks.ids(checks.failing(present, other_margin))
+    .intersection(checks.ids(checks.failing(present, tolerance.margin_without_samples(present))))
+}
+
+// The failures whose symptom none of the `others` has.
+fn unlike(failed: [Check], others: [Check]) -> List<Check> {
+  symptoms = Set.of(others.map(made => symptom(made)))
+  failed.filter(made => not symptoms.has(symptom(made)))
+}
+
+// What the student sees: which rule is asked of which reading, under which label.
+fn symptom(made: Check) -> (Rule, Well, Role) { (made.rule, made.subject.well, made.subject.role) }
 
 fn blamed(mended: [Mend]) -> List<Check> { mended.map(mend => mend.before) }
 
@@ -72,9 +81,6 @@ fn mends(failed: [Check], after: [Check], other: Evidence) -> List<Mend> {
     Mend { before, after: counterparts[0] }
   })
 }
-
-// What the student sees: which rule is asked of which reading, under which label.
-fn symptom(made: Check) -> (Rule, Well, Role) { (made.rule, made.subject.well, made.subject.role) }
 
 pub fn Comparison.gain(self) -> Int { @mended.size - @broken.size }
 
