@@ -261,12 +261,20 @@ fn signal_of(reading: Reading) -> Signal {
 
 fn Evidence.of(by_well: [Sighting?], planned_copies: [List<Well>]) -> Evidence {
   sightings = by_well.filter_map(seen => seen)
-
-  // A skipped well may answer for a step, but it's in no copy.
-  steps = sightings.filter(seen => seen.place.role is :step(_))
-  by_origin = Map.of(steps, step => (step.place.origin, step))
-  copies = planned_copies.map(origins => origins.filter_map(origin => copy by_origin.get(origin)))
+  wells = step_wells(by_well)
+  copies = planned_copies.map(origins => origins.filter_map(origin => by_well[try wells[origin]]))
   Evidence { witnesses: witnesses_among(sightings), sightings, copies }
+}
+
+// For each planned well, the well that holds it as a step. A skipped well may answer for a step,
+// but doesn't hold it.
+fn step_wells(by_well: [Sighting?]) -> List<Well?> {
+  var wells: List<Well?> = List.filled(by_well.size, none)
+  for well, found in by_well {
+    if found is some(seen) and seen.place.role is :step(_) { wells[seen.place.origin] = well }
+  }
+
+  wells
 }
 
 pub fn Evidence.controls_and_steps(self) -> List<Witness> {

@@ -13,7 +13,7 @@ const overflow_markers: List<Text> = ["over", "overflow", "ovrflw", "#sat"]
 pub fn Reading.is_too_high(self) -> Bool { @value is none and is_overflow(@text) }
 
 fn is_overflow(cell: Str) -> Bool {
-  overflow_markers.has(cell.lower_ascii()) or cell.starts_with(">")
+  overflow_markers.any(marker => cell.equals_no_case_ascii(marker)) or cell.starts_with(">")
 }
 
 pub fn split(text: Str) -> Grid { grid.from_text(text, written_rows(text)) }

@@ -40,8 +40,7 @@ fn differences(present: Evidence, other: Evidence, tolerance: Tolerance) -> Comp
 
   // Handing the same bad reading to another well with the same label mends and breaks nothing.
   (gone, fresh) = (unlike(before, failing), unlike(failing, before))
-  creditable = worth_mending(present, tolerance, other_margin)
-  mended = mends(gone.filter(made => creditable.has(made.id())), after, other)
+  mended = mends(worth_mending(gone, present, tolerance, other_margin), after, other)
   failed_before = checks.ids(before)
   broken = fresh.filter(made => not failed_before.has(made.id()))
   Comparison { mended, unmended: fresh.size - broken.size, broken, failing: failing.size }
@@ -49,9 +48,16 @@ fn differences(present: Evidence, other: Evidence, tolerance: Tolerance) -> Comp
 
 // A layout gets no credit for a check that its own margin would have passed anyway, or that fails
 // only because strong samples raise the noise.
-fn worth_mending(present: Evidence, tolerance: Tolerance, other_margin: Margin) -> Set<CheckId> {
-  checks.ids(checks.failing(present, other_margin))
+fn worth_mending(
+  failed: [Check],
+  present: Evidence,
+  tolerance: Tolerance,
+  other_margin: Margin,
+) -> List<Check> {
+  if failed.is_empty() { return [] }  // This saves checking a sound plate twice more.
+  still_wrong = checks.ids(checks.failing(present, other_margin))
     .intersection(checks.ids(checks.failing(present, tolerance.margin_without_samples(present))))
+  failed.filter(made => still_wrong.has(made.id()))
 }
 
 // The failures whose symptom none of the `others` has.
