@@ -165,6 +165,12 @@ pub type Evidence {
   // Nothing but a step is ever taken for one.
   claim every steps in @copies { are_steps(steps) }
 
+fn Evidence.of(take sightings: List<Sighting>, take copies: List<List<Sighting>>) -> Evidence {
+  proved require every steps in copies { are_steps(steps) }
+
+  Evidence { witnesses: witnesses_among(sightings), sightings, copies }
+}
+
 pub spec fn are_steps(sightings: [Sighting]) -> Bool {
   every seen in sightings { seen.place.role is :step(_) }
 }
@@ -228,14 +234,27 @@ pub fn gather(design: Design, layout: Layout, measured: [Reading]) -> Evidence {
     }
   }
 
-  Evidence.of(sightings_by_well(design, layout, measured), design.runs)
+  by_well = sightings_by_well(design, layout, measured)
+  by_origin = steps_by_origin(by_well)
+
+  // No two wells have one origin, so no step takes another's place.
+  prove every well in 0..measured.size {
+    if design.role(layout, well) is :step(_) {
+      identical(by_origin[layout.origins[well]], by_well[well])
+    }
+  }
+
+  copies = design.runs.map(origins => steps_on_plate(origins, by_origin))
+  Evidence.of(by_well.filter_map(seen => seen), copies)
 }
 
 pub spec fn Evidence.shows_late_overflow(self, origin: Well) -> Bool {
-  any steps in @copies {
-    any at in 0..steps.size {
-      steps[at].place.origin == origin and is_late_overflow(steps, at)
-    }
+  any steps in @copies { has_late_overflow(steps, origin) }
+}
+
+pub spec fn has_late_overflow(steps: [Sighting], origin: Well) -> Bool {
+  any at in 0..steps.size {
+    steps[at].place.origin == origin and is_late_overflow(steps, at)
   }
 }
 
@@ -259,22 +278,45 @@ fn signal_of(reading: Reading) -> Signal {
   if reading.is_too_high() { :overflow(reading.is_ignored) } else { :unread }
 }
 
-fn Evidence.of(by_well: [Sighting?], planned_copies: [List<Well>]) -> Evidence {
-  sightings = by_well.filter_map(seen => seen)
-  wells = step_wells(by_well)
-  copies = planned_copies.map(origins => origins.filter_map(origin => by_well[try wells[origin]]))
-  Evidence { witnesses: witnesses_among(sightings), sightings, copies }
-}
-
-// For each planned well, the well that holds it as a step. A skipped well may answer for a step,
-// but doesn't hold it.
-fn step_wells(by_well: [Sighting?]) -> List<Well?> {
-  var wells: List<Well?> = List.filled(by_well.size, none)
-  for well, found in by_well {
-    if found is some(seen) and seen.place.role is :step(_) { wells[seen.place.origin] = well }
+// Has each step at its planned well. A skipped well may answer for a step, but it isn't one.
+fn steps_by_origin(by_well: [Sighting?]) -> List<Sighting?> {
+  claim result.size == by_well.size
+  claim every origin, found in result {
+    if found is some(step) {
+      step.place.role is :step(_)
+        and step.place.origin == origin
+        and any given in by_well { identical(given, found) }
+    }
   }
 
-  wells
+  claim every found in by_well {
+    if found is some(seen) and seen.place.role is :step(_) {
+      seen.place.origin < result.size and result[seen.place.origin] is not none
+    }
+  }
+
+  var by_origin: List<Sighting?> = List.filled(by_well.size, none)
+  for found in by_well {
+    if found is some(seen) and seen.place.role is :step(_) { by_origin[seen.place.origin] = seen }
+  }
+
+  by_origin
+}
+
+fn steps_on_plate(origins: [Well], by_origin: [Sighting?]) -> List<Sighting> {
+  // The steps keep their order, so an overflow that's late stays late.
+  claim every at, origin in origins {
+    every stronger in 0..at {
+      if by_origin[origin] is some(late)
+          and late.signal is :overflow(is_ignored: false)
+          and by_origin[origins[stronger]] is some(early)
+          and early.signal is :number(_) {
+        has_late_overflow(result, late.place.origin)
+      }
+    }
+  }
+
+  origins.filter_map(origin => by_origin[origin])
 }
 
 pub fn Evidence.controls_and_steps(self) -> List<Witness> {
@@ -283,9 +325,7 @@ pub fn Evidence.controls_and_steps(self) -> List<Witness> {
 
 // The evidence as it would be if one well had given another signal.
 pub fn Evidence.with_signal(self, well: Well, signal: Signal) -> Evidence {
-  sightings = reread(@sightings, well, signal)
-  copies = @copies.map(steps => reread(steps, well, signal))
-  Evidence { witnesses: witnesses_among(sightings), sightings, copies }
+  Evidence.of(reread(@sightings, well, signal), @copies.map(steps => reread(steps, well, signal)))
 }
 
 fn reread(sightings: [Sighting], well: Well, signal: Signal) -> List<Sighting> {
