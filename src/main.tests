@@ -3,26 +3,11 @@ import csv
 import random
 import server/scenarios { CommandResult, read_file, run_command, start_command, write_file }
 import ./by_hand
+import ./end_to_end/fixtures {
+  Content, Width, as_planned, label_in, not_read, repeated, rotated, small_plan, too_high,
+}
 import ./sample_plates { SamplePlate }
 import ./plate
-
-const small_plan = """
-  blank,std 1:1,std 1:2,std 1:4,std 1:8,-
-  blank,std 1:1,std 1:2,std 1:4,std 1:8,-
-  high control,leaf,leaf,root,stem,-
-  """
-
-const as_planned = """
-  0.040 1.60 0.82 0.43 0.24 0.038
-  0.042 1.64 0.85 0.44 0.23 0.039
-  2.000 0.60 0.62 1.10 0.33 0.037
-  """
-
-const rotated = """
-  0.037 0.33 1.10 0.62 0.60 2.000
-  0.039 0.23 0.44 0.85 1.64 0.042
-  0.038 0.24 0.43 0.82 1.60 0.040
-  """
 
 fn with_plate(measured: Str, scene: fn()) {
   scenarios.run(
@@ -336,29 +321,8 @@ test "a correction that this plate can't have is refused" with scenarios {
   })
 }
 
-// What a well of a generated plate holds, and what it reads if nothing goes wrong.
-table Content | label: Str     | alias: Str     | reading: Str {
-  nothing     | "empty"        | "empty"        | "0.040"
-  blank       | "blank"        | "blank"        | "0.05"
-  low         | "low control"  | "low control"  | "0.10"
-  high        | "high control" | "high control" | "+2.0"
-  treated     | "treated"      | "control"      | "1.2"
-  control     | "control"      | "treated"      | "7e-1"
-  neat        | "s 1:1"        | "s 1:1"        | "1.6"
-  half        | "s 1:2"        | "s 1:2"        | "0.8"
-  quarter     | "s 1:4"        | "s 1:4"        | "0.4"
-  eighth      | "s 1:8"        | "s 1:8"        | "0.2"
-  bright      | "bright"       | "dim"          | "OVRFLW"
-}
-
-type Width = Int where 2 <= it <= 4
-
 fn write_grid(name: Str, cells: [Str], width: Width) {
   write_file(name, cells.chunks(width).map(row => row.join(",")).join("\n"))
-}
-
-fn label_in(row: [Text]) -> Text {
-  if row[3] == "" { row[2] } else if row[4] == "" { row[3] } else { "{row[3]} 1:{row[4]}" }
 }
 
 test "any corrections keep every well and its value, and copy no label" (
@@ -419,9 +383,6 @@ test "the table and the lost wells are those of a plate that's moved by hand" (s
     if lost.is_empty() { expect listed is none } else { expect listed == "{lost.join(", ")}." }
   })
 }
-
-const too_high: List<Text> = ["OVER", "Overflow", "OVRFLW", "ovrflw", "#SAT", "#sat", ">4.0", ">"]
-const not_read: List<Text> = ["", "-", "NA", "n/a", "NaN", "****", "<0.01"]
 
 test "a well that's too high fails if it should be low or follows a number, or else is left out" (
   contents: [Content; 12],
@@ -958,10 +919,6 @@ test "the report lists just the wells that I name, as the table has them" (
     expect sections[1].cut_text("\n  A blank, ").0 == "Ignored, as you asked:{lines.join("")}"
     expect not sections[0].words().any(word => named.has(word))
   })
-}
-
-fn repeated(option: Str, values: [Text]) -> Text {
-  values.map(value => " {option} {value}").join("")
 }
 
 test "a well that should be low and is too high fails even if it's ignored" with scenarios {
