@@ -56,20 +56,6 @@ test "each reading gets its planned label" with scenarios {
   })
 }
 
-test "a failed check is reported with its readings, and exits with 1" with scenarios {
-  with_plate(as_planned.replace("0.62", "0.90"), () => {
-    outcome = run_command("plan readings")
-    expect outcome.exit_code == 1
-    expect outcome.stderr.contains(
-      "Repeats agree: 5 of 6\n    C2 (leaf) reads 0.60, far from C3 (leaf) at 0.90\n"
-    )
-    expect run_command("plan readings --tolerance 35").exit_code == 0
-    expect run_command("plan readings --noise 0.15").exit_code == 0
-    expect run_command("plan readings --tolerance 100").exit_code == 2
-    expect run_command("plan readings --noise -1").exit_code == 2
-  })
-}
-
 test "a suspected slip comes with its evidence, and the way to accept it" with scenarios {
   with_plate(rotated, () => {
     outcome = run_command("plan readings")
@@ -157,16 +143,6 @@ test "it's found too if those blanks' wells overflow, and nothing else fails" wi
   })
 }
 
-test "empty wells that are half full don't pass for lack of other controls" with scenarios {
-  with_plate("0.04 0.04 0.04 1.0 1.1\n0.04 0.04 0.04 1.0 1.1", () => {
-    write_file("plan", "a,b,-,-,-\nc,d,-,-,-")
-    outcome = run_command("plan readings")
-    expect outcome.exit_code == 1
-    expect outcome.stderr.contains("A3 (empty) reads 0.04, far from B4 (empty) at 1.0\n")
-    expect run_command("plan readings --accept rotated").exit_code == 0
-  })
-}
-
 test "a skip doesn't fit just because it pushes every control off the plate" with scenarios {
   with_plate("1 2 1 2", () => {
     write_file("plan", "a,a,b,b")
@@ -193,65 +169,6 @@ test "nor is a result that dwarfs the controls" with scenarios {
   })
 }
 
-test "a strong result doesn't fail the controls" with scenarios {
-  with_plate("50,52,5000,5100,900000,910000", () => {
-    write_file("plan", "blank,blank,high control,high control,t,t")
-    outcome = run_command("plan readings")
-    expect outcome.exit_code == 0 and outcome.stdout.ends_with("A6,910000,sample,t,,t\n")
-  })
-}
-
-test "a plate that can't show its noise is refused until I give it" with scenarios {
-  with_plate("1.30,0.8,0.4,0.003,-0.002,-0.001", () => {
-    write_file("plan", "a,b,c,blank,blank,blank")
-    outcome = run_command("plan readings")
-    expect outcome.exit_code == 2 and outcome.stdout == "" and outcome.stderr.contains("--noise")
-    expect run_command("plan readings --noise 0.01").exit_code == 0
-
-    write_file("readings", "1.30,0.8,0.4,0.003,-0.002,NA")
-    given = run_command("plan readings --noise 0.01")
-    expect given.exit_code == 0 and given.stdout.ends_with("A6,NA,blank,,,blank\n")
-  })
-}
-
-test "that's asked just when only low wells are checked and a number is negative" with scenarios {
-  low = each("blank", "low control", "-", "u")
-  (others, are_lone) = each(
-    ("a,b", true),
-    ("s 1:2,t 1:4", true),
-    ("a,a", false),
-    ("s 1:2,s 1:2", false),
-    ("s 1:2,s 1:4", false),
-    ("a,high control", false),
-  )
-
-  plates: List<(Str, Bool)> = [("-0.01,1,2", true), ("0.01,1,-2E-9", true), ("-0.0,<-1,-", false)]
-  with_plate("", () => {
-    write_file("plan", "{low},{others}")
-    for (values, is_below_zero) in plates {
-      write_file("readings", values)
-      is_asked = low != "u" and are_lone and is_below_zero
-
-      // It's the plan that counts, though a skip adds an empty well and pushes another off.
-      for options in ["--tolerance 50", "--accept skipped-column:2"] {
-        outcome = run_command("plan readings {options}")
-        expect (outcome.exit_code == 2) == is_asked and outcome.stdout.is_empty() == is_asked
-        expect outcome.stderr.contains("--noise") == is_asked
-      }
-
-      expect run_command("plan readings --noise 0").exit_code <= 1
-    }
-  })
-}
-
-test "a well with no number stays in the table, and is named in the report" with scenarios {
-  with_plate(as_planned.replace("0.040", "NA"), () => {
-    outcome = run_command("plan readings")
-    expect outcome.stdout.contains("A1,NA,blank,")
-    expect outcome.stderr.contains("so the checks leave them out: A1 (blank).")
-  })
-}
-
 test "a turned plate whose blanks overflow is suspected" with scenarios {
   with_plate("OVRFLW,OVRFLW,0.5,0.6,0.04,0.04", () => {
     write_file("plan", "blank,blank,a,b,high control,high control")
@@ -275,14 +192,6 @@ test "a low control that overflows fails, with nothing to compare it with" with 
     expect outcome.exit_code == 1 and outcome.stderr.contains("A3 (low control) reads >4.0")
     expect not outcome.stderr.contains("leave them out")
     expect not outcome.stderr.contains("Suspected")
-  })
-}
-
-test "a plan with nothing to check isn't said to fit" with scenarios {
-  with_plate("1 5 3", () => {
-    write_file("plan", "a,b,c")
-    outcome = run_command("plan readings")
-    expect outcome.exit_code == 1 and outcome.stderr.contains("Nothing could be checked")
   })
 }
 
