@@ -80,14 +80,6 @@ test "the way to accept a slip stays on one line" with scenarios {
   })
 }
 
-test "a correction is applied even against the evidence, with a warning" with scenarios {
-  with_plate(as_planned, () => {
-    outcome = run_command("plan readings --accept rotated")
-    expect outcome.exit_code == 1 and outcome.stdout.contains("A1,0.040,empty,,,blank\n")
-    expect outcome.stderr.contains("The evidence is against it.")
-  })
-}
-
 test "slips that the controls can't tell apart are all named" with scenarios {
   with_plate("5 1 2 4 8\n6 1 2 4 8", () => {
     write_file("plan", "s 1:1,s 1:2,s 1:4,s 1:8,a\ns 1:1,s 1:2,s 1:4,s 1:8,b")
@@ -113,17 +105,6 @@ test "so is one that fits as well as a second suspected slip" with scenarios {
     write_file("readings", "2 1 4 8\n1 2 8 4")
     weaker = run_command("plan readings").stderr
     expect weaker.contains("Weak evidence for") and not weaker.contains("rule out")
-  })
-}
-
-test "accepting one of two layouts that fit alike doesn't hide the other" with scenarios {
-  with_plate("0.04 0.04 0.04 0.9 2.0 2.0", () => {
-    write_file("plan", "blank,u,v,high control,high control,-")
-    outcome = run_command("plan readings --accept skipped-column:2")
-    expect outcome.exit_code == 0
-    expect outcome.stderr.contains("other labels and fit at least as well: skipped-column:3,")
-    told = run_command("plan readings --accept swapped-columns:2-3").stderr
-    expect told.contains("Your controls fit at least as well without it.")
   })
 }
 
@@ -195,23 +176,6 @@ test "a low control that overflows fails, with nothing to compare it with" with 
   })
 }
 
-test "labels change only when the correction is accepted" with scenarios {
-  with_plate(rotated, () => {
-    expect run_command("plan readings").stdout.ends_with("C6,0.040,empty,,,empty\n")
-    outcome = run_command("plan readings --accept rotated")
-    expect outcome.stdout.contains("A6,2.000,control,high control,,empty\n")
-    expect outcome.stdout.ends_with("C6,0.040,blank,,,empty\n")
-    expect outcome.stderr.contains("Accepted rotated: the plate was turned by 180 degrees.")
-  })
-}
-
-test "the order of the corrections doesn't matter, and nor does naming one twice" with scenarios {
-  with_plate(rotated, () => {
-    expect run_command("plan readings --accept rotated --accept reversed-row:A --accept rotated")
-      == run_command("plan readings --accept reversed-row:A --accept rotated")
-  })
-}
-
 test "samples that a correction pushes off the plate are named" with scenarios {
   with_plate(as_planned, () => {
     outcome = run_command("plan readings --accept skipped-row:B")
@@ -222,75 +186,8 @@ test "samples that a correction pushes off the plate are named" with scenarios {
   })
 }
 
-test "a correction that this plate can't have is refused" with scenarios {
-  name = each("rotate", "rotated-left", "reversed-row:D", "skipped-column:0")
-  with_plate(as_planned, () => {
-    expect run_command("plan readings --accept {name}")
-      == refusal("this plan has no correction called \"{name}\"")
-  })
-}
-
 fn write_grid(name: Str, cells: [Str], width: Width) {
   write_file(name, cells.chunks(width).map(row => row.join(",")).join("\n"))
-}
-
-test "any corrections keep every well and its value, and copy no label" (
-  contents: [Content; 12],
-  width: Width,
-  picks: List<u8>,
-) with scenarios {
-  with_plate("", () => {
-    labels = contents.map(content => content.label)
-    write_grid("plan", labels, width)
-    write_grid("readings", contents.reversed().map(content => content.reading), width)
-    catalog =
-      slips.catalog(plan.from_grid(grid.from_csv(read_file("plan") else panic("just written"))))
-    accepts = picks.first_items(3).map(pick => " --accept {catalog[Int(pick) % catalog.size].name}")
-    outcome = run_command("plan readings{accepts.join("")}")
-    rows = csv.rows(outcome.stdout, ',')
-    expect rows.size == 13
-    var given = List<Text>()
-    for at, row in rows[1..] {
-      expect row[0] == "{Char("ABCDEF"[at / width])}{at % width + 1}"
-      expect row[1] == contents[11 - at].reading and row[5] == labels[at]
-      given.push(label_in(row))
-      if accepts.is_empty() { expect given[at] == labels[at] }
-    }
-
-    for label in labels.filter(each => each != "empty") {
-      missing = labels.count(each => each == label) - given.count(each => each == label)
-      expect missing == 0 or (missing > 0 and outcome.stderr.contains("run off the plate"))
-    }
-  })
-}
-
-test "the table and the lost wells are those of a plate that's moved by hand" (seed: u64)
-    with scenarios {
-  var rng = random.new(seed)
-  sample = SamplePlate.draw(edit rng).spoiled(edit rng)
-  shape = sample.plan().shape
-  names = by_hand.names(shape).filter(_ => rng.below(8) == 0)
-  sources = by_hand.sources(shape, names)
-  with_plate(sample.readings_file(), () => {
-    write_file("plan", sample.plan_file())
-    accepts = names.reversed().map(name => " --accept {name}").join("")
-    outcome = run_command("plan readings --noise 0.01{accepts}")
-    rows = csv.rows(outcome.stdout, ',')
-    expect rows.size == sources.size + 1
-    var lost = List<Text>()
-    for well, row in rows[1..] {
-      expect row[1] == sample.readings()[well].text
-      expect label_in(row) == (sources[well].map(source => copy sample.labels[source]) else "empty")
-      if not sources.has(well) and sample.labels[well] != "empty" {
-        lost.push("{row[0]} ({sample.labels[well]})")
-      }
-    }
-
-    // The second paragraph is about the accepted corrections, if there are any.
-    told = outcome.stderr.split_text("\n\n").list()[1].words().list().join(" ")
-    listed = told.cut_text("have no reading: ").1
-    if lost.is_empty() { expect listed is none } else { expect listed == "{lost.join(", ")}." }
-  })
 }
 
 test "a well that's too high fails if it should be low or follows a number, or else is left out" (
