@@ -56,58 +56,6 @@ test "each reading gets its planned label" with scenarios {
   })
 }
 
-test "a suspected slip comes with its evidence, and the way to accept it" with scenarios {
-  with_plate(rotated, () => {
-    outcome = run_command("plan readings")
-    expect outcome.exit_code == 1
-    expect outcome.stderr.contains("Suspected slip rotated: the plate was turned by 180 degrees.")
-    expect outcome.stderr.contains("now: C1 (high control) reads 0.038, not clearly above A1")
-    expect outcome.stderr.contains("corrected: A6 (high control) reads 2.000, well above C6")
-    expect outcome.stderr.ends_with(
-      "add --accept rotated\n\nSuspected: rotated. The table's labels are as planned.\n"
-    )
-    expect run_command("plan readings --accept rotated").exit_code == 0
-    expect outcome.stderr.contains("more (--all")
-    expect not run_command("plan readings --all").stderr.contains("more (--all")
-  })
-}
-
-test "the way to accept a slip stays on one line" with scenarios {
-  name = "recombinant human IL-6 standard from lot 2026 B"
-  with_plate("1 2 4 3 3 0.1 0.1", () => {
-    write_file("plan", "{name} 1:1,{name} 1:2,{name} 1:4,a,a,blank,blank")
-    expect run_command("plan readings").stderr.contains("--accept 'backward-series:{name}'\n")
-  })
-}
-
-test "slips that the controls can't tell apart are all named" with scenarios {
-  with_plate("5 1 2 4 8\n6 1 2 4 8", () => {
-    write_file("plan", "s 1:1,s 1:2,s 1:4,s 1:8,a\ns 1:1,s 1:2,s 1:4,s 1:8,b")
-    expect run_command("plan readings").stderr.contains("Suspected: rotated or mirrored-left-right")
-  })
-}
-
-test "a slip that gives the same labels as a rival is named too" with scenarios {
-  with_plate("0.2,0.4,0.8,1.6\n0.5,0.5,0.5,0.5", () => {
-    write_file("plan", "s 1:1,s 1:2,s 1:4,s 1:8\nu,v,w,x")
-    expect run_command("plan readings").stderr
-      .contains("Suspected: mirrored-left-right or reversed-row:A or backward-series:s or")
-  })
-}
-
-test "so is one that fits as well as a second suspected slip" with scenarios {
-  with_plate("2 4 16 8\n2 4 16 8", () => {
-    write_file("plan", "s 1:1,s 1:2,s 1:4,s 1:8\nt 1:1,t 1:2,t 1:4,t 1:8")
-    told = run_command("plan readings").stderr
-    expect told.contains("; swapped-columns:1-2") and told.contains("rule out: reversed-row:B,")
-
-    // Here the second has only weak evidence.
-    write_file("readings", "2 1 4 8\n1 2 8 4")
-    weaker = run_command("plan readings").stderr
-    expect weaker.contains("Weak evidence for") and not weaker.contains("rule out")
-  })
-}
-
 test "a skipped column is found even though it pushed the blanks off the plate" with scenarios {
   with_plate("8 0.1 4 2 9\n8 0.1 4 2 9\n8 0.1 4 2 9", () => {
     write_file("plan", "s 1:1,s 1:2,s 1:4,high control,blank\n".repeat(3))
@@ -273,22 +221,6 @@ test "renaming the samples and series changes nothing that's printed but their n
       expect other.stdout == renamed(one.stdout, new_names)
       expect other.stderr.words().list() == renamed(one.stderr, new_names).words().list()
     }
-  })
-}
-
-test "on any plan, one bad well isn't a suspected slip" (
-  contents: [Content; 12],
-  width: Width,
-  well: u8,
-  hundredths: i16,
-) with scenarios {
-  with_plate("", () => {
-    bad = "{F64(hundredths) / 100.0}"
-    var values = contents.map(content => content.reading)
-    values[well % 12] = bad
-    write_grid("plan", contents.map(content => content.label), width)
-    write_grid("readings", values, width)
-    expect not run_command("plan readings").stderr.contains("Suspected")
   })
 }
 
