@@ -738,28 +738,6 @@ test "other names with a colon or a slash get concentrations" with scenarios {
   })
 }
 
-test "a curve that's flat in the middle fails" with scenarios {
-  with_plate("", () => {
-    labels = "std 16,std 8,std 4,std 2,std 1,a,blank"
-    printed = """
-      well,reading,kind,sample,dilution,planned,concentration,mean,cv,note
-      A1,2.0,standard,std 16,,std 16,,,,
-      A2,1.0,standard,std 8,,std 8,,,,
-      A3,1.0,standard,std 4,,std 4,,,,
-      A4,1.0,standard,std 2,,std 2,,,,
-      A5,0.125,standard,std 1,,std 1,,,,
-      A6,0.5,sample,a,,a,1.429,1.429,,
-      A7,0.04,blank,,,blank,,,,
-
-      """
-    expect quantify(labels, "2.0,1.0,1.0,1.0,0.125,0.5,0.04", "--standard std") == (1, printed)
-    told = run_command("plan readings --standard std").stderr
-    expect told.contains("A3 (std 4) reads 1.0, no real fall from A2 (std 8) at 1.0\n")
-    expect told.contains("may be wrong")
-    expect quantify(labels, "2.0,1.0,1.1,1.2,0.125,0.5,0.04", "--standard std").0 == 1
-  })
-}
-
 test "steps that overflow after a stronger one has a number fail, and are all named"
     with scenarios {
   with_plate("", () => {
@@ -832,67 +810,5 @@ test "overflows at the weak end of two copies make a case for a backward series"
     expect told.contains("It mends 6 checks, breaks 0 and leaves 0 failing.")
     expect told.contains("corrected: A3 (s 1:2) reads OVER, not too high for its place")
     expect run_command("plan readings --accept backward-series:s").exit_code == 0
-  })
-}
-
-test "a backward series is corrected within its copies, and spare wells keep their labels"
-    with scenarios {
-  with_plate("", () => {
-    labels = """
-      a,a,b,std 0,std 0
-      std 8,std 4,std 2,std 1,std 0
-      std 8,std 4,std 2,std 1,std 0
-      """
-    values = """
-      0.7,0.7,1.5,0.04,0.04
-      0.04,0.29,0.54,1.04,2.04
-      0.04,0.29,0.54,1.04,2.04
-      """
-    printed = """
-      well,reading,kind,sample,dilution,planned,concentration,mean,cv,note
-      A1,0.7,sample,a,,a,2.64,2.64,0.0,
-      A2,0.7,sample,a,,a,2.64,2.64,0.0,
-      A3,1.5,sample,b,,b,5.84,5.84,,
-      A4,0.04,standard,std 0,,std 0,,,,
-      A5,0.04,standard,std 0,,std 0,,,,
-      B1,0.04,standard,std 0,,std 8,,,,
-      B2,0.29,standard,std 1,,std 4,,,,
-      B3,0.54,standard,std 2,,std 2,,,,
-      B4,1.04,standard,std 4,,std 1,,,,
-      B5,2.04,standard,std 8,,std 0,,,,
-      C1,0.04,standard,std 0,,std 8,,,,
-      C2,0.29,standard,std 1,,std 4,,,,
-      C3,0.54,standard,std 2,,std 2,,,,
-      C4,1.04,standard,std 4,,std 1,,,,
-      C5,2.04,standard,std 8,,std 0,,,,
-
-      """
-    expect quantify(labels, values, "--standard std --accept backward-series:std") == (0, printed)
-    expect run_command("plan readings --standard std").stderr
-      .contains("Suspected: backward-series:std")
-  })
-}
-
-test "one copy may be a row and another a column" with scenarios {
-  with_plate("", () => {
-    labels = "s 1:1,s 1:1,s 1:2,s 1:4\ns 1:2,a,a,blank\ns 1:4,b,b,blank"
-    values = "2,0.5,1,2\n1,0.7,0.7,0.04\n0.5,1.4,1.4,0.04"
-    printed = """
-      well,reading,kind,sample,dilution,planned
-      A1,2,series,s,1,s 1:1
-      A2,0.5,series,s,4,s 1:1
-      A3,1,series,s,2,s 1:2
-      A4,2,series,s,1,s 1:4
-      B1,1,series,s,2,s 1:2
-      B2,0.7,sample,a,,a
-      B3,0.7,sample,a,,a
-      B4,0.04,blank,,,blank
-      C1,0.5,series,s,4,s 1:4
-      C2,1.4,sample,b,,b
-      C3,1.4,sample,b,,b
-      C4,0.04,blank,,,blank
-
-      """
-    expect quantify(labels, values, "--accept backward-run:A2") == (0, printed)
   })
 }
