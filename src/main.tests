@@ -1,17 +1,6 @@
-// These tests run the real main on a simulated machine.
-import server/scenarios { CommandResult, read_file, run_command, start_command, write_file }
-import ./end_to_end/fixtures {
-  Content, Width, as_planned, label_in, not_read, repeated, rotated, small_plan, too_high,
-}
-
-fn with_plate(measured: Str, scene: fn()) {
-  scenarios.run(
-    main,
-    autostart: false,
-    files: [("plan", small_plan), ("readings", measured)],
-    scene,
-  )
-}
+// These tests run the real main on a simulated machine. The rest are in end_to_end/, by subject.
+import server/scenarios { CommandResult, run_command, start_command }
+import ./end_to_end/fixtures { as_planned, small_plan }
 
 // Runs the scene on a machine that has the files `plan` and `readings`.
 pub fn with_files(labels: Str, values: Str, scene: fn()) {
@@ -23,7 +12,7 @@ pub fn refusal(message: Str) -> CommandResult {
 }
 
 test "each reading gets its planned label" with scenarios {
-  with_plate(as_planned, () => {
+  with_files(small_plan, as_planned, () => {
     outcome = run_command("plan readings")
     expect outcome.exit_code == 0
     expect outcome.stdout == """
@@ -52,7 +41,7 @@ test "each reading gets its planned label" with scenarios {
 }
 
 test "a reader that goes away ends the tool with 141" with scenarios {
-  with_plate(as_planned, () => {
+  with_files(small_plan, as_planned, () => {
     process = start_command("plan readings")
     process.close_output()
     expect process.wait_for_exit(1m) == 141
