@@ -1,17 +1,15 @@
 import random
 import ./by_hand
 import ./corrections
-import ./grid
 import ./layout { Layout }
-import ./plan
-import ./readings
+import ./parsing { parse_plan, parse_readings }
 import ./sample_plates { SamplePlate }
 import ./slips
 
 // The failed checks of a plate with one row.
 fn failures(labels: Str, values: Str) -> List<Text> {
-  planned = plan.from_grid(grid.from_csv(labels))
-  measured = readings.from_grid(readings.split(values))
+  planned = parse_plan(labels)
+  measured = parse_readings(values)
   found = evidence.gather(evidence.Design.of(planned), Layout.after(measured.size, []), measured)
   run_all(found, Margin { fraction: 0.2, noise: 1.0 })
     .filter(made => made.has_failed())

@@ -1,15 +1,13 @@
 import random { Rng }
 import ./grid
 import ./measurements
+import ./parsing { parse_plan, parse_readings }
 import ./slips
 
 // The mean and cv of some repeats, on a curve where each reading is its own concentration.
 fn mean_and_cv(values: Str) -> Text {
   labels = "std 0,std 1000{",a".repeat(values.words().count())}"
-  found = Concentrations.of(
-    plan.from_grid(grid.from_csv(labels), "std").labels,
-    readings.from_grid(readings.split("0 1000 {values}")),
-  )
+  found = Concentrations.of(parse_plan(labels, "std").labels, parse_readings("0 1000 {values}"))
 
   found.cells(2)[1..3].join(",")
 }
@@ -125,7 +123,7 @@ test "the four columns agree with the model, after any corrections" (seed: u64) 
   for _ in 0..10 {
     wells = List.filled_by(22, _ => draw_well(edit rng)) + [("std 0.5", "4"), ("std 30", "11")]
     lines = wells.chunks(6).map(row => row.map(well => well.0).join(","))
-    planned = plan.from_grid(grid.from_csv(lines.join("\n")), "std")
+    planned = parse_plan(lines.join("\n"), "std")
     as_read = wells.map(well => Reading { text: well.1, value: well.1.to_float() })
     ignored: List<Well> = List.filled_by(ignored_count, _ => rng.below(wells.size))
     written = grid.Grid { shape: planned.shape, cells: wells.map(well => well.1) }

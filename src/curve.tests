@@ -1,10 +1,10 @@
-import ./grid
+import ./parsing { parse_plan, parse_readings }
 
-fn measure(values: Str) -> List<Reading> { readings.from_grid(readings.split(values)) }
+fn measure(values: Str) -> List<Reading> { parse_readings(values) }
 
 fn curve_of(amounts: Str, values: Str) -> Curve {
   labels = amounts.words().map(amount => "std {amount}").join(",")
-  Curve.of(plan.from_grid(grid.from_csv(labels), "std").labels, measure(values))
+  Curve.of(parse_plan(labels, "std").labels, measure(values))
 }
 
 fn Curve.read_off(self, values: Str, dilution: F64 = 1.0) -> List<Text> {

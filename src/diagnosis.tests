@@ -3,7 +3,7 @@ import random
 import ./by_hand
 import ./checks { Tolerance }
 import ./corrections
-import ./grid
+import ./parsing { parse_plan, parse_readings }
 import ./plan { Plan }
 import ./readings { Reading }
 import ./sample_plates { SamplePlate }
@@ -20,7 +20,7 @@ const assay = """
   blank,blank,o,o,o,p,p,p,u15,u16,-,-
   """
 
-fn assay_plan() -> Plan { plan.from_grid(grid.from_csv(assay)) }
+fn assay_plan() -> Plan { parse_plan(assay) }
 
 // What each well would read if nothing slipped, with up to 5% of scatter.
 fn signals(seed: u64) -> List<List<F64>> {
@@ -116,8 +116,8 @@ test "one bad well is never a suspected slip" (seed: u64, well: u8, hundredths: 
 
 // Plates are written with a / between rows.
 fn examine_written(labels: Str, values: Str) -> Diagnosis {
-  planned = plan.from_grid(grid.from_csv(labels.replace("/", "\n")))
-  measured = readings.from_grid(readings.split(values.replace("/", "\n")))
+  planned = parse_plan(labels.replace("/", "\n"))
+  measured = parse_readings(values.replace("/", "\n"))
   diagnose(Bench.of(planned, measured, Tolerance { fraction: 0.2 }), [])
 }
 
@@ -285,7 +285,7 @@ test "standards are weighed just as the same steps of a dilution series are" (se
     else => label.text()
   })
 
-  by_amount = plan.from_grid(grid.from_csv(SamplePlate { ..diluted, labels }.plan_file()), "std")
+  by_amount = parse_plan(SamplePlate { ..diluted, labels }.plan_file(), "std")
   (measured, tolerance) = (diluted.readings(), Tolerance { fraction: 0.2 })
   expect slips.catalog(by_amount) == slips.catalog(diluted.plan())
   expect Bench.of(by_amount, measured, tolerance) == Bench.of(diluted.plan(), measured, tolerance)

@@ -1,8 +1,8 @@
 import random
-import ./grid
+import ./parsing { parse_plan, parse_readings }
 import ./sample_plates { SamplePlate }
 
-fn design(written: Str) -> Design { Design.of(plan.from_grid(grid.from_csv(written))) }
+fn design(written: Str) -> Design { Design.of(parse_plan(written)) }
 
 test "a sample is evidence only if it's repeated or in a series" {
   expect design("a,b,a,s 1:1,s 1:2,t 1:5,blank,-").roles
@@ -32,7 +32,7 @@ test "a design keeps nothing of the samples' names" {
 }
 
 test "lone samples and wells without a number are left out" {
-  measured = readings.from_grid(readings.split("OVER 2 1 7"))
+  measured = parse_readings("OVER 2 1 7")
   found = gather(design("s 1:1,s 1:2,s 1:4,a"), Layout.after(4, []), measured)
   expect found.witnesses.map(seen => seen.well) == [1, 2]
   expect found.copies.map(steps => witnesses_among(steps)) == [found.witnesses]

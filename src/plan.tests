@@ -1,3 +1,5 @@
+import ./parsing { parse_plan }
+
 expect parse_label(each("", "-", "Empty")) == :empty
 expect parse_label("BLANK") == :blank
 expect parse_label("Low  control") == :low_control
@@ -16,7 +18,7 @@ test "a name that hints at a result is an ordinary sample" {
 }
 
 test "a mistyped dilution is refused by its well" {
-  expect from_grid(grid.from_csv("blank,std 1:1O")) fails BadInput {
+  expect parse_plan("blank,std 1:1O") fails BadInput {
     message: `A2 has "std 1:1O", but a dilution is a name and a ratio, as in "std 1:8"`,
   }
 }
@@ -47,9 +49,7 @@ test "a label's text reads back as that label" (cell: Text) {
   if parse_label(cell) is some(label) { expect parse_label(label.text()) == label }
 }
 
-fn with_standards(written: Str, name: Text = "std") -> Plan {
-  from_grid(grid.from_csv(written), name)
-}
+fn with_standards(written: Str, name: Text = "std") -> Plan { parse_plan(written, name) }
 
 test "a standard has an amount and perhaps a unit, and keeps its spelling" {
   (digits, amount) = each(("500", 500.0), ("05.0", 5.0), ("5.", 5.0), (".5", 0.5), ("0", 0.0))

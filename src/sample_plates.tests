@@ -2,8 +2,8 @@
 import random { Rng }
 import ./checks { Tolerance }
 import ./evidence { Design, Evidence }
-import ./grid
 import ./layout { Layout }
+import ./parsing { parse_plan }
 import ./plan { Plan }
 import ./plate { Well }
 import ./readings { Reading }
@@ -133,7 +133,7 @@ pub fn SamplePlate.evidence(self) -> Evidence {
   evidence.gather(Design.of(@plan()), Layout.after(@values.size, []), @readings())
 }
 
-pub fn SamplePlate.plan(self) -> Plan { plan.from_grid(grid.from_csv(@plan_file())) }
+pub fn SamplePlate.plan(self) -> Plan { parse_plan(@plan_file()) }
 
 pub fn SamplePlate.readings(self) -> List<Reading> {
   var measured =

@@ -1,8 +1,6 @@
-import ./grid
+import ./parsing { parse_plan }
 
-fn runs(written: Str) -> List<List<Well>> {
-  all(plan.from_grid(grid.from_csv(written))).flat_map(found => found.runs)
-}
+fn runs(written: Str) -> List<List<Well>> { all(parse_plan(written)).flat_map(found => found.runs) }
 
 test "a run is ordered by dilution, wherever its wells are" {
   expect runs("s 1:100,s 1:2\nblank,s 1:10") == [[1, 3, 0]]

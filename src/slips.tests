@@ -2,10 +2,11 @@ import random { Rng }
 import ./grid
 import ./layout { Layout }
 import ./by_hand
+import ./parsing { parse_plan }
 
 // Plates are written with a / between rows.
 fn after(name: Str, written: Str) -> Text {
-  planned = plan.from_grid(grid.from_csv(written.replace("/", "\n")))
+  planned = parse_plan(written.replace("/", "\n"))
   slip = catalog(planned).filter(candidate => candidate.name == name)
   expect slip.size == 1
   moved = Layout.after(planned.labels.size, [slip[0].moves])
@@ -34,7 +35,7 @@ test "a series can be backward as a whole, in one copy, or with its blank" {
 }
 
 test "what a skip pushes off the plate is lost, unless it was empty" {
-  planned = plan.from_grid(grid.from_csv("a,b,c\nd,e,-"))
+  planned = parse_plan("a,b,c\nd,e,-")
   skip = catalog(planned).filter(slip => slip.name == "skipped-column:1")
   expect Layout.after(6, [skip[0].moves]).lost(planned) == [2]
 }

@@ -1,14 +1,12 @@
 import ./corrections
-import ./grid
 import ./layout { Layout }
-import ./plan
-import ./readings
+import ./parsing { parse_plan, parse_readings }
 import ./slips
 
 // Weighs a plate of one row against its rotation.
 fn rotation(labels: Str, values: Str) -> Comparison {
-  planned = plan.from_grid(grid.from_csv(labels))
-  measured = readings.from_grid(readings.split(values))
+  planned = parse_plan(labels)
+  measured = parse_readings(values)
   design = evidence.Design.of(planned)
   turn = corrections.named(slips.catalog(planned), ["rotated"])
   turned = Layout.after(measured.size, [turn[0].moves])

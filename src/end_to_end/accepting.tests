@@ -5,6 +5,7 @@ import server/scenarios { run_command }
 import ../by_hand
 import ../grid
 import ../main { refusal, with_files }
+import ../parsing { parse_plan }
 import ../plan
 import ../sample_plates { SamplePlate }
 import ../slips
@@ -60,7 +61,7 @@ test "any corrections keep every well and its value, and copy no label" (
 ) with scenarios {
   labels = contents.map(content => content.label)
   values = contents.reversed().map(content => content.reading)
-  catalog = slips.catalog(plan.from_grid(grid.from_csv(grid_file(labels, width))))
+  catalog = slips.catalog(parse_plan(grid_file(labels, width)))
   accepts = picks.first_items(3).map(pick => " --accept {catalog[Int(pick) % catalog.size].name}")
   with_files(grid_file(labels, width), grid_file(values, width), () => {
     outcome = run_command("plan readings{accepts.join("")}")
