@@ -7,8 +7,7 @@ fn excuse_for_all(sample: SamplePlate, tolerance: Tolerance) -> Excuse? {
 }
 
 fn excuse_for_row(written: Str, values: List<F64?>) -> Excuse? {
-  labels = written.split(',').map(label => "{label}")
-  excuse_for_all(SamplePlate { columns: values.size, labels, values }, Tolerance { fraction: 0.2 })
+  excuse_for_all(SamplePlate.row(written, values), Tolerance { fraction: 0.2 })
 }
 
 test "a well is blamed only if some reading of it would agree with both of its repeats" {

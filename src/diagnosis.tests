@@ -3,11 +3,19 @@ import random
 import ./by_hand
 import ./checks { Tolerance }
 import ./corrections
-import ./parsing { parse_plan, parse_readings }
+import ./grid
+import ./parsing { parse_plan }
 import ./plan { Plan }
-import ./readings { Reading }
 import ./sample_plates { SamplePlate }
 import ./plate
+
+const usual = Tolerance { fraction: 0.2 }
+
+fn SamplePlate.examine(self, accepted: [Text] = [], tolerance: Tolerance = usual) -> Diagnosis {
+  planned = @plan()
+  bench = Bench.of(planned, @readings(), tolerance)
+  diagnose(bench, corrections.ids(slips.catalog(planned), accepted))
+}
 
 const assay = """
   std 1:1,std 1:1,a,a,a,b,b,b,u1,u2,high control,-
@@ -41,11 +49,9 @@ fn signals(seed: u64) -> List<List<F64>> {
   values.chunks(12).map(row => copy row)
 }
 
-fn examine(rows: [List<F64>], names: [Text] = []) -> Diagnosis {
-  planned = assay_plan()
-  measured = rows.flat_map(row => row.map(value => Reading { text: "{value}", value }))
-  applied = corrections.ids(slips.catalog(planned), names)
-  diagnose(Bench.of(planned, measured, Tolerance { fraction: 0.2 }), applied)
+fn assay_plate(rows: [List<F64>]) -> SamplePlate {
+  values = rows.flat_map(row => row.map(value => some(value)))
+  SamplePlate { columns: 12, labels: grid.from_csv(assay).cells, values }
 }
 
 fn assay_names(ids: [SlipId]) -> List<Text> {
@@ -82,15 +88,15 @@ fn Mishap.happen(self, edit rows: List<List<F64>>) {
 }
 
 test "a plate that was loaded as planned fits, whatever the samples read" (seed: u64) {
-  found = examine(signals(seed))
+  found = assay_plate(signals(seed)).examine()
   expect found.verdict() == :fits and found.suspicions.is_empty()
 }
 
 test "each slip is named, and accepting it mends every check" (seed: u64, mishap: Mishap) {
   var rows = signals(seed)
   mishap.happen(edit rows)
-  expect examine(rows).suspects() == [mishap.correction]
-  expect examine(rows, [mishap.correction]).verdict() == :fits
+  expect assay_plate(rows).examine().suspects() == [mishap.correction]
+  expect assay_plate(rows).examine([mishap.correction]).verdict() == :fits
 }
 
 test "after a turn is accepted, a slip in loading is named as the plate is printed" (seed: u64) {
@@ -98,38 +104,32 @@ test "after a turn is accepted, a slip in loading is named as the plate is print
   mishap = each(Mishap.row_reversed, :column_skipped, :series_backward)
   mishap.happen(edit rows)
   Mishap.turned.happen(edit rows)
-  expect examine(rows, ["rotated"]).suspects() == [mishap.correction]
+  expect assay_plate(rows).examine(["rotated"]).suspects() == [mishap.correction]
 }
 
 test "two reversed rows are two suspicions" {
   var rows = signals(1)
   rows[0].reverse()
   rows[2].reverse()
-  expect examine(rows).suspects().sorted() == ["reversed-row:A", "reversed-row:C"]
+  expect assay_plate(rows).examine().suspects().sorted() == ["reversed-row:A", "reversed-row:C"]
 }
 
 test "one bad well is never a suspected slip" (seed: u64, well: u8, hundredths: i16) {
   var rows = signals(seed)
   rows[well / 12 % 8][well % 12] = F64(hundredths) / 100.0
-  expect examine(rows).suspects() == []
-}
-
-// Plates are written with a / between rows.
-fn examine_written(labels: Str, values: Str) -> Diagnosis {
-  planned = parse_plan(labels.replace("/", "\n"))
-  measured = parse_readings(values.replace("/", "\n"))
-  diagnose(Bench.of(planned, measured, Tolerance { fraction: 0.2 }), [])
+  expect assay_plate(rows).examine().suspects() == []
 }
 
 test "a bad well that moves its group's median isn't a suspected slip" {
-  expect examine_written("a,a,a,b", "1.30,1.50,1.72,1.55").verdict() == :fits
-  found = examine_written("a,a,a,b", "1.30,0.04,1.72,1.55")
+  expect SamplePlate.row("a,a,a,b", [1.30, 1.50, 1.72, 1.55]).examine().verdict() == :fits
+  found = SamplePlate.row("a,a,a,b", [1.30, 0.04, 1.72, 1.55]).examine()
   expect found.verdict() == :unexplained
   expect found.suspicions.map(each => each.best.comparison.sole_culprit()) == [1]
 }
 
 test "nor is it when another check fails for a reason of its own" {
-  expect examine_written("c,c,a,a,a,b", "0.5,0.9,1.30,0.04,1.72,1.55").verdict() == :unexplained
+  expect SamplePlate.row("c,c,a,a,a,b", [0.5, 0.9, 1.30, 0.04, 1.72, 1.55]).examine().verdict()
+    == :unexplained
 }
 
 test "spoiling one well of a plate that barely passes never makes a suspected slip" (seed: u64) {
@@ -138,7 +138,7 @@ test "spoiling one well of a plate that barely passes never makes a suspected sl
   sound.scatter(tolerance, edit rng)
   if not sound.passes(tolerance) { return }
   for _ in 0..30 {
-    found = diagnose(Bench.of(sound.plan(), sound.spoiled(edit rng).readings(), tolerance), [])
+    found = sound.spoiled(edit rng).examine()
     expect found.suspicions.all(each => not each.is_strong)
   }
 }
@@ -150,7 +150,7 @@ test "nor does an overflow, whichever well it's in" (seed: u64) {
   if not sound.passes(tolerance) { return }
   for well in 0..sound.values.size {
     spoiled = SamplePlate { ..sound, overflows: [well] }
-    found = diagnose(Bench.of(sound.plan(), spoiled.readings(), tolerance), [])
+    found = spoiled.examine(tolerance: tolerance)
     expect found.suspicions.all(each => not each.is_strong)
   }
 }
@@ -163,7 +163,7 @@ test "nor does spoiling one well where a series overflows at its strong end" (se
   sound.scatter(tolerance, edit rng)
   if not sound.passes(tolerance) { return }
   for _ in 0..30 {
-    found = diagnose(Bench.of(sound.plan(), sound.spoiled(edit rng).readings(), tolerance), [])
+    found = sound.spoiled(edit rng).examine()
     expect found.suspicions.all(each => not each.is_strong)
   }
 }
@@ -193,17 +193,18 @@ test "however strongly a repeated sample responds, a sound plate shows no slip" 
     var sample = SamplePlate.draw(edit rng)
     if not sample.passes(tolerance) { continue }
     sample.respond_strongly(edit rng)
-    found = diagnose(Bench.of(sample.plan(), sample.readings(), tolerance), [])
+    found = sample.examine()
     expect found.suspicions.all(each => not each.is_strong)
   }
 }
 
 test "nor does it hide a real slip, where a series sets the noise" (response: u32) {
   labels = "s 1:1,s 1:2,s 1:4,s 1:8,t,t,t,blank,blank"
-  level = Int(response) + 100
-  expect examine_written(labels, "800 400 200 100 {level} {level} {level} 5 6").verdict() == :fits
-  expect examine_written(labels, "100 200 400 800 {level} {level} {level} 5 6").verdict()
-    == :slip_suspected
+  level = F64(response) + 100.0
+  others: List<F64?> = [level, level, level, 5.0, 6.0]
+  steps: List<F64?> = [800.0, 400.0, 200.0, 100.0]
+  expect SamplePlate.row(labels, steps + others).examine().verdict() == :fits
+  expect SamplePlate.row(labels, steps.reversed() + others).examine().verdict() == :slip_suspected
 }
 
 test "beside a strong response, one spoiled well still isn't a suspected slip" (seed: u64) {
@@ -213,7 +214,7 @@ test "beside a strong response, one spoiled well still isn't a suspected slip" (
   sound.scatter(tolerance, edit rng)
   if not sound.passes(tolerance) { return }
   for _ in 0..30 {
-    found = diagnose(Bench.of(sound.plan(), sound.spoiled(edit rng).readings(), tolerance), [])
+    found = sound.spoiled(edit rng).examine()
     expect found.suspicions.all(each => not each.is_strong)
   }
 }
@@ -221,7 +222,7 @@ test "beside a strong response, one spoiled well still isn't a suspected slip" (
 test "one wild well doesn't make the other controls fail" {
   var rows = signals(0)
   rows[1][10] = -67.07
-  found = examine(rows)
+  found = assay_plate(rows).examine()
   expect found.suspects() == []
   expect found.checks.all(made => not made.has_failed() or made.could_be_caused_by(22))
 }
@@ -229,7 +230,7 @@ test "one wild well doesn't make the other controls fail" {
 fn shuffled_verdict(seed: u64) -> Verdict {
   var values = signals(seed).flat_map(row => row), rng = random.new(seed)
   rng.shuffle(edit values)
-  examine(values.chunks(12).map(row => copy row)).verdict()
+  assay_plate(values.chunks(12).map(row => copy row)).examine().verdict()
 }
 
 // About 1 in 8,000 is blamed by luck. So where this one is, the plates after it have to show that
@@ -249,9 +250,11 @@ test "but for a rare one that lucky slips fit" {
 
 test "a well that's lone in every layout that fits has no say in the diagnosis" (reading: i16) {
   labels = "high control,blank,blank,u,v,w,x,y,z"
-  found = examine_written(labels, "0.04 0.5 1 1 {reading} 1 0.04 0.04 2")
+  found =
+    SamplePlate.row(labels, [0.04, 0.5, 1.0, 1.0, F64(reading), 1.0, 0.04, 0.04, 2.0]).examine()
   expect found.verdict() == :slip_suspected
-  expect found == examine_written(labels, "0.04 0.5 1 1 1 1 0.04 0.04 2")
+  expect found
+    == SamplePlate.row(labels, [0.04, 0.5, 1.0, 1.0, 1.0, 1.0, 0.04, 0.04, 2.0]).examine()
 }
 
 test "no lone sample's reading changes the checks, or the case for a slip that leaves it lone" (
@@ -260,17 +263,17 @@ test "no lone sample's reading changes the checks, or the case for a slip that l
 ) {
   var rows = signals(seed)
   Mishap.series_backward.happen(edit rows)
-  hoped = examine(rows)
+  hoped = assay_plate(rows).examine()
   for edit row in rows { row[8] = F64(hundredths) / 100.0 }
-  feared = examine(rows)
+  feared = assay_plate(rows).examine()
   expect hoped.checks == feared.checks
   expect feared.suspects() == ["backward-series:std"]
   expect hoped.suspicions[0].best == feared.suspicions[0].best
 }
 
 test "a slip among lone samples can't be ruled out" {
-  expect assay_names(examine(signals(1)).not_ruled_out).has("swapped-columns:9-10")
-  expect not assay_names(examine(signals(1)).not_ruled_out).has("rotated")
+  expect assay_names(assay_plate(signals(1)).examine().not_ruled_out).has("swapped-columns:9-10")
+  expect not assay_names(assay_plate(signals(1)).examine().not_ruled_out).has("rotated")
 }
 
 test "standards are weighed just as the same steps of a dilution series are" (seed: u64) {
@@ -320,12 +323,6 @@ fn FullPlate.loaded_with(self, slip: Text, edit rng: random.Rng) -> SamplePlate 
 
 const full_shape = plate.Shape { rows: 8, columns: 12 }
 
-fn SamplePlate.examine(self, names: [Text]) -> Diagnosis {
-  planned = @plan()
-  bench = Bench.of(planned, @readings(), Tolerance { fraction: 0.2 })
-  diagnose(bench, corrections.ids(slips.catalog(planned), names))
-}
-
 fn any_skip(shape: plate.Shape, edit rng: random.Rng) -> Text {
   skips = by_hand.names(shape).filter(name => name.starts_with("skipped"))
   skips[rng.below(skips.size)]
@@ -345,7 +342,7 @@ test "a skip that loses every strongest step is suspected ahead of a swap" (seed
   var rng = random.new(seed)
   skip = "skipped-column:{7 + rng.below(6)}"
   sample = FullPlate.rising_along_rows.loaded_with(skip, edit rng)
-  suspects = sample.examine([]).suspicions.filter(each => each.is_strong)
+  suspects = sample.examine().suspicions.filter(each => each.is_strong)
   expect suspects.map(each => slips.catalog(sample.plan())[each.best.slip].name) == [skip]
 }
 

@@ -16,6 +16,11 @@ pub data SamplePlate {
   overflows: List<Well> = [],  // These read OVRFLW, whatever their values.
 }
 
+// A plate of one row, whose labels are written with commas between them.
+pub fn SamplePlate.row(written: Str, take values: List<F64?>) -> SamplePlate {
+  SamplePlate { columns: values.size, labels: written.split(',').map(label => "{label}"), values }
+}
+
 // Each label with what it should read. Every well that draws `lone` gets a sample of its own.
 const contents: List<(Text, F64)> = [
   ("empty", 0.02),
