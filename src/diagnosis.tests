@@ -132,15 +132,56 @@ test "nor is it when another check fails for a reason of its own" {
     == :unexplained
 }
 
-test "spoiling one well of a plate that barely passes never makes a suspected slip" (seed: u64) {
-  tolerance = Tolerance { fraction: 0.2 }
-  var rng = random.new(seed), sound = SamplePlate.draw(edit rng)
-  sound.scatter(tolerance, edit rng)
-  if not sound.passes(tolerance) { return }
+fn Diagnosis.suspects_nothing(self) -> Bool { @suspicions.all(each => not each.is_strong) }
+
+// Expects that no slip is suspected when any one well of this plate is spoiled.
+fn SamplePlate.expect_no_slip_from_one_well(self, edit rng: random.Rng, accepted: [Text] = []) {
   for _ in 0..30 {
-    found = sound.spoiled(edit rng).examine()
-    expect found.suspicions.all(each => not each.is_strong)
+    expect @spoiled(edit rng).examine(accepted).suspects_nothing()
   }
+}
+
+// A plate with a series that reaches 1:4.
+fn draw_with_series(edit rng: random.Rng) -> SamplePlate {
+  loop {
+    drawn = SamplePlate.draw(edit rng)
+    if drawn.labels.any(label => label.ends_with(":4")) { return drawn }
+  }
+}
+
+type SoundPlate = ordinary | overflowing_at_strong_end | responding_strongly
+
+fn SoundPlate.draw(self, edit rng: random.Rng) -> SamplePlate {
+  match self {
+    :ordinary => SamplePlate.draw(edit rng)
+    :overflowing_at_strong_end => {
+      var drawn = draw_with_series(edit rng)
+      drawn.saturate(edit rng)
+      drawn
+    }
+    :responding_strongly => {
+      var drawn = SamplePlate.draw(edit rng)
+      drawn.respond_strongly(edit rng)
+      drawn
+    }
+  }
+}
+
+test "spoiling one well of a plate that barely passes never makes a suspected slip" (seed: u64) {
+  for kind in SoundPlate.all {
+    var rng = random.new(seed), sound = kind.draw(edit rng)
+    sound.scatter(usual, edit rng)
+    if sound.passes(usual) { sound.expect_no_slip_from_one_well(edit rng) }
+  }
+}
+
+test "beside an accepted skip, one spoiled well still isn't a suspected slip" (seed: u64) {
+  var rng = random.new(seed), sound = draw_with_series(edit rng)
+  sound.scatter(usual, edit rng)
+  skip = any_skip(sound.plan().shape, edit rng)
+  sound.suffer(corrections.named(slips.catalog(sound.plan()), [skip])[0])
+  if sound.examine([skip]).verdict() is not :fits { return }
+  sound.expect_no_slip_from_one_well(edit rng, [skip])
 }
 
 test "nor does an overflow, whichever well it's in" (seed: u64) {
@@ -150,21 +191,7 @@ test "nor does an overflow, whichever well it's in" (seed: u64) {
   if not sound.passes(tolerance) { return }
   for well in 0..sound.values.size {
     spoiled = SamplePlate { ..sound, overflows: [well] }
-    found = spoiled.examine(tolerance: tolerance)
-    expect found.suspicions.all(each => not each.is_strong)
-  }
-}
-
-test "nor does spoiling one well where a series overflows at its strong end" (seed: u64) {
-  var rng = random.new(seed), sound = SamplePlate.draw(edit rng)
-  while not sound.labels.any(label => label.ends_with(":4")) { sound = SamplePlate.draw(edit rng) }
-  tolerance = Tolerance { fraction: 0.2 }
-  sound.saturate(edit rng)
-  sound.scatter(tolerance, edit rng)
-  if not sound.passes(tolerance) { return }
-  for _ in 0..30 {
-    found = sound.spoiled(edit rng).examine()
-    expect found.suspicions.all(each => not each.is_strong)
+    expect spoiled.examine(tolerance: tolerance).suspects_nothing()
   }
 }
 
@@ -187,14 +214,12 @@ test "in every layout, an overflow in a low well or after a stronger number fail
 }
 
 test "however strongly a repeated sample responds, a sound plate shows no slip" (seed: u64) {
-  tolerance = Tolerance { fraction: 0.2 }
   var rng = random.new(seed)
   for _ in 0..30 {
     var sample = SamplePlate.draw(edit rng)
-    if not sample.passes(tolerance) { continue }
+    if not sample.passes(usual) { continue }
     sample.respond_strongly(edit rng)
-    found = sample.examine()
-    expect found.suspicions.all(each => not each.is_strong)
+    expect sample.examine().suspects_nothing()
   }
 }
 
@@ -205,18 +230,6 @@ test "nor does it hide a real slip, where a series sets the noise" (response: u3
   steps: List<F64?> = [800.0, 400.0, 200.0, 100.0]
   expect SamplePlate.row(labels, steps + others).examine().verdict() == :fits
   expect SamplePlate.row(labels, steps.reversed() + others).examine().verdict() == :slip_suspected
-}
-
-test "beside a strong response, one spoiled well still isn't a suspected slip" (seed: u64) {
-  tolerance = Tolerance { fraction: 0.2 }
-  var rng = random.new(seed), sound = SamplePlate.draw(edit rng)
-  sound.respond_strongly(edit rng)
-  sound.scatter(tolerance, edit rng)
-  if not sound.passes(tolerance) { return }
-  for _ in 0..30 {
-    found = sound.spoiled(edit rng).examine()
-    expect found.suspicions.all(each => not each.is_strong)
-  }
 }
 
 test "one wild well doesn't make the other controls fail" {
@@ -289,9 +302,9 @@ test "standards are weighed just as the same steps of a dilution series are" (se
   })
 
   by_amount = parse_plan(SamplePlate { ..diluted, labels }.plan_file(), "std")
-  (measured, tolerance) = (diluted.readings(), Tolerance { fraction: 0.2 })
+  measured = diluted.readings()
   expect slips.catalog(by_amount) == slips.catalog(diluted.plan())
-  expect Bench.of(by_amount, measured, tolerance) == Bench.of(diluted.plan(), measured, tolerance)
+  expect Bench.of(by_amount, measured, usual) == Bench.of(diluted.plan(), measured, usual)
 }
 
 // Plates of 96 wells with no room to spare, so that any skip pushes something off.
@@ -344,16 +357,4 @@ test "a skip that loses every strongest step is suspected ahead of a swap" (seed
   sample = FullPlate.rising_along_rows.loaded_with(skip, edit rng)
   suspects = sample.examine().suspicions.filter(each => each.is_strong)
   expect suspects.map(each => slips.catalog(sample.plan())[each.best.slip].name) == [skip]
-}
-
-test "beside an accepted skip, one spoiled well still isn't a suspected slip" (seed: u64) {
-  var rng = random.new(seed), sound = SamplePlate.draw(edit rng)
-  while not sound.labels.any(label => label.ends_with(":4")) { sound = SamplePlate.draw(edit rng) }
-  sound.scatter(Tolerance { fraction: 0.2 }, edit rng)
-  skip = any_skip(sound.plan().shape, edit rng)
-  sound.suffer(corrections.named(slips.catalog(sound.plan()), [skip])[0])
-  if sound.examine([skip]).verdict() is not :fits { return }
-  for _ in 0..20 {
-    expect sound.spoiled(edit rng).examine([skip]).suspicions.all(each => not each.is_strong)
-  }
 }
