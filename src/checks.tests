@@ -111,7 +111,9 @@ test "a series fails if it stays level or rises between two clear falls, for how
   expect series_failures(values) != []
 }
 
-test "it passes if it falls steadily, however gently, and levels off only at its ends" (seed: u64) {
+test "a series passes if it falls steadily, however gently, and levels off only at its ends" (
+  seed: u64,
+) {
   var rng = random.new(seed), values: List<F64> = [100000.0]
   level_off(edit values, rng.below(6), edit rng)
   fall_clearly(edit values, edit rng)

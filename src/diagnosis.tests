@@ -127,7 +127,7 @@ test "a bad well that moves its group's median isn't a suspected slip" {
   expect found.suspicions.map(each => each.best.comparison.sole_culprit()) == [1]
 }
 
-test "nor is it when another check fails for a reason of its own" {
+test "a bad well that moves a median isn't a suspected slip beside an unrelated failure" {
   expect SamplePlate.row("c,c,a,a,a,b", [0.5, 0.9, 1.30, 0.04, 1.72, 1.55]).examine().verdict()
     == :unexplained
 }
@@ -184,7 +184,7 @@ test "beside an accepted skip, one spoiled well still isn't a suspected slip" (s
   sound.expect_no_slip_from_one_well(edit rng, [skip])
 }
 
-test "nor does an overflow, whichever well it's in" (seed: u64) {
+test "one overflow never makes a suspected slip, whichever well it's in" (seed: u64) {
   var rng = random.new(seed), sound = SamplePlate.draw(edit rng)
   tolerance = Tolerance { fraction: [0.0, 0.05, 0.2, 0.6][rng.below(4)] }
   sound.scatter(tolerance, edit rng)
@@ -223,7 +223,7 @@ test "however strongly a repeated sample responds, a sound plate shows no slip" 
   }
 }
 
-test "nor does it hide a real slip, where a series sets the noise" (response: u32) {
+test "a strong response doesn't hide a real slip, where a series sets the noise" (response: u32) {
   labels = "s 1:1,s 1:2,s 1:4,s 1:8,t,t,t,blank,blank"
   level = F64(response) + 100.0
   others: List<F64?> = [level, level, level, 5.0, 6.0]
@@ -257,7 +257,7 @@ fn is_unexplained_or_rare(seed: u64) -> Bool {
 
 test "a shuffled plate isn't blamed on a slip" (seed: u64) { expect is_unexplained_or_rare(seed) }
 
-test "but for a rare one that lucky slips fit" {
+test "a shuffled plate that slips fit by luck is rare" {
   expect is_unexplained_or_rare(12251409448433950839)
 }
 

@@ -40,7 +40,7 @@ test "a wrongly spaced ratio is refused, whatever its number" {
   expect parse_label("{each("chr1:", "IL-6 1: ", "1 : ")}{number}") is none
 }
 
-test "other names with a colon are samples" {
+test "a name with a colon is a sample if it doesn't end as a dilution does" {
   name = each("t 11:30", "t 01 : 30", "mix 2:1", "1:8 std", "std 1/8", "day1:", "day 1: WT", ":8")
   expect parse_label(name) == :sample(name)
 }
@@ -59,12 +59,12 @@ test "a standard has an amount and perhaps a unit, and keeps its spelling" {
     == :standard(Standard { series: "IL 6", amount, unit: "µM", text: "IL 6 {digits} µM" })
 }
 
-test "a label that doesn't start as a standard means what it always did" {
+test "a label that doesn't start as a standard means the same as without --standard" {
   cell = each("std", "std mix", "std5", "Std 5", "std2 5", "old std 5", "std b 1:2", "blank", "-")
   expect with_standards("{cell},std 2,std 1").labels[0] == parse_label(cell)
 }
 
-test "any other that starts as one is refused by its first well, before the units are compared" {
+test "a mistyped standard is refused by its first well, before the units are compared" {
   rest = each(
     "500pg/mL",
     "1:8",

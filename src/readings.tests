@@ -118,7 +118,7 @@ test "spaces after > or < change nothing but that reading's text" (seed: u64) {
   }
 }
 
-test "nor does an = after them, whether or not spaces follow" (seed: u64) {
+test "an = after > or < changes no reading's meaning, whether or not spaces follow" (seed: u64) {
   (_, text) = draw_file(seed, each(Separator.all))
   for gap in ["", " ", "   ", "\u{a0}"] {
     expect meaning(text.replace("_", "={gap}")) == meaning(text.replace("_", gap))

@@ -77,7 +77,7 @@ test "every slip that fits as well as the table's layout, or a suspected one, is
   }
 }
 
-test "so is every layout that fits as well without an accepted correction" (seed: u64) {
+test "every layout that fits as well without an accepted correction is named" (seed: u64) {
   (sample, accepted) = troubled_plate(seed)
   told = full_report(sample, accepted)
   catalog = slips.catalog(sample.plan())

@@ -59,7 +59,7 @@ test "each correction moves the wells that its name says, on every plate up to 1
   }
 }
 
-test "and on plates of 384 and 1,536 wells" {
+test "each correction moves the wells that its name says, on plates of 384 and 1,536 wells" {
   expect_moves_as_named(each(Shape { rows: 16, columns: 24 }, Shape { rows: 32, columns: 48 }))
 }
 

@@ -45,7 +45,8 @@ test "a plate that can't show its noise is refused until I give it" with scenari
   })
 }
 
-test "that's asked just when only low wells are checked and a number is negative" with scenarios {
+test "--noise is asked for just when only low wells are checked and a number is negative"
+    with scenarios {
   low = each("blank", "low control", "-", "u")
   (others, are_lone) = each(
     ("a,b", true),

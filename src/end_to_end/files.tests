@@ -155,7 +155,8 @@ test "a space after > doesn't turn thousands commas into decimal points" with sc
   })
 }
 
-test "nor does it make a comma-separated file look as if spaces separate it" with scenarios {
+test "a space after > doesn't make a comma-separated file look as if spaces separate it"
+    with scenarios {
   with_files("a,a,a\nb,b,b\n", "1.0,1.1,1.0\n> 4,4.1,4.0\n", () => {
     outcome = run_command("plan readings")
     expect outcome.exit_code == 0 and outcome.stdout.contains("B1,> 4,sample,b,,b\n")
@@ -182,7 +183,8 @@ test "a reading with >= doesn't turn thousands commas into decimal points" with 
   })
 }
 
-test "nor does one with <= and a space" with scenarios {
+test "a reading with <= and a space doesn't turn thousands commas into decimal points"
+    with scenarios {
   labels = "std 100,std 10,a,b,c"
   values = "900,000;90,000;450,000;600;<= 10,000"
   printed = """
@@ -201,7 +203,8 @@ test "nor does one with <= and a space" with scenarios {
   })
 }
 
-test "nor does >= make a comma-separated file look as if spaces separate it" with scenarios {
+test "a space after >= doesn't make a comma-separated file look as if spaces separate it"
+    with scenarios {
   with_files("a,a,a\nb,b,b\n", "1.0,1.1,1.0\n>= 4,4.1,4.0\n", () => {
     outcome = run_command("plan readings")
     expect outcome.exit_code == 0 and outcome.stdout.contains("B1,>= 4,sample,b,,b\n")

@@ -100,7 +100,7 @@ test "a well that should be low and is too high fails even if it's ignored" with
   })
 }
 
-test "that goes by the table's labels" with scenarios {
+test "whether an ignored overflow fails goes by the table's labels" with scenarios {
   with_files("b,a,a,blank", "0.04,0.7,0.7,OVER", () => {
     expect run_command("plan readings --ignore A4 --accept rotated").exit_code == 0
     write_file("plan", "blank,a,a,b")

@@ -14,7 +14,7 @@ test "a result that looks backward is no evidence of a slip" with scenarios {
   })
 }
 
-test "nor is a result that dwarfs the controls" with scenarios {
+test "a result that dwarfs the controls is no evidence of a slip" with scenarios {
   labels = "blank,high control,treated\n".repeat(3)
   with_files(labels, "50 5000 900000\n52 5100 910000\n49 4900 890000", () => {
     told = run_command("plan readings").stderr

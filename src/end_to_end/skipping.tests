@@ -22,7 +22,8 @@ test "a skipped column is found even though it pushed the blanks off the plate" 
   })
 }
 
-test "it's found too if those blanks' wells overflow, and nothing else fails" with scenarios {
+test "a skip that pushes the blanks off is found from the overflows in their wells alone"
+    with scenarios {
   with_files("a,high control,blank\nb,high control,blank", "0.1 0.1 OVER\n0.1 0.1 OVER", () => {
     expect run_command("plan readings").stderr.contains("Suspected: skipped-column:2 or ")
   })
@@ -70,7 +71,7 @@ test "the right skip passes when it pushes a whole series off the plate" with sc
   })
 }
 
-test "so it does when one copy of the curve runs off" with scenarios {
+test "the right skip passes when one copy of the curve runs off" with scenarios {
   labels = """
     a,a,std 8,std 8
     b,b,std 4,std 4
@@ -143,7 +144,8 @@ test "a skip that pushes the strongest step off the plate is suspected" with sce
   })
 }
 
-test "with just one such row, one bad well would explain as much" with scenarios {
+test "a skip in a single row's series is only weak, since one bad well would explain as much"
+    with scenarios {
   labels = "blank,s 1:16,s 1:8,s 1:4,s 1:2,s 1:1"
   with_files(labels, "0.04,0.25,0.5,{each("0.04,1.0,2.0", "1.0,2.0,0.04")}", () => {
     told = run_command("plan readings").stderr
@@ -151,7 +153,7 @@ test "with just one such row, one bad well would explain as much" with scenarios
   })
 }
 
-test "accepting that skip passes" with scenarios {
+test "the right skip passes when it pushes the strongest step off the plate" with scenarios {
   labels = """
     blank,s 1:16,s 1:8,s 1:4,s 1:2,s 1:1
     blank,s 1:16,s 1:8,s 1:4,s 1:2,s 1:1
@@ -184,7 +186,7 @@ test "accepting that skip passes" with scenarios {
   })
 }
 
-test "so does a skipped row that loses the strongest standard of a turned plate" with scenarios {
+test "the right skip passes when it loses the strongest standard of a turned plate" with scenarios {
   labels = """
     blank,a,a
     std 2,b,b

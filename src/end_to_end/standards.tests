@@ -79,7 +79,7 @@ test "samples, dilutions and controls get concentrations" with scenarios {
   })
 }
 
-test "other names with a colon or a slash get concentrations" with scenarios {
+test "a name whose colon or slash marks no dilution gets a concentration" with scenarios {
   labels = "std 32,std 16,std 8,std 4,std 2,std 1,std 0,ERK1/2,t 11:30,x 1:100"
   values = "OVER,OVER,2.0,1.0,0.06,0.05,0.04,1.5,1.25,1.0"
   printed = """

@@ -39,7 +39,7 @@ test "a slip that gives the same labels as a rival is named too" with scenarios 
   })
 }
 
-test "so is one that fits as well as a second suspected slip" with scenarios {
+test "a slip that fits as well as a second suspected slip is named" with scenarios {
   with_files("s 1:1,s 1:2,s 1:4,s 1:8\nt 1:1,t 1:2,t 1:4,t 1:8", "2 4 16 8\n2 4 16 8", () => {
     told = run_command("plan readings").stderr
     expect told.contains("; swapped-columns:1-2") and told.contains("rule out: reversed-row:B,")
