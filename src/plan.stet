@@ -48,39 +48,44 @@ pub fn Label.key(self) -> Text {
 
 pub fn from_grid(cells: grid.Grid, standard_name: Text? = none) -> Plan {
   series = standard_name.map(name => single_spaced(name))
-  var labels = List<Label>()
-  for well, cell in cells.cells {
-    if series is some(name) and starts_as_standard(cell, name) {
-      standard = parse_standard(cell, name) else {
-        form = "a name, an amount and perhaps a unit, as in \"{name} 500 pg/mL\""
-        fail bad_label(cells, well, "a standard is {form}")
-      }
-
-      labels.push(:standard(standard))
-    } else {
-      label = parse_label(cell)
-        else fail bad_label(cells, well, `a dilution is a name and a ratio, as in "std 1:8"`)
-
-      // A sample's concentration isn't multiplied by anything, so its dilution would be dropped.
-      if series is not none and label is :sample(name) and holds_ratio(name) {
-        fail bad_label(cells, well, `a dilution is a name and a ratio, as in "serum 1:100"`)
-      }
-
-      labels.push(label)
-    }
-  }
+  labels = List.filled_by(cells.cells.size, well => match series {
+    some(name) => read_label_or_standard(cells, well, name)
+    none => read_label(cells, well)
+  })
 
   planned = Plan { shape: cells.shape, labels }
   if series is some(name) {
     require_one_unit(planned, cells)
-    if planned.amounts().size < 2 {
-      fail BadInput {
-        message: "--standard needs two or more amounts, as in \"{name} 10\" and \"{name} 5\"",
-      }
-    }
+    require_two_amounts(planned, name)
   }
 
   planned
+}
+
+fn read_label(cells: grid.Grid, well: Well) -> Label {
+  parse_label(cells.cells[well])
+    else fail bad_label(cells, well, `a dilution is a name and a ratio, as in "std 1:8"`)
+}
+
+// Reads a well of a plan whose standards are called `series`.
+fn read_label_or_standard(cells: grid.Grid, well: Well, series: Str) -> Label {
+  if starts_as_standard(cells.cells[well], series) {
+    return :standard(read_standard(cells, well, series))
+  }
+
+  label = read_label(cells, well)
+  if label is :sample(name) and hides_dilution_from_curve(name) {
+    fail bad_label(cells, well, `a dilution is a name and a ratio, as in "serum 1:100"`)
+  }
+
+  label
+}
+
+fn read_standard(cells: grid.Grid, well: Well, series: Str) -> Standard {
+  parse_standard(cells.cells[well], series) else {
+    form = "a name, an amount and perhaps a unit, as in \"{series} 500 pg/mL\""
+    fail bad_label(cells, well, "a standard is {form}")
+  }
 }
 
 fn bad_label(cells: grid.Grid, well: Well, rule: Str) -> BadInput {
@@ -94,6 +99,14 @@ fn require_one_unit(planned: Plan, cells: grid.Grid) {
     if label is :standard(standard) and standard.unit != first.unit {
       expected: Text = if first.unit is some(unit) { "is in {unit}" } else { "has no unit" }
       fail bad_label(cells, well, "the first standard {expected}")
+    }
+  }
+}
+
+fn require_two_amounts(planned: Plan, series: Str) {
+  if planned.amounts().size < 2 {
+    fail BadInput {
+      message: "--standard needs two or more amounts, as in \"{series} 10\" and \"{series} 5\"",
     }
   }
 }
@@ -131,7 +144,7 @@ fn parse_label(cell: Str) -> Label? {
 fn parse_sample(name: Str) -> Label? {
   (series, last_word) = name.cut_last(' ')
   digits = (last_word else name).strip_prefix("1:") else {
-    return if ends_in_ratio(name) { none } else { :sample(name) }
+    return if is_misspaced_dilution(name) { none } else { :sample(name) }
   }
 
   factor = try digits.to_float()
@@ -139,26 +152,31 @@ fn parse_sample(name: Str) -> Label? {
   :dilution(series, factor)
 }
 
-// Whether it ends as a dilution does, however it's spaced. The 1 in a time such as 11:30 doesn't
-// count.
-fn ends_in_ratio(name: Str) -> Bool {
+// Whether it ends as a dilution does, however it's spaced. Any plan refuses a sample like that.
+// The 1 in a time such as 11:30 doesn't count.
+fn is_misspaced_dilution(name: Str) -> Bool {
   (before, some(after)) = name.cut_last(':') else return false
   lead = before.trim_end().strip_suffix("1") else return false
   follows_digit = lead.bytes.last() is some(byte) and byte.is_digit()
   not follows_digit and readings.is_number(after.trim_start())
 }
 
-// Whether a single-spaced name has something like 1:100 or 1 / 100 anywhere. The 1 in ERK1/2 or
-// 11:30 doesn't count.
-fn holds_ratio(name: Str) -> Bool {
+// Whether a single-spaced name has something like 1:100 or 1 / 100 anywhere. Only a plan with
+// standards refuses a sample like that, whose concentration wouldn't be multiplied by anything. The
+// 1 in ERK1/2 or 11:30 doesn't count.
+fn hides_dilution_from_curve(name: Str) -> Bool {
   chars = name.char_list()
   for at, char in chars {
     if char != '1' or (at > 0 and is_letter_digit_or_point(chars[at - 1])) { continue }
-    following = chars[at + 1..].first_items(" : 9".size).filter(next => next != ' ')
-    if following is [':' | '/', '0'..='9', ..] { return true }
+    rest = past_space(chars[at + 1..])
+    if rest is [':' | '/', ..] and past_space(rest[1..]) is ['0'..='9', ..] { return true }
   }
 
   false
+}
+
+fn past_space(chars: [Char]) -> [Char] {
+  if chars is [' ', ..] { chars[1..] } else { chars }
 }
 
 fn is_letter_digit_or_point(char: Char) -> Bool {
