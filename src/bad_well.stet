@@ -58,7 +58,7 @@ fn can_sway(place: Place, made: Check, copies: CopyByWell) -> Bool {
       or made.subject.role == made.reference?.role
     :step_falls if made.outcome is :failed_as_level(culprits, falls) =>
       culprits.has(place.well) or falls.has(place.well)
-    :step_falls | :run_falls | :step_in_range =>
+    :step_falls | :copy_falls | :step_in_range =>
       copies.get(place.well) == copies.get(made.subject.well)
   }
 }

@@ -13,7 +13,7 @@ pub table Rule  | title: Str {
   empty_is_low  | "Empty wells show nothing"
   high_is_high  | "High controls read high"
   step_falls    | "Each dilution step falls"
-  run_falls     | "Each series falls overall"
+  copy_falls    | "Each series falls overall"
   step_in_range | "A series overflows only at its strong end"
 }
 
@@ -123,10 +123,10 @@ pub spec fn Check.compares_only_steps(self) -> Bool {
   @subject.role is :step(_) and if @reference is some(other) { other.role is :step(_) }
 }
 
-pub fn run_all(found: Evidence, margin: Margin) -> List<Check> {
+pub fn make_all(found: Evidence, margin: Margin) -> List<Check> {
   // No empty well is compared as a step of a series.
   claim every made in result {
-    if made.rule is :step_falls | :run_falls | :step_in_range { made.compares_only_steps() }
+    if made.rule is :step_falls | :copy_falls | :step_in_range { made.compares_only_steps() }
   }
 
   claim every seen in found.sightings {
@@ -162,7 +162,7 @@ fn group_checks(found: Evidence, margin: Margin) -> List<Check> {
 }
 
 pub fn failing(found: Evidence, margin: Margin) -> List<Check> {
-  run_all(found, margin).filter(made => made.has_failed())
+  make_all(found, margin).filter(made => made.has_failed())
 }
 
 fn comparison(rule: Rule, subject: Witness, reference: Witness, take outcome: Outcome) -> Check {

@@ -11,7 +11,7 @@ fn failures(labels: Str, values: Str) -> List<Text> {
   planned = parse_plan(labels)
   measured = parse_readings(values)
   found = evidence.gather(evidence.Design.of(planned), Layout.after(measured.size, []), measured)
-  run_all(found, Margin { fraction: 0.2, noise: 1.0 })
+  make_all(found, Margin { fraction: 0.2, noise: 1.0 })
     .filter(made => made.has_failed())
     .map(made => "{made.rule.name} {planned.shape.well_name(made.subject.well)}")
 }
@@ -74,9 +74,9 @@ test "a middle that falls at every step passes, however slightly" {
 test "a series may not rise, stall or stay flat" {
   expect failures(five_steps, "80 2 20 10 5") == ["step_falls A3"]
   expect failures(five_steps, "80 40 39 10 5") == ["step_falls A3"]
-  expect failures(five_steps, "50 50 50 50 50") == ["run_falls A5"]
+  expect failures(five_steps, "50 50 50 50 50") == ["copy_falls A5"]
   expect failures(five_steps, "50 60 70 80 90")
-    == ["step_falls A4", "step_falls A5", "run_falls A5"]
+    == ["step_falls A4", "step_falls A5", "copy_falls A5"]
 }
 
 fn series_failures(values: [F64]) -> List<Text> {
@@ -129,8 +129,8 @@ test "a series passes if it falls steadily, however gently, and levels off only 
 // Each check of a series, with the two planned wells that it compares and whether it fails.
 fn series_checks(sample: SamplePlate, moved: Layout) -> List<(Rule, Well?, Well?, Bool)> {
   found = evidence.gather(evidence.Design.of(sample.plan()), moved, sample.readings())
-  run_all(found, Margin { fraction: 0.2, noise: 0.01 })
-    .filter(made => made.rule is :step_falls | :run_falls | :step_in_range)
+  make_all(found, Margin { fraction: 0.2, noise: 0.01 })
+    .filter(made => made.rule is :step_falls | :copy_falls | :step_in_range)
     .map(made => {
       reference = if made.reference is some(seen) { moved.source(seen.well) } else { none }
       (made.rule, moved.source(made.subject.well), reference, made.has_failed())

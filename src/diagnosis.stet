@@ -71,10 +71,10 @@ pub fn diagnose(bench: Bench, applied: [SlipId]) -> Diagnosis {
   }
 
   // So does a step that overflows after a stronger one has a number, unless either is ignored.
-  claim every run in bench.design.runs {
-    every at in 0..run.size {
-      if evidence.overflows_late(bench.design, result.layout, bench.measured, run, at) {
-        any made in result.checks { made.subject.origin == run[at] and made.has_failed() }
+  claim every origins in bench.design.copies {
+    every at in 0..origins.size {
+      if evidence.overflows_late(bench.design, result.layout, bench.measured, origins, at) {
+        any made in result.checks { made.subject.origin == origins[at] and made.has_failed() }
       }
     }
   }
@@ -104,7 +104,7 @@ pub fn diagnose(bench: Bench, applied: [SlipId]) -> Diagnosis {
   accepted = applied.map(slip => review(bench, applied, slip))
   present = bench.evidence(layout)
   made =
-    checks.run_all(present, bench.tolerance.margin(present)) + checks.ignored_overflows(present)
+    checks.make_all(present, bench.tolerance.margin(present)) + checks.ignored_overflows(present)
   candidates = fitting_candidates(bench, applied)
   (suspicions, not_ruled_out) =
     sort_out(bench.design, candidates, leaders(bench, applied, candidates))

@@ -21,7 +21,7 @@ pub fn Role.should_read_low(self) -> Bool { self is :empty | :blank | :low_contr
 pub fn Role.shows_signal(self) -> Bool { self is :high_control | :step(_) }
 
 // A plan without its names. Both fields are in terms of planned wells.
-pub data Design { roles: List<Role>, runs: List<List<Well>> }
+pub data Design { roles: List<Role>, copies: List<List<Well>> }
 
 pub spec fn is_repeated(planned: Plan, well: Int) -> Bool {
   0 <= well < planned.labels.size and any other in 0..planned.labels.size {
@@ -29,10 +29,11 @@ pub spec fn is_repeated(planned: Plan, well: Int) -> Bool {
   }
 }
 
-// A spare copy of a step is in no run, but is still a step.
-pub spec fn is_step(planned: Plan, runs: [List<Well>], well: Int) -> Bool {
+// A spare well of a step is in no copy, but is still a step.
+pub spec fn is_step(planned: Plan, copies: [List<Well>], well: Int) -> Bool {
   0 <= well < planned.labels.size and any other in 0..planned.labels.size {
-    runs.any(run => run.has(other)) and planned.labels[other].key() == planned.labels[well].key()
+    copies.any(origins => origins.has(other))
+      and planned.labels[other].key() == planned.labels[well].key()
   }
 }
 
@@ -46,7 +47,7 @@ pub fn Design.of(planned: Plan) -> Design {
       :high_control => role is :high_control
       :sample(_) => if is_repeated(planned, well) { role is :repeat(_) } else { role is :lone }
       :standard(_) => role is :step(_)
-      :dilution(_, _) => if is_step(planned, result.runs, well) {
+      :dilution(_, _) => if is_step(planned, result.copies, well) {
         role is :step(_)
       } else if is_repeated(planned, well) {
         role is :repeat(_)
@@ -56,15 +57,15 @@ pub fn Design.of(planned: Plan) -> Design {
     }
   }
 
-  runs = series.all(planned).flat_map(found => found.runs)
+  copies = series.all(planned).flat_map(found => found.copies)
   keys = planned.labels.map(label => label.key())
-  steps = Set.of(runs.flat_map(run => run).map(well => keys[well]))
+  steps = Set.of(copies.flat_map(origins => origins).map(well => keys[well]))
   tallies = tally(keys)
   roles = List.filled_by(planned.labels.size, well => {
     role_of(planned.labels[well], tallies[well], steps.has(keys[well]))
   })
 
-  Design { roles, runs }
+  Design { roles, copies }
 }
 
 // The first well with a label, and whether there's a second.
@@ -180,22 +181,22 @@ pub spec fn has_step_in(design: Design, layout: Layout, origin: Well, well: Well
   layout.origins[well] == origin and design.role(layout, well) is :step(_)
 }
 
-// Whether this step of the run is too high, though a stronger one has a number.
+// Whether this step of the copy is too high, though a stronger one has a number.
 pub spec fn overflows_late(
   design: Design,
   layout: Layout,
   measured: [Reading],
-  run: [Well],
+  origins: [Well],
   at: Int,
 ) -> Bool {
   (any well in 0..measured.size {
-    has_step_in(design, layout, run[at], well)
+    has_step_in(design, layout, origins[at], well)
       and measured[well].is_too_high()
       and not measured[well].is_ignored
   })
     and any stronger in 0..at {
       any well in 0..measured.size {
-        has_step_in(design, layout, run[stronger], well) and measured[well].value is not none
+        has_step_in(design, layout, origins[stronger], well) and measured[well].value is not none
       }
     }
 }
@@ -217,8 +218,8 @@ pub fn gather(design: Design, layout: Layout, measured: [Reading]) -> Evidence {
     every step in steps { design.role(layout, step.place.well) is :step(_) }
   }
 
-  claim every at, run in design.runs {
-    every origin in run {
+  claim every at, origins in design.copies {
+    every origin in origins {
       every well in 0..measured.size {
         if has_step_in(design, layout, origin, well) and measured[well].value is not none {
           any seen in witnesses_among(result.copies[at]) { seen.origin == origin }
@@ -227,10 +228,12 @@ pub fn gather(design: Design, layout: Layout, measured: [Reading]) -> Evidence {
     }
   }
 
-  claim result.copies.size == design.runs.size
-  claim every run in design.runs {
-    every at in 0..run.size {
-      if overflows_late(design, layout, measured, run, at) { result.shows_late_overflow(run[at]) }
+  claim result.copies.size == design.copies.size
+  claim every origins in design.copies {
+    every at in 0..origins.size {
+      if overflows_late(design, layout, measured, origins, at) {
+        result.shows_late_overflow(origins[at])
+      }
     }
   }
 
@@ -244,7 +247,7 @@ pub fn gather(design: Design, layout: Layout, measured: [Reading]) -> Evidence {
     }
   }
 
-  copies = design.runs.map(origins => steps_on_plate(origins, by_origin))
+  copies = design.copies.map(origins => steps_on_plate(origins, by_origin))
   Evidence.of(by_well.filter_map(seen => seen), copies)
 }
 

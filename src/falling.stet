@@ -82,7 +82,7 @@ fn level_middle(steps: [Witness], at: Size, middle: Middle?) -> Check? {
 fn overall_fall(steps: [Witness], margin: Margin) -> Check {
   (first, last) = (steps[0], steps[steps.size - 1])
   is_flat = not margin.is_above(first, last)
-  comparison(:run_falls, last, first, outcome(is_flat, [first, last]))
+  comparison(:copy_falls, last, first, outcome(is_flat, [first, last]))
 }
 
 // The middle of a copy is what lies between its first clear fall and its last.

@@ -10,7 +10,7 @@ fn low_overflows(found: Evidence, is_ignored: Bool) -> List<Check> {
 }
 
 // No plate passes while a well that should be low overflows, even an ignored one. These are asked
-// only of the table's layout. They aren't in `run_all`, or an ignored well would weigh on slips.
+// only of the table's layout. They aren't in `make_all`, or an ignored well would weigh on slips.
 pub fn ignored_overflows(found: Evidence) -> List<Check> { low_overflows(found, is_ignored: true) }
 
 // A failure for each step that overflows after a stronger one in its copy has a number.

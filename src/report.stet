@@ -266,8 +266,8 @@ table relation(rule: Rule, has_failed: Bool) -> Str {
   :blank_is_low or :empty_is_low or :step_falls | false => "near or below"
   :high_is_high                                 | true  => "not clearly above"
   :high_is_high                                 | false => "well above"
-  :step_falls or :run_falls                     | true  => "no real fall from"
-  :run_falls                                    | false => "well below"
+  :step_falls or :copy_falls                    | true  => "no real fall from"
+  :copy_falls                                   | false => "well below"
   :step_in_range                                | true  => "too high to follow"
   :step_in_range                                | false => "not too high for its place in the series"
 }

@@ -17,7 +17,7 @@ fn fit(sample: SamplePlate, applied: [Slip]) -> Fit {
   found = evidence.gather(Design.of(planned), moved, sample.readings())
   Fit {
     labels: List.filled_by(planned.labels.size, well => moved.label(planned, well).text()),
-    failing: checks.run_all(found, usual.margin(found)).count(made => made.has_failed()),
+    failing: checks.make_all(found, usual.margin(found)).count(made => made.has_failed()),
   }
 }
 

@@ -44,13 +44,13 @@ pub fn SamplePlate.draw(edit rng: Rng) -> SamplePlate {
   }
 
   for name in ["std", "std", "dye"] {
-    if rng.below(3) == 0 { drawn.add_run(name, edit rng) }
+    if rng.below(3) == 0 { drawn.add_copy(name, edit rng) }
   }
 
   drawn
 }
 
-fn SamplePlate.add_run(edit self, name: Str, edit rng: Rng) {
+fn SamplePlate.add_copy(edit self, name: Str, edit rng: Rng) {
   start = rng.below(@labels.size)
   stride = if rng.below(2) == 0 { 1 } else { @columns }
   for step in 0..2 + rng.below(5) {
@@ -71,8 +71,8 @@ pub fn SamplePlate.respond_strongly(edit self, edit rng: Rng) {
 
 // Makes the strongest steps of each series overflow, as they do at the reader's ceiling.
 pub fn SamplePlate.saturate(edit self, edit rng: Rng) {
-  for run in Design.of(@plan()).runs {
-    for well in run.first_items(rng.below(run.size + 1)) {
+  for origins in Design.of(@plan()).copies {
+    for well in origins.first_items(rng.below(origins.size + 1)) {
       @values[well] = none
       @overflows.push(well)
     }
@@ -122,8 +122,8 @@ pub fn SamplePlate.suffer(edit self, slip: Slip) {
 // what was planned for its source.
 pub fn SamplePlate.late_overflows(self, sources: [Well?]) -> List<Int> {
   measured = @readings()
-  Design.of(@plan()).runs.flat_map(run => {
-    wells = run.filter_map(origin => sources.find(origin))
+  Design.of(@plan()).copies.flat_map(origins => {
+    wells = origins.filter_map(origin => sources.find(origin))
     first_number = wells.find_where(well => measured[well].value is not none) else wells.size
     wells[first_number..].filter(well => measured[well].text == "OVRFLW")
   })

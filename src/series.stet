@@ -2,9 +2,8 @@
 import ./plan { Plan }
 import ./plate { Shape, Well }
 
-// A run is one copy of a series: two or more wells, from the strongest to the weakest. A series
-// in duplicate has two runs.
-pub data Series { name: Text, runs: List<List<Well>> }
+// Each copy is two or more wells, from the strongest to the weakest. A series in duplicate has two.
+pub data Series { name: Text, copies: List<List<Well>> }
 
 // `weakness` only orders the steps of one series, and is equal for repeats.
 type Step { well: Well, weakness: F64 }
@@ -23,28 +22,28 @@ pub fn all(planned: Plan) -> List<Series> {
 
   var found = List<Series>()
   for name, steps in steps_by_name {
-    runs = split_runs(planned.shape, steps).filter(run => run.size >= 2)
-    if not runs.is_empty() {
-      found.push(Series { name, runs: runs.map(run => strongest_first(run)) })
+    copies = split_copies(planned.shape, steps).filter(each => each.size >= 2)
+    if not copies.is_empty() {
+      found.push(Series { name, copies: copies.map(each => strongest_first(each)) })
     }
   }
 
   found
 }
 
-fn strongest_first(run: [Step]) -> List<Well> {
-  run.sorted_by(step => step.weakness).map(step => step.well)
+fn strongest_first(steps: [Step]) -> List<Well> {
+  steps.sorted_by(step => step.weakness).map(step => step.well)
 }
 
-// Takes the steps in reading order, and gives the runs in the order of their first wells.
-fn split_runs(shape: Shape, steps: [Step]) -> List<List<Step>> {
+// Takes the steps in reading order, and gives the copies in the order of their first wells.
+fn split_copies(shape: Shape, steps: [Step]) -> List<List<Step>> {
   var order = steps.map(step => step.weakness).sorted_by(weakness => weakness)
   order.dedup()
-  across = by_row(shape, steps).flat_map(row => whole_runs(row, order, stride: 1))
+  across = by_row(shape, steps).flat_map(row => whole_copies(row, order, stride: 1))
   others = without(steps, across)
-  down = by_column(shape, others).flat_map(column => whole_runs(column, order, shape.columns))
-  runs = across + down + loose_runs(shape, without(others, down))
-  runs.sorted_by(run => run[0].well)
+  down = by_column(shape, others).flat_map(column => whole_copies(column, order, shape.columns))
+  copies = across + down + loose_copies(shape, without(others, down))
+  copies.sorted_by(each => each[0].well)
 }
 
 fn by_row(shape: Shape, steps: [Step]) -> List<List<Step>> {
@@ -55,32 +54,32 @@ fn by_column(shape: Shape, steps: [Step]) -> List<List<Step>> {
   steps.group_by(step => step.well % shape.columns).values()
 }
 
-fn without(steps: [Step], runs: [List<Step>]) -> List<Step> {
-  taken = Set.of(runs.flat_map(run => run).map(step => step.well))
+fn without(steps: [Step], copies: [List<Step>]) -> List<Step> {
+  taken = Set.of(copies.flat_map(each => each).map(step => step.well))
   steps.filter(step => not taken.has(step.well))
 }
 
 // The stretches of neighbors, `stride` wells apart, that have every step in order, either way
 // round. Of two that overlap, the first is taken.
-fn whole_runs(line: [Step], order: [F64], stride: Size) -> List<List<Step>> {
-  var runs = List<List<Step>>(), start = 0
+fn whole_copies(line: [Step], order: [F64], stride: Size) -> List<List<Step>> {
+  var copies = List<List<Step>>(), start = 0
   while start + order.size <= line.size {
     stretch = line[start..start + order.size]
     held = stretch.map(step => step.weakness)
     are_neighbors = stretch[order.size - 1].well - stretch[0].well == (order.size - 1) * stride
     if are_neighbors and (held == order or held.reversed() == order) {
-      runs.push(stretch)
+      copies.push(stretch)
       start += order.size
     } else {
       start += 1
     }
   }
 
-  runs
+  copies
 }
 
-// Uses as few runs as possible, and makes each a row or a column where that can be done.
-fn loose_runs(shape: Shape, steps: [Step]) -> List<List<Step>> {
+// Uses as few copies as possible, and makes each a row or a column where that can be done.
+fn loose_copies(shape: Shape, steps: [Step]) -> List<List<Step>> {
   fewest = deal(steps).size
   for lines in [by_row(shape, steps), by_column(shape, steps)] {
     if lines.size == fewest and lines.all(line => deal(line).size == 1) { return lines }
@@ -102,23 +101,23 @@ fn spares(shape: Shape, steps: [Step]) -> List<Step> {
   ranked[next.size..]
 }
 
-// Puts the first well of each step in the first run, the second in the second, and so on.
+// Puts the first well of each step in the first copy, the second in the second, and so on.
 fn deal(steps: [Step]) -> List<List<Step>> {
-  var runs = List<List<Step>>(), seen = Map<u64, Int>()
+  var copies = List<List<Step>>(), seen = Map<u64, Int>()
   for step in steps {
     edit earlier = seen.get_or_insert(step.weakness.bits(), 0)
-    if earlier == runs.size { runs.push([]) }
-    runs[earlier].push(step)
+    if earlier == copies.size { copies.push([]) }
+    copies[earlier].push(step)
     earlier += 1
   }
 
-  runs
+  copies
 }
 
-// The run and the blank that ends it, if the next well along the run's line is a blank.
-pub fn with_blank(planned: Plan, run: [Well]) -> List<Well>? {
-  require run.size >= 2
+// The copy and the blank that ends it, if the next well along the copy's line is a blank.
+pub fn with_blank(planned: Plan, wells: [Well]) -> List<Well>? {
+  require wells.size >= 2
 
-  next = try planned.shape.next_in_line(run[run.size - 2], run[run.size - 1])
-  if planned.labels[next] is :blank { run + [next] } else { none }
+  next = try planned.shape.next_in_line(wells[wells.size - 2], wells[wells.size - 1])
+  if planned.labels[next] is :blank { wells + [next] } else { none }
 }

@@ -62,31 +62,31 @@ pub fn catalog(planned: Plan) -> List<Slip> {
 
 fn backward(planned: Plan, found: Series) -> List<Slip> {
   var slips = List<Slip>()
-  if found.runs.size > 1 {
-    for run in found.runs {
-      start = planned.shape.well_name(run[0])
+  if found.copies.size > 1 {
+    for wells in found.copies {
+      start = planned.shape.well_name(wells[0])
       slips.push(Slip {
         name: "backward-run:{start}",
         story: "the copy of {found.name} that should start at {start} was loaded backward",
-        moves: Moves { swaps: reversal(run) },
+        moves: Moves { swaps: reversal(wells) },
       })
     }
   }
 
   // A standard curve often ends in its blank, which is then loaded as part of it.
-  extended = found.runs.filter_map(run => series.with_blank(planned, run))
-  if extended.size == found.runs.size {
+  extended = found.copies.filter_map(wells => series.with_blank(planned, wells))
+  if extended.size == found.copies.size {
     slips.push(Slip {
       name: "backward-with-blank:{found.name}",
       story: "the series {found.name} was loaded backward, starting with its blank",
-      moves: Moves { swaps: extended.flat_map(run => reversal(run)) },
+      moves: Moves { swaps: extended.flat_map(wells => reversal(wells)) },
     })
   }
 
   slips.push(Slip {
     name: "backward-series:{found.name}",
     story: "the series {found.name} was loaded backward",
-    moves: Moves { swaps: found.runs.flat_map(run => reversal(run)) },
+    moves: Moves { swaps: found.copies.flat_map(wells => reversal(wells)) },
   })
 
   slips

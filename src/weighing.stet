@@ -35,7 +35,7 @@ pub fn compare(present: Evidence, other: Evidence, tolerance: Tolerance) -> Comp
 fn differences(present: Evidence, other: Evidence, tolerance: Tolerance) -> Comparison {
   other_margin = tolerance.margin(other)
   before = checks.failing(present, tolerance.margin(present))
-  after = checks.run_all(other, other_margin)
+  after = checks.make_all(other, other_margin)
   failing = after.filter(made => made.has_failed())
 
   // Handing the same bad reading to another well with the same label mends and breaks nothing.
