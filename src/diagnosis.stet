@@ -19,7 +19,7 @@ pub data Suspicion {
 }
 
 // An accepted correction, weighed against the layout without it.
-pub data Accepted {
+pub data Review {
   slip: SlipId,
   comparison: Comparison,
   fits_without: Bool,         // Leaving it out gives other labels that fit as well.
@@ -28,7 +28,7 @@ pub data Accepted {
 
 pub data Diagnosis {
   design: Design,
-  accepted: List<Accepted>,
+  reviews: List<Review>,
   layout: Layout,  // With the accepted corrections, and no others.
   checks: List<Check>,
   suspicions: List<Suspicion>,
@@ -59,8 +59,8 @@ pub spec fn is_named(suspicions: [Suspicion], not_ruled_out: [SlipId], slip: Int
   (any each in suspicions { each.names(slip) }) or (any other in not_ruled_out { other == slip })
 }
 
-pub fn diagnose(bench: Bench, applied: [SlipId]) -> Diagnosis {
-  claim identical(result.layout, bench.layout(applied))
+pub fn diagnose(bench: Bench, accepted: [SlipId]) -> Diagnosis {
+  claim identical(result.layout, bench.layout(accepted))
 
   // A blank, low control or empty well that's too high fails a check.
   claim every well in 0..bench.measured.size {
@@ -82,7 +82,7 @@ pub fn diagnose(bench: Bench, applied: [SlipId]) -> Diagnosis {
   // Any further slip that fits as well as the table's layout is named, unless a slip is suspected
   // and this one fits worse than every suspected one.
   claim every slip in 0..bench.catalog.size {
-    if bench.layout_with(applied, slip) returns other
+    if bench.layout_with(accepted, slip) returns other
         and fits_as_well(bench, other, result.layout)
         and is_in_contention(result.suspicions, bench.failing(other)) {
       is_named(result.suspicions, result.not_ruled_out, slip)
@@ -98,32 +98,32 @@ pub fn diagnose(bench: Bench, applied: [SlipId]) -> Diagnosis {
     if each.is_strong { each.best.comparison.support() is :strong }
   }
 
-  claim identical(result.accepted, applied.map(slip => review(bench, applied, slip)))
+  claim identical(result.reviews, accepted.map(slip => review(bench, accepted, slip)))
 
-  layout = bench.layout(applied)
-  accepted = applied.map(slip => review(bench, applied, slip))
+  layout = bench.layout(accepted)
+  reviews = accepted.map(slip => review(bench, accepted, slip))
   present = bench.evidence(layout)
   made =
     checks.make_all(present, bench.tolerance.margin(present)) + checks.ignored_overflows(present)
-  candidates = fitting_candidates(bench, applied)
+  candidates = fitting_candidates(bench, accepted)
   (suspicions, not_ruled_out) =
-    sort_out(bench.design, candidates, leaders(bench, applied, candidates))
-  Diagnosis { design: bench.design, accepted, layout, checks: made, suspicions, not_ruled_out }
+    group_by_leader(bench.design, candidates, leaders(bench, accepted, candidates))
+  Diagnosis { design: bench.design, reviews, layout, checks: made, suspicions, not_ruled_out }
 }
 
-fn review(bench: Bench, applied: [SlipId], slip: SlipId) -> Accepted {
+fn review(bench: Bench, accepted: [SlipId], slip: SlipId) -> Review {
   claim result.slip == slip
   claim result.fits_without
-    == fits_as_well(bench, bench.layout(all_but(applied, slip)), bench.layout(applied))
+    == fits_as_well(bench, bench.layout(all_but(accepted, slip)), bench.layout(accepted))
   claim every other in 0..bench.catalog.size {
-    if bench.layout_with(all_but(applied, slip), other) returns instead {
-      result.substitutes.has(other) == fits_as_well(bench, instead, bench.layout(applied))
+    if bench.layout_with(all_but(accepted, slip), other) returns instead {
+      result.substitutes.has(other) == fits_as_well(bench, instead, bench.layout(accepted))
     }
   }
 
-  present = Baseline.of(bench, applied)
-  rest = all_but(applied, slip)
-  Accepted {
+  present = Baseline.of(bench, accepted)
+  rest = all_but(accepted, slip)
+  Review {
     slip,
     comparison: compare(bench, bench.layout(rest), present.layout),
     fits_without: present.is_matched_by(bench, bench.layout(rest)),
@@ -264,7 +264,7 @@ fn home(design: Design, chosen: [Leader], candidate: Candidate) -> Size? {
 }
 
 // Puts each candidate beside a leader, or else among those that aren't ruled out.
-fn sort_out(
+fn group_by_leader(
   design: Design,
   candidates: [Candidate],
   chosen: [Leader],

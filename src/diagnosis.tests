@@ -348,7 +348,7 @@ test "on a full plate, the right skip passes and nothing speaks against it" (
   var rng = random.new(seed)
   skip = any_skip(full_shape, edit rng)
   found = kind.loaded_with(skip, edit rng).examine([skip])
-  expect found.verdict() == :fits and found.accepted[0].comparison.broken.is_empty()
+  expect found.verdict() == :fits and found.reviews[0].comparison.broken.is_empty()
 }
 
 test "a skip that loses every strongest step is suspected ahead of a swap" (seed: u64) {

@@ -60,18 +60,18 @@ pub fn Design.of(planned: Plan) -> Design {
   copies = series.all(planned).flat_map(found => found.copies)
   keys = planned.labels.map(label => label.key())
   steps = Set.of(copies.flat_map(origins => origins).map(well => keys[well]))
-  tallies = tally(keys)
+  alike = label_uses(keys)
   roles = List.filled_by(planned.labels.size, well => {
-    role_of(planned.labels[well], tallies[well], steps.has(keys[well]))
+    role_of(planned.labels[well], alike[well], steps.has(keys[well]))
   })
 
   Design { roles, copies }
 }
 
 // The first well with a label, and whether there's a second.
-type Tally { first: Well, is_repeated: Bool }
+type LabelUse { first: Well, is_repeated: Bool }
 
-fn tally(labels: [Text]) -> List<Tally> {
+fn label_uses(labels: [Text]) -> List<LabelUse> {
   claim result.size == labels.size
   claim every well, each in result {
     each.is_repeated
@@ -93,11 +93,11 @@ fn tally(labels: [Text]) -> List<Tally> {
 
   labels.map(label => {
     (first, last) = spans.get(label) else panic("every label was added")
-    Tally { first, is_repeated: first != last }
+    LabelUse { first, is_repeated: first != last }
   })
 }
 
-fn role_of(label: Label, alike: Tally, is_in_a_series: Bool) -> Role {
+fn role_of(label: Label, alike: LabelUse, is_in_a_series: Bool) -> Role {
   match label {
     :empty => :empty
     :blank => :blank

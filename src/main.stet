@@ -106,8 +106,8 @@ fn read_inputs(options: Options) -> (Plan, List<Reading>) {
 
 fn run(options: Options) -> u8 {
   // The table is only ever made with corrections that the command line names.
-  claim before measurements.pair(_, _, applied) {
-    every slip in applied { options.accept.has(slip.name) }
+  claim before measurements.pair(_, _, accepted) {
+    every slip in accepted { options.accept.has(slip.name) }
   }
 
   // What's printed is that table, for what the two files hold, and nothing else.
@@ -125,10 +125,10 @@ fn run(options: Options) -> u8 {
   }
 
   // The diagnosis is of the same plate, with the same corrections.
-  claim before diagnosis.diagnose(weighed, applied) {
+  claim before diagnosis.diagnose(weighed, accepted) {
     any read_inputs(_) returned inputs {
       identical(weighed, Bench.of(inputs.0, inputs.1, weighed.tolerance))
-        and applied == corrections.ids(slips.catalog(inputs.0), options.accept)
+        and accepted == corrections.ids(slips.catalog(inputs.0), options.accept)
     }
   }
 

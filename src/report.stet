@@ -80,17 +80,17 @@ fn Report.ignored(self) -> Text {
 
 fn Report.corrections(self) -> Text {
   var text = ""
-  for accepted in @found.accepted {
-    weighed = accepted.comparison
-    text += paragraph("Accepted {@name_and_story(accepted.slip)}.")
+  for review in @found.reviews {
+    weighed = review.comparison
+    text += paragraph("Accepted {@name_and_story(review.slip)}.")
     warning = if weighed.gain() < 0 { " The evidence is against it." } else { "" }
-    text += paragraph("It {tally(weighed)}.{warning}", 2)
-    if accepted.fits_without {
+    text += paragraph("It {effect_on_checks(weighed)}.{warning}", 2)
+    if review.fits_without {
       text += paragraph("Your controls fit at least as well without it.", 2)
     }
 
-    if not accepted.substitutes.is_empty() {
-      names = @list(@names(accepted.substitutes.reversed()))
+    if not review.substitutes.is_empty() {
+      names = @list(@names(review.substitutes.reversed()))
       text += paragraph(
         "In its place, these give other labels and fit at least as well: {names}.",
         2,
@@ -112,7 +112,7 @@ fn Report.losses(self, layout: Layout) -> Text {
 
 fn Report.checks(self) -> Text {
   if @found.checks.is_empty() { return "" }
-  basis = if @found.accepted.is_empty() { "planned" } else { "corrected" }
+  basis = if @found.reviews.is_empty() { "planned" } else { "corrected" }
   var text = paragraph("Checks that pass, as {basis}:")
   for rule in Rule.all {
     made = @found.checks.filter(each => each.rule == rule)
@@ -136,7 +136,9 @@ fn Report.suspicion(self, suspicion: Suspicion) -> Text {
   best = suspicion.best
   heading = if suspicion.is_strong { "Suspected slip" } else { "Weak evidence for" }
   var text = paragraph("{heading} {@name_and_story(best.slip)}.")
-  text += paragraph("It {tally(best.comparison)}.", 2) + @evidence(best) + @losses(best.layout)
+  text += paragraph("It {effect_on_checks(best.comparison)}.", 2)
+    + @evidence(best)
+    + @losses(best.layout)
   if best.comparison.sole_culprit() is some(well) {
     text += paragraph("One bad well, {@planned.shape.well_name(well)}, would explain as much.", 2)
   }
@@ -150,7 +152,7 @@ fn Report.suspicion(self, suspicion: Suspicion) -> Text {
   }
 
   for rival in suspicion.rivals {
-    text += paragraph("{@name(rival.slip)} {tally(rival.comparison)}", 4)
+    text += paragraph("{@name(rival.slip)} {effect_on_checks(rival.comparison)}", 4)
   }
 
   // This is there to be pasted, so it isn't wrapped.
@@ -176,7 +178,7 @@ fn Report.evidence(self, candidate: Candidate) -> Text {
   text
 }
 
-fn tally(weighed: Comparison) -> Text {
+fn effect_on_checks(weighed: Comparison) -> Text {
   mended = weighed.mended.size.with_noun("check", "checks")
   "mends {mended}, breaks {weighed.broken.size} and leaves {weighed.failing} failing"
 }
@@ -237,7 +239,7 @@ fn Report.verdict(self) -> Text {
     :slip_suspected => "Suspected: {@suspects().join("; ")}."
   }
 
-  names = @found.accepted.map(accepted => @name(accepted.slip))
+  names = @found.reviews.map(review => @name(review.slip))
   labels: Text = if names.is_empty() { "as planned" } else { "corrected for {names.join(", ")}" }
   "{finding} The table's labels are {labels}."
 }

@@ -11,9 +11,9 @@ const usual = Tolerance { fraction: 0.2 }
 // How a plate looks with some corrections, worked out with none of the weighing or ranking.
 data Fit { labels: List<Text>, failing: Size }
 
-fn fit(sample: SamplePlate, applied: [Slip]) -> Fit {
+fn fit(sample: SamplePlate, accepted: [Slip]) -> Fit {
   planned = sample.plan()
-  moved = Layout.after(planned.labels.size, applied.map(slip => slip.moves))
+  moved = Layout.after(planned.labels.size, accepted.map(slip => slip.moves))
   found = evidence.gather(Design.of(planned), moved, sample.readings())
   Fit {
     labels: List.filled_by(planned.labels.size, well => moved.label(planned, well).text()),

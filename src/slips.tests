@@ -40,8 +40,8 @@ test "what a skip pushes off the plate is lost, unless it was empty" {
   expect Layout.after(6, [skip[0].moves]).lost(planned) == [2]
 }
 
-fn sources(planned: Plan, applied: [Slip]) -> List<Well?> {
-  moved = Layout.after(planned.labels.size, applied.map(slip => slip.moves))
+fn sources(planned: Plan, accepted: [Slip]) -> List<Well?> {
+  moved = Layout.after(planned.labels.size, accepted.map(slip => slip.moves))
   List.filled_by(planned.labels.size, well => moved.source(well))
 }
 
