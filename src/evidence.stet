@@ -215,7 +215,8 @@ pub fn gather(design: Design, layout: Layout, measured: [Reading]) -> Evidence {
 
   // The copies hold only wells that this layout calls steps, and lose no step that has a number.
   claim every steps in result.copies {
-    every step in steps { design.role(layout, step.place.well) is :step(_) }
+    (every step in steps { design.role(layout, step.place.well) is :step(_) })
+      and every seen in witnesses_among(steps) { design.role(layout, seen.well) is :step(_) }
   }
 
   claim every at, origins in design.copies {
@@ -228,7 +229,12 @@ pub fn gather(design: Design, layout: Layout, measured: [Reading]) -> Evidence {
     }
   }
 
+  // They're the plan's copies, and no step strays into another.
   claim result.copies.size == design.copies.size
+  claim every at, steps in result.copies {
+    every step in steps { design.copies[at].has(step.place.origin) }
+  }
+
   claim every origins in design.copies {
     every at in 0..origins.size {
       if overflows_late(design, layout, measured, origins, at) {
