@@ -11,7 +11,7 @@ fn line_names(noun: Str, count: Size) -> List<Text> {
   letters.words().list()[..count].map(letter => "{letter}")
 }
 
-// In the order that NOTES.md says they apply in.
+// In the order that README.md says they apply in.
 pub fn names(shape: Shape) -> List<Text> {
   var all = List<Text>()
   for kind in ["reversed", "swapped", "skipped"] {
